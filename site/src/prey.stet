@@ -1,0 +1,89 @@
+// Where all of the prey is. Other modules can only move it by these methods, so the total is exact
+// whatever the birds, the water and the viewer do.
+import shading { Vec2 }
+import ./shore { Cell, cell_at, cell_count }
+
+pub const total = 600_000
+
+// One prey animal at the surface. `age` is the seconds since it was lifted.
+pub data Speck { at: Vec2, age: F32 = 0 }
+
+// `deep` has a count for each cell of the map.
+pub type Prey {
+  pub readonly deep: List<Size>,
+  pub readonly surface: List<Speck>,
+  pub readonly eaten: Size,
+} where deep.size == cell_count
+  claim @deep.sum() + @surface.size + @eaten == total
+
+// How much prey is in each of the three places.
+pub data Tally { deep: Int, surface: Int, eaten: Int }
+
+// The lake begins picked clean, and is stocked by `hatch`.
+pub fn Prey.new() -> Prey {
+  Prey { deep: List.filled(cell_count, 0), surface: [], eaten: total }
+}
+
+pub fn Prey.tally(self) -> Tally {
+  claim result.deep + result.surface + result.eaten == total
+  claim result.deep >= 0 and result.surface == @surface.size and result.eaten == @eaten
+
+  Tally { deep: @deep.sum(), surface: @surface.size, eaten: @eaten }
+}
+
+// What the birds have eaten feeds the next generation, so new prey comes out of that and no more.
+pub fn Prey.hatch(edit self, cell: Cell, wanted: Size) {
+  claim @deep == (old @deep).with_item_at(cell, old @deep[cell] + min(wanted, old @eaten))
+  claim identical(@surface, old @surface)
+
+  count = min(wanted, @eaten)
+  @eaten -= count
+  @deep[cell] += count
+}
+
+// Brings one up from straight below this place, if there's one there.
+pub fn Prey.lift(edit self, at: Vec2) {
+  spec cell = cell_at(at)
+  claim if old @deep[cell] == 0 { identical(self, old self) }
+  claim if old @deep[cell] > 0 {
+    @deep == (old @deep).with_item_at(cell, old @deep[cell] - 1)
+      and identical(@surface, old @surface + [Speck { at }])
+  }
+
+  below = cell_at(at)
+  if @deep[below] == 0 { return }
+  @deep[below] -= 1
+  @surface.push(Speck { at })
+}
+
+// Only prey at the surface can be eaten. The last speck takes this one's number.
+pub fn Prey.eat(edit self, speck: Size) {
+  require speck < @surface.size
+  claim @eaten == old @eaten + 1 and @deep == old @deep
+  claim identical(@surface, (old @surface).swap_removed(speck))
+
+  _ = @surface.swap_remove(speck)
+  @eaten += 1
+}
+
+// A speck swims straight back down. The last speck takes this one's number.
+pub fn Prey.sink(edit self, speck: Size) {
+  require speck < @surface.size
+  spec cell = cell_at(old @surface[speck].at)
+  claim @deep == (old @deep).with_item_at(cell, old @deep[cell] + 1)
+  claim identical(@surface, (old @surface).swap_removed(speck))
+
+  @deep[cell_at(@surface.swap_remove(speck).at)] += 1
+}
+
+// Each speck goes with the water that it's in, unless that would strand it on the salt.
+pub fn Prey.drift(edit self, velocities: [Vec2], seconds: F32) {
+  require velocities.size == @surface.size
+  claim @deep == old @deep and @eaten == old @eaten
+
+  for index, edit speck in @surface {
+    moved = speck.at + velocities[index] * seconds
+    if shore.is_wet(moved) { speck.at = moved }
+    speck.age += seconds
+  }
+}

@@ -1,0 +1,56 @@
+// The shape of the lake, and the grid of cells that covers it. Places are measured from the top
+// left corner of the map, with y running down, and a bird is a little more than one unit long.
+import shading { Vec2, sin, vec2 }
+
+pub const columns = 128
+pub const rows = 80
+pub const cell_count = columns * rows
+pub const cell_width: F32 = 2
+pub const map_size: Vec2 = vec2(F32(columns), F32(rows)) * cell_width
+pub const middle: Vec2 = map_size / 2
+
+pub type Column = Int where 0 <= it < columns
+pub type Row = Int where 0 <= it < rows
+pub type Cell = Int where 0 <= it < cell_count
+
+pub fn column_at(x: F32) -> Column { (x / cell_width).to_int_clamped(0, columns - 1) }
+
+pub fn row_at(y: F32) -> Row { (y / cell_width).to_int_clamped(0, rows - 1) }
+
+// A place that's off the map belongs to the nearest cell on it.
+pub fn cell_at(at: Vec2) -> Cell { row_at(at.y) * columns + column_at(at.x) }
+
+pub fn center_of(cell: Cell) -> Vec2 {
+  vec2(F32(cell % columns) + 0.5, F32(cell / columns) + 0.5) * cell_width
+}
+
+// Roughly how far it is to the nearest salt. It's negative on land.
+pub fn offshore(at: Vec2) -> F32 {
+  bays = sin(at.x * 0.052 + sin(at.y * 0.07) * 1.6 + 1) * 4.5
+    + sin(at.y * 0.11 + sin(at.x * 0.09) * 2) * 2.2
+  coves = sin(at.x * 0.31 + sin(at.y * 0.23) * 2) * sin(at.y * 0.27 + sin(at.x * 0.19) * 2)
+  min(inside_basin(at) + bays, outside_islands(at) + bays * 0.2) + coves * 0.9
+}
+
+// The basin is halfway between an oval and a rectangle.
+fn inside_basin(at: Vec2) -> F32 {
+  from_middle = ((at - middle) / (middle - vec2(11, 9))).abs()
+  (1 - (from_middle.x.powi(3) + from_middle.y.powi(3) + 1e-6).pow(1.0 / 3.0)) * 80
+}
+
+fn outside_islands(at: Vec2) -> F32 {
+  large = ((at - vec2(181, 56)) * vec2(0.75, 1.1)).length() - 5.5
+  small = ((at - vec2(70, 108)) * vec2(1, 0.8)).length() - 3
+  min(large, small)
+}
+
+// The direction that leads away from the nearest salt.
+pub fn seaward(at: Vec2) -> Vec2 {
+  here = offshore(at)
+  vec2(offshore(at + vec2(0.5, 0)) - here, offshore(at + vec2(0, 0.5)) - here).normalize_or_zero()
+}
+
+const offshore_by_cell: List<F32> = List.filled_by(cell_count, cell => offshore(center_of(cell)))
+
+// Whether the whole cell around this place is water. It's much quicker than `offshore`.
+pub fn is_wet(at: Vec2) -> Bool { offshore_by_cell[cell_at(at)] > cell_width * 1.5 }

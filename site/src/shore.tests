@@ -1,0 +1,25 @@
+test "each cell's center is in that cell" {
+  for cell in 0..cell_count { expect cell_at(center_of(cell)) == cell }
+}
+
+test "most of the map is water, and its whole border is land" {
+  expect List.filled_by(cell_count, center_of).count(is_wet) > cell_count * 6 / 10
+  for cell in 0..cell_count {
+    is_border = cell % columns is 0 | 127 or cell / columns is 0 | 79
+    if is_border { expect offshore(center_of(cell)) < 0 }
+  }
+}
+
+test "no corner of a wet cell is on land" {
+  for cell in 0..cell_count {
+    center = center_of(cell)
+    if not is_wet(center) { continue }
+    for corner in [vec2(-1, -1), vec2(1, -1), vec2(-1, 1), vec2(1, 1)] {
+      expect offshore(center + corner) > 0
+    }
+  }
+}
+
+test "seaward leads down from the top shore, and up from the bottom one" {
+  expect seaward(vec2(128, 8)).y > 0.5 and seaward(vec2(128, 152)).y < -0.5
+}
