@@ -1,0 +1,133 @@
+// What one bird decides, once a second. It has only its own memory and its Senses to go on, and
+// those hold nothing from below the surface.
+
+// A bird's recent catch is what it caught in this many seconds.
+pub const memory_seconds = 4
+
+// Spinning for that long costs this much prey. Picking costs nothing.
+pub const effort = 8
+
+// A bird that has stopped spinning gets its breath back before it does anything else.
+pub const rest_seconds = 3
+
+// A bird that picks up less than this is going hungry.
+const snack = 3
+
+// After this many spins in one place, a hungry bird tries somewhere else.
+const spins_per_visit = 2
+
+pub type Turn = clockwise | counterclockwise
+pub type Activity = picking | spinning(Turn) | flying
+
+// `boldness` is added to what a bird expects from spinning, and `patience` is how many seconds it
+// waits for scraps.
+pub data Temper { boldness: i8 = 0, patience: u8 = 8 }
+
+// `caught` is its own catch in the last second, and `best_neighbor` is the best recent catch of the
+// birds that it can see spinning. `easier_turn` goes with the water around it.
+pub data Senses { caught: u8, best_neighbor: u16, has_room: Bool, easier_turn: Turn }
+
+// `seconds` counts from the start of the activity, and `catches` has the latest second first.
+pub type Mind {
+  pub readonly activity: Activity = :picking,
+  pub readonly seconds: Size = 0,
+  catches: [u8; memory_seconds] = [0; memory_seconds],
+  spins_here: Size = 0,
+  temper: Temper,
+}
+  // No bird is ever spinning at a loss, once it has spun for long enough to know.
+  claim if @activity is :spinning(_) and @seconds >= memory_seconds {
+    Int(@catches[0]) + @catches[1] + @catches[2] + @catches[3] >= effort
+  }
+
+pub fn Mind.new(temper: Temper) -> Mind { Mind { temper } }
+
+pub fn Mind.is_spinning(self) -> Bool { @activity is :spinning(_) }
+
+pub fn Mind.recent_catch(self) -> Int {
+  claim result == Int(@catches[0]) + @catches[1] + @catches[2] + @catches[3]
+
+  sum_of(@catches)
+}
+
+fn sum_of(catches: [u8; memory_seconds]) -> Int { catches.sum(count => Int(count)) }
+
+pub fn Mind.think(edit self, senses: Senses) {
+  spec can_tell = old @seconds + 1 >= memory_seconds
+
+  claim @catches == [senses.caught, old @catches[0], old @catches[1], old @catches[2]]
+  claim @seconds == (if @activity == old @activity { old @seconds + 1 } else { 0 })
+
+  // A spinner stops exactly when its catch no longer covers the effort.
+  claim if old @is_spinning() {
+    @activity
+      == (if can_tell and @recent_catch() < effort { Activity.picking } else { old @activity })
+  }
+
+  // A bird only starts when it's rested and has room, and then turns the easier way.
+  claim if @is_spinning() and not old @is_spinning() {
+    old @seconds + 1 >= rest_seconds
+      and senses.has_room
+      and @activity == :spinning(senses.easier_turn)
+  }
+
+  catches = [senses.caught, @catches[0], @catches[1], @catches[2]]
+  next = @choose(sum_of(catches), @seconds + 1, senses)
+  if next != @activity { @begin(next) } else { @seconds += 1 }
+  @catches = catches
+}
+
+fn Mind.choose(self, recent_catch: Int, seconds: Int, senses: Senses) -> Activity {
+  match @activity {
+    :spinning(_) if seconds >= memory_seconds and recent_catch < effort => :picking
+    :picking if seconds >= rest_seconds => @choose_while_picking(recent_catch, seconds, senses)
+    else => @activity
+  }
+}
+
+// A picker spins if the neighbors do better than it does, even after their effort. If nobody has
+// anything, the only way to learn what's below is to spin and see.
+fn Mind.choose_while_picking(self, recent_catch: Int, seconds: Int, senses: Senses) -> Activity {
+  is_envious = Int(senses.best_neighbor) - effort + @temper.boldness > recent_catch + snack
+  is_fed_up = recent_catch < snack and seconds >= @temper.patience
+  would_gamble = is_fed_up and @spins_here < spins_per_visit
+  if senses.has_room and (is_envious or would_gamble) { return :spinning(senses.easier_turn) }
+  if is_fed_up { :flying } else { :picking }
+}
+
+pub fn Mind.land(edit self) {
+  claim @activity == (if old @activity == :flying { Activity.picking } else { old @activity })
+
+  if @activity == :flying { @begin(:picking) }
+}
+
+fn Mind.begin(edit self, activity: Activity) {
+  @seconds = 0
+  @activity = activity
+  if activity == :flying { @spins_here = 0 }
+  if activity is :spinning(_) { @spins_here += 1 }
+}
+
+// However well it has done until now, a bird whose water is empty stops within four seconds.
+pub proof fn gives_up_on_empty_water(mind: Mind, senses: [Senses; 4]) {
+  require mind.is_spinning() and senses.all(second => second.caught == 0)
+  claim not keeps_spinning(mind, senses)
+}
+
+// A bird that catches two a second from the start of a spin never walks away from its supper.
+pub proof fn stays_while_it_is_fed(mind: Mind, senses: [Senses; 4]) {
+  require mind.is_spinning() and senses.all(second => second.caught >= 2)
+  require mind.seconds == 0 or mind.catches.all(count => count >= 2)
+  require mind.seconds < 1_000_000_000  // That's 31 years, and keeps the count from overflowing.
+  claim keeps_spinning(mind, senses)
+}
+
+fn keeps_spinning(start: Mind, senses: [Senses; 4]) -> Bool {
+  var mind = copy start
+  for second in senses {
+    mind.think(second)
+    if not mind.is_spinning() { return false }
+  }
+
+  true
+}
