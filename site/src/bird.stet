@@ -1,0 +1,134 @@
+// A bird's body, which does whatever its mind has decided.
+import math { pi, tau }
+import shading { Vec2, abs, clamp, direction, mix, modulo, sign, smoothstep }
+import ./dice { Dice }
+import ./mind { Mind, Temper, Turn }
+import ./shore
+import ./swirl { Swirl }
+
+const swimming_speed: F32 = 1.5
+const flying_speed: F32 = 13
+
+// A bird turns this many radians a second when it spins alone.
+const spinning_speed: F32 = 6
+
+// A bird can fly this many seconds before it settles for any water at all.
+const stamina = 12
+
+// What a bird last noticed. `twist` is how the water would turn it, with clockwise positive,
+// `shove` leads away from those that crowd it, and `lure` leads toward prey that it can see.
+pub data Surroundings {
+  current: Vec2 = Vec2.zero(),
+  twist: F32 = 0,
+  shove: Vec2 = Vec2.zero(),
+  lure: Vec2 = Vec2.zero(),
+  has_room: Bool = true,
+  best_neighbor: Int = 0,
+}
+
+// `whirl` is the strength of its whirlpool, which is 1.0 for a lone bird turning clockwise and -1.0
+// for one turning the other way. `height` runs from 0.0 on the water to 1.0 in full flight, and
+// `gulp` fades from 1.0 after each catch. `caught` counts since its last thought.
+pub data Bird {
+  mind: Mind,
+  at: Vec2,
+  heading: F32,
+  goal: Vec2,
+  velocity: Vec2 = Vec2.zero(),
+  turning: F32 = 0,
+  whirl: F32 = 0,
+  height: F32 = 0,
+  gulp: F32 = 0,
+  caught: u8 = 0,
+  around: Surroundings = Surroundings {},
+}
+
+pub fn Bird.new(at: Vec2, edit dice: Dice) -> Bird {
+  temper = Temper { boldness: i8(dice.below(9) - 3), patience: u8(3 + dice.below(12)) }
+  Bird { mind: Mind(temper), at, heading: dice.fraction() * tau, goal: at }
+}
+
+pub fn Bird.is_afloat(self) -> Bool { @mind.activity is not :flying and @height < 0.3 }
+
+// A whirlpool takes a moment to build, and lingers after the bird has stopped.
+pub fn Bird.swirl(self) -> Swirl? {
+  strength = abs(@whirl)
+  if strength < 0.05 { return none }
+  Swirl { at: @at, reach: 2.7 + strength * 1.2, spin: @whirl * 3, upwelling: strength }
+}
+
+table sign_of(turn: Turn) -> F32 {
+  :clockwise        => 1
+  :counterclockwise => -1
+}
+
+// The strength that its whirlpool is heading for. Water that's already going its way helps, and
+// water that's going against it spoils.
+pub fn Bird.vigor(self) -> F32 {
+  :spinning(turn) = @mind.activity else return 0
+  1 + clamp(@around.twist * sign_of(turn) * 0.16, -0.6, 0.6)
+}
+
+pub fn Bird.think(edit self) {
+  @mind.think(mind.Senses {
+    caught: replace(edit @caught, 0),
+    best_neighbor: u16(@around.best_neighbor),
+    has_room: @around.has_room and @is_afloat(),
+    easier_turn: if @around.twist > 0 { :clockwise } else { :counterclockwise },
+  })
+}
+
+pub fn Bird.move(edit self, seconds: F32) {
+  var wanted_whirl: F32 = 0
+  match @mind.activity {
+    :picking => @swim(seconds)
+    :flying => @fly(seconds)
+    :spinning(turn) => {
+      wanted_whirl = @vigor() * sign_of(turn)
+      @spin(turn, seconds)
+    }
+  }
+
+  @whirl = mix(@whirl, wanted_whirl, seconds * (if @is_afloat() { 1.7 } else { 8 }))
+  @heading = modulo(@heading + @turning * seconds, tau)
+  @gulp = max(@gulp - seconds * 5, 0)
+
+  moved = @at + @velocity * seconds
+  if @mind.activity is :flying or shore.is_wet(moved) {
+    @at = moved
+  } else {
+    @velocity = Vec2.zero()
+  }
+}
+
+fn Bird.swim(edit self, seconds: F32) {
+  wish = @around.lure + @around.shove
+  @steer(wish, 5)
+  eagerness = min(wish.length(), 1) * swimming_speed
+  @velocity = @velocity.mix(direction(@heading) * eagerness + @around.current, seconds * 4)
+  @height = max(@height - seconds * 2, 0)
+}
+
+fn Bird.spin(edit self, turn: Turn, seconds: F32) {
+  @turning = mix(@turning, sign_of(turn) * spinning_speed * @vigor(), seconds * 5)
+  @velocity = @velocity.mix(@around.current + @around.shove * 0.8, seconds * 3)
+  @height = max(@height - seconds * 2, 0)
+}
+
+// It slows and comes down as it nears its goal, and only ever lands on water.
+fn Bird.fly(edit self, seconds: F32) {
+  to_goal = @goal - @at
+  openness = smoothstep(0, 12, to_goal.length())
+  @steer(to_goal, mix(8, 2.5, openness))
+  @velocity =
+    @velocity.mix(direction(@heading) * (flying_speed * mix(0.3, 1, openness)), seconds * 4)
+  @height = mix(@height, mix(0.3, 1, openness), seconds * 3)
+  if (to_goal.length() < 2 or @mind.seconds > stamina) and shore.is_wet(@at) { @mind.land() }
+}
+
+// Turns toward a direction, at no more than `agility` radians a second.
+fn Bird.steer(edit self, toward: Vec2, agility: F32) {
+  facing = direction(@heading)
+  angle = facing.cross(toward).atan2(facing.dot(toward) + 0.02)
+  @turning = clamp(angle * agility, -agility, agility)
+}

@@ -1,0 +1,184 @@
+// All of the birds, and what each notices of the others. The flock is shown the specks at the
+// surface, and is never given the Prey, so no bird can see what's in the deep.
+import shading { Vec2, abs, direction, smoothstep }
+import ./bird { Bird, Surroundings }
+import ./dice { Dice }
+import ./mind
+import ./nearby { Nearby }
+import ./prey { Speck }
+import ./shore
+import ./swirl { Swirl }
+import ./wind { Wind }
+
+pub const steps_per_second = 30
+pub const step_seconds: F32 = 1 / F32(steps_per_second)
+
+// The birds take turns to look around and peck, so that each does so five times a second.
+const steps_per_glance = 6
+
+const bill_reach: F32 = 0.95
+const prey_sight: F32 = 2.6
+const neighbor_sight: F32 = 6
+const flock_sight: F32 = 70
+
+// A bird needs this much space from the nearest spinner to start a whirlpool.
+const elbow_room: F32 = 2.9
+
+pub type Flock { pub readonly birds: List<Bird>, dice: Dice, steps: Size = 0 }
+
+// What the birds can see and feel of the lake. `eddies` are the swirls that no bird made.
+pub data Surface { specks: [Speck], specks_nearby: read Nearby, eddies: [Swirl], wind: read Wind }
+
+pub fn Flock.new(places: [Vec2], seed: u32) -> Flock {
+  var dice = Dice(seed)
+  birds = places.map(at => Bird.new(at, edit dice))
+  Flock { birds, dice }
+}
+
+// Returns whether each speck was caught.
+pub fn Flock.step(edit self, surface: Surface) -> List<Bool> {
+  @steps += 1
+  neighbors = Nearby.of(@birds, bird => bird.at)
+  var is_caught = List.filled(surface.specks.size, false)
+  for number in 0..@birds.size {
+    turn = @steps + number
+    if turn % steps_per_glance == 0 {
+      @birds[number].around = @surroundings_of(number, neighbors, surface)
+      @forage(number, surface, edit is_caught)
+    }
+
+    if turn % steps_per_second == 0 { @think(number, neighbors) }
+    @birds[number].move(step_seconds)
+  }
+
+  is_caught
+}
+
+// ## Noticing
+
+fn Flock.surroundings_of(self, number: Int, neighbors: Nearby, surface: Surface) -> Surroundings {
+  bird = @birds[number]
+
+  // In still water, each bird turns the way that it always has.
+  habit: F32 = if number % 2 == 0 { 0.01 } else { -0.01 }
+  var around = Surroundings { current: surface.wind.current_at(bird.at), twist: habit }
+  for eddy in surface.eddies {
+    around.current += eddy.velocity_at(bird.at)
+    around.twist += eddy.twist_at((eddy.at - bird.at).length())
+  }
+
+  neighbors.each(bird.at, neighbor_sight, other => {
+    if other != number and @birds[other].is_afloat() { notice(edit around, bird, @birds[other]) }
+  })
+
+  around
+}
+
+fn notice(edit around: Surroundings, bird: Bird, neighbor: Bird) {
+  offset = bird.at - neighbor.at
+  distance = offset.length()
+  if distance > neighbor_sight { return }
+
+  space = space_between(bird, neighbor)
+  around.shove += offset * (smoothstep(space, space * 0.6, distance) * 1.6 / (distance + 0.01))
+  if neighbor.mind.is_spinning() {
+    around.has_room = around.has_room and distance > elbow_room
+    around.best_neighbor = max(around.best_neighbor, neighbor.mind.recent_catch())
+  }
+
+  whirlpool = neighbor.swirl() else return
+  around.twist += whirlpool.twist_at(distance)
+  around.current += whirlpool.velocity_at(bird.at) * 0.6
+}
+
+// A spinner holds its place against pickers, which keep to the edge of its whirlpool.
+fn space_between(bird: Bird, neighbor: Bird) -> F32 {
+  match (bird.mind.is_spinning(), neighbor.mind.is_spinning()) {
+    (true, true) => 4.3
+    (true, false) => 0.1
+    (false, true) => 2.9
+    (false, false) => 1.7
+  }
+}
+
+// ## Eating
+
+// A bird pecks at the nearest speck, and is drawn toward the rest.
+fn Flock.forage(edit self, number: Int, surface: Surface, edit is_caught: List<Bool>) {
+  edit bird = @birds[number]
+  if not bird.is_afloat() { return }
+
+  var nearest: Int? = none, nearest_distance = bill_reach, pull = Vec2.zero()
+  surface.specks_nearby.each(bird.at, prey_sight, speck => {
+    offset = surface.specks[speck].at - bird.at
+    distance = offset.length()
+    if distance < prey_sight and not is_caught[speck] {
+      pull += offset / (distance + 0.3)
+      if distance < nearest_distance { (nearest, nearest_distance) = (speck, distance) }
+    }
+  })
+
+  wander = direction(bird.heading + @dice.between(-0.5, 0.5)) * 0.4
+  bird.around.lure = pull / (pull.length() + 1) + wander
+  if not shore.is_wet(bird.at + direction(bird.heading) * 2) {
+    bird.around.lure = shore.seaward(bird.at)
+  }
+
+  // Prey that has just been whirled up is dazed. By the edge it has recovered, and often dodges.
+  speck = nearest else return
+  if not @dice.chance(if bird.mind.is_spinning() { 0.95 } else { 0.42 }) { return }
+  is_caught[speck] = true
+  bird.caught += 1
+  bird.gulp = 1
+}
+
+// ## Leaving
+
+fn Flock.think(edit self, number: Int, neighbors: Nearby) {
+  was_flying = @birds[number].mind.activity is :flying
+  @birds[number].think()
+  if not was_flying and @birds[number].mind.activity is :flying {
+    @birds[number].goal = @choose_goal(number, neighbors)
+  }
+}
+
+// It lands a little way from whatever drew it, or else makes a short hop.
+fn Flock.choose_goal(edit self, number: Int, neighbors: Nearby) -> Vec2 {
+  from = @birds[number].at
+  aim = @goal_of_passerby(number, neighbors)
+    else @best_spinner_in_sight(from)
+    else from + @dice.heading() * 30
+  for _ in 0..8 {
+    goal = aim + @dice.in_disc(7)
+    if shore.is_wet(goal) { return goal }
+  }
+
+  from
+}
+
+// A bird tags along with one that's flying past, which gathers the hungry into parties.
+fn Flock.goal_of_passerby(self, number: Int, neighbors: Nearby) -> Vec2? {
+  from = @birds[number].at
+  var goal: Vec2? = none
+  neighbors.each(from, neighbor_sight, other => {
+    passerby = @birds[other]
+    is_going_far = passerby.mind.activity is :flying and (passerby.goal - from).length() > 20
+    if other != number and is_going_far { goal = passerby.goal }
+  })
+
+  goal
+}
+
+// It only looks at a few birds, so the best patch doesn't draw the whole lake.
+fn Flock.best_spinner_in_sight(edit self, from: Vec2) -> Vec2? {
+  var best: Vec2? = none, best_catch = mind.effort + 4
+  for _ in 0..16 {
+    other = @birds[@dice.below(@birds.size)]
+    is_in_sight = 12 < (other.at - from).length() < flock_sight
+    if is_in_sight and other.mind.is_spinning() and other.mind.recent_catch() > best_catch {
+      (best, best_catch) = (other.at, other.mind.recent_catch())
+    }
+  }
+
+  best
+}

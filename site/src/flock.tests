@@ -1,0 +1,83 @@
+import shading { vec2 }
+
+const spot: Vec2 = vec2(120, 80)
+
+// Steps the flock in a lake with no eddies, and returns how many specks were caught.
+fn run(edit flock: Flock, steps: Int, specks: [Speck] = []) -> ignorable Int {
+  (specks_nearby, wind) = (Nearby.of(specks, speck => speck.at), Wind(0))
+  var caught = 0
+  for _ in 0..steps {
+    caught += flock.step(Surface { specks, specks_nearby, eddies: [], wind }).count(it => it)
+  }
+
+  caught
+}
+
+fn start_spinning(edit bird: Bird, turn: mind.Turn) {
+  while not bird.mind.is_spinning() {
+    bird.mind.think(mind.Senses { caught: 0, best_neighbor: 99, has_room: true, easier_turn: turn })
+  }
+}
+
+// The strength of a clockwise whirlpool, beside one that turns the given way.
+fn whirl_beside(turn: mind.Turn, distance: F32) -> F32 {
+  var flock = Flock([spot, spot + vec2(distance, 0)], 1)
+  start_spinning(edit flock.birds[0], :clockwise)
+  start_spinning(edit flock.birds[1], turn)
+  run(edit flock, 60)
+  flock.birds[0].whirl
+}
+
+test "neighbors that turn opposite ways help each other, and those that turn alike spoil" {
+  alone = whirl_beside(:clockwise, 20)
+  expect 0.9 < alone < 1
+  expect whirl_beside(:counterclockwise, 3.5) > alone + 0.03
+  expect whirl_beside(:clockwise, 3.5) < alone - 0.03
+}
+
+test "a bird turns the way that meshes with its neighbor" {
+  for (turn, expected) in [
+    (mind.Turn.clockwise, mind.Turn.counterclockwise),
+    (:counterclockwise, :clockwise),
+  ] {
+    var flock = Flock([spot, spot + vec2(4, 0)], 1)
+    start_spinning(edit flock.birds[0], turn)
+    run(edit flock, 30)
+    edit newcomer = flock.birds[1]
+    expect newcomer.around.has_room
+    newcomer.around.best_neighbor = 99
+    for _ in 0..mind.rest_seconds { newcomer.think() }
+    expect newcomer.mind.activity == :spinning(expected)
+  }
+}
+
+test "there's no room to spin right beside a spinner" {
+  var flock = Flock([spot, spot + vec2(2, 0)], 1)
+  start_spinning(edit flock.birds[0], :clockwise)
+  run(edit flock, 6)
+  expect not flock.birds[1].around.has_room
+}
+
+test "birds that peck at the same moment don't share a speck" {
+  var flock = Flock(List.filled(60, spot), 1)
+  expect run(edit flock, 1, [Speck { at: spot }]) == 1
+  expect flock.birds.sum(bird => Int(bird.caught)) == 1
+}
+
+test "a picker swims over to prey that it can see, and takes it" {
+  var flock = Flock([spot], 1)
+  specks = List.filled(9, Speck { at: spot + vec2(0, -2) })
+  expect run(edit flock, 12, specks) == 0
+  expect run(edit flock, 75, specks) > 0
+}
+
+test "hungry birds fly, and are only ever afloat on water" {
+  var flock = Flock(List.filled_by(40, k => vec2(100 + F32(k) * 1.5, 26)), 1), flights = 0
+  for _ in 0..60 {
+    run(edit flock, 30)
+    flights += flock.birds.count(bird => bird.height > 0.9)
+    expect flock.birds.all(bird => bird.mind.activity is :flying or shore.is_wet(bird.at))
+  }
+
+  expect flights > 20
+}
