@@ -31,3 +31,8 @@ pub fn Dice.round(edit self, amount: F32) -> Size {
 pub fn Dice.heading(edit self) -> Vec2 { direction(@fraction() * tau) }
 
 pub fn Dice.in_disc(edit self, radius: F32) -> Vec2 { @heading() * (sqrt(@fraction()) * radius) }
+
+// The same, but thinning out toward the edge.
+pub fn Dice.in_patch(edit self, radius: F32) -> Vec2 {
+  @in_disc(radius * 0.7) + @in_disc(radius * 0.3)
+}

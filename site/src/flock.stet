@@ -126,7 +126,7 @@ fn Flock.forage(edit self, number: Int, surface: Surface, edit is_caught: List<B
 
   // Prey that has just been whirled up is dazed. By the edge it has recovered, and often dodges.
   speck = nearest else return
-  if not @dice.chance(if bird.mind.is_spinning() { 0.95 } else { 0.42 }) { return }
+  if not @dice.chance(if bird.mind.is_spinning() { 0.95 } else { 0.25 }) { return }
   is_caught[speck] = true
   bird.caught += 1
   bird.gulp = 1

@@ -1,0 +1,97 @@
+// The whole simulation: prey hatches in the deep, swirls lift it, and birds eat it or it sinks.
+import shading { Vec2 }
+import ./blooms { Blooms }
+import ./dice { Dice }
+import ./flock { Flock, Surface, step_seconds }
+import ./nearby { Nearby }
+import ./prey { Prey }
+import ./shore
+import ./swirl { Swirl }
+import ./wind { Wind }
+
+pub const bird_count = 2400
+
+// A speck that nobody eats stays at the surface for this many seconds.
+pub const speck_seconds: F32 = 6
+
+// A lone bird's whirlpool draws on this many places a second.
+const draws_per_second: F32 = 13
+
+// A draw always brings something up from a cell that has this much, and less often from one that
+// has less. That's how the water under a bird is exhausted.
+const plenty: F32 = 70
+
+pub type Lake {
+  pub readonly prey: Prey,
+  pub readonly flock: Flock,
+  pub readonly wind: Wind,
+  pub readonly time: F64 = 0.0,
+  blooms: Blooms,
+  dice: Dice,
+}
+
+pub fn Lake.new(seed: u32, birds: Size = bird_count) -> Lake {
+  var dice = Dice(seed), prey = Prey(), nursery = Blooms(seed +% 1)
+  nursery.hatch(edit prey, 48_000, 6)
+  places = List.filled_by(birds, _ => blooms.somewhere_wet(edit dice))
+  Lake { prey, flock: Flock(places, seed +% 2), wind: Wind(0), blooms: nursery, dice }
+}
+
+// Moves the lake on by `step_seconds`.
+pub fn Lake.step(edit self) {
+  @time += step_seconds
+  @wind.step(F32(@time))
+  @blooms.step(edit @prey, step_seconds)
+
+  swirls = @swirls()
+  for swirl in swirls { @lift(swirl) }
+
+  specks_nearby = Nearby.of(@prey.surface, speck => speck.at)
+  is_caught = @flock.step(Surface { specks: @prey.surface, specks_nearby, eddies: [], wind: @wind })
+  @prey.drift(@velocities(swirls, specks_nearby), step_seconds)
+  @clear_surface(is_caught)
+}
+
+pub fn Lake.swirls(self) -> List<Swirl> { @flock.birds.filter_map(bird => bird.swirl()) }
+
+fn Lake.lift(edit self, from: Swirl) {
+  for _ in 0..@dice.round(from.upwelling * draws_per_second * step_seconds) {
+    at = from.at + @dice.in_patch(from.reach * swirl.core)
+    if @dice.chance(F32(@prey.deep[shore.cell_at(at)]) / plenty) { @prey.lift(at) }
+  }
+}
+
+// The velocity of the water at each speck.
+fn Lake.velocities(self, swirls: [Swirl], specks_nearby: Nearby) -> List<Vec2> {
+  specks = @prey.surface
+  var velocities = specks.map(speck => @wind.current_at(speck.at))
+  for swirl in swirls {
+    specks_nearby.each(swirl.at, swirl.reach, speck => {
+      velocities[speck] += swirl.velocity_at(specks[speck].at)
+    })
+  }
+
+  velocities
+}
+
+// This goes from last to first, since taking a speck away renumbers the last one.
+fn Lake.clear_surface(edit self, is_caught: [Bool]) {
+  for speck in reverse 0..is_caught.size {
+    if is_caught[speck] {
+      @prey.eat(speck)
+    } else if @prey.surface[speck].age > speck_seconds {
+      @prey.sink(speck)
+    }
+  }
+}
+
+// How many birds are doing each thing.
+pub data Census { spinning: Int, picking: Int, flying: Int }
+
+pub fn Lake.census(self) -> Census {
+  Census {
+    spinning: @flock.birds.count(bird => bird.mind.is_spinning()),
+    picking: @flock.birds.count(bird => bird.mind.activity is :picking),
+    flying: @flock.birds.count(bird => bird.mind.activity is :flying),
+  }
+}

@@ -1,0 +1,68 @@
+import shading { vec2 }
+
+fn run(edit lake: Lake, seconds: Int) {
+  for _ in 0..seconds * flock.steps_per_second { lake.step() }
+}
+
+test "the birds find the prey, some by spinning and some by picking" {
+  var lake = Lake(1)
+  run(edit lake, 20)
+  fed = lake.flock.birds.filter(bird => bird.mind.recent_catch() >= 4)
+  expect fed.count(bird => bird.mind.is_spinning() and bird.mind.seconds > 10) > 200
+  expect fed.count(bird => bird.mind.activity is :picking and bird.mind.seconds > 10) > 100
+
+  census = lake.census()
+  expect census.spinning + census.picking + census.flying == bird_count and census.flying > 0
+}
+
+test "with no birds, nothing comes up" {
+  var lake = Lake(1, birds: 0)
+  before = lake.prey.tally()
+  run(edit lake, 5)
+  expect lake.prey.surface.is_empty() and lake.prey.tally().deep > before.deep
+}
+
+test "birds can't tell rich water from poor until something has been lifted" {
+  seed = each(u32(1), 2, 3)
+  var poor = Lake(seed, birds: 12)
+  var rich = copy poor
+  for cell in 0..shore.cell_count / 2 { rich.prey.hatch(cell, 50) }
+  for _ in 0..600 {
+    poor.step()
+    rich.step()
+    if not poor.prey.surface.is_empty() or not rich.prey.surface.is_empty() { break }
+    expect rich.flock == poor.flock
+  }
+
+  expect rich.time > 2.0 and rich.prey.tally().deep > poor.prey.tally().deep + 200_000
+}
+
+test "a whirlpool exhausts the water beneath it" {
+  var lake = Lake(1, birds: 0)
+  (at, beside) = (vec2(121, 81), vec2(125, 81))
+  lake.prey.hatch(shore.cell_at(at), 200)
+  untouched = lake.prey.deep[shore.cell_at(beside)]
+  for _ in 0..3000 { lake.lift(Swirl { at, reach: 3.9, spin: 3, upwelling: 1 }) }
+  expect lake.prey.deep[shore.cell_at(at)] < 5 and lake.prey.surface.size > 195
+  expect lake.prey.deep[shore.cell_at(beside)] == untouched
+}
+
+test "the specks that were caught are eaten, and old ones sink" {
+  var lake = Lake(1, birds: 0)
+  for x in [F32(101), 111, 121, 131] {
+    lake.prey.hatch(shore.cell_at(vec2(x, 81)), 1)
+    lake.prey.lift(vec2(x, 81))
+    lake.prey.drift(lake.prey.surface.map(_ => Vec2.zero()), 2.5)
+  }
+
+  before = lake.prey.tally()
+  lake.clear_surface([true, false, true, false])
+  expect lake.prey.surface.map(speck => speck.at.x) == [131]
+  expect lake.prey.eaten == before.eaten + 2 and lake.prey.tally().deep == before.deep + 1
+}
+
+test "no prey ends up on the salt" {
+  var lake = Lake(2, birds: 200)
+  run(edit lake, 20)
+  for cell, count in lake.prey.deep { expect count == 0 or shore.is_wet(shore.center_of(cell)) }
+}
