@@ -1,0 +1,59 @@
+// These open the page in a browser, and look at its picture. Each also runs a twin of the page's
+// world from the same seed, to know where things should be.
+import shading { Vec2, direction }
+import test_tabs { BrowserTab, TestColor, css, open_blank_tab, open_tab, wait }
+
+with test_tabs
+
+const window: Vec2 = vec2(960, 600)
+
+fn open_lake() -> BrowserTab {
+  tab = open_blank_tab()
+  tab.add_gpu()
+  tab.resize(960, 600)
+  tab.visit("/?lake=1")
+  wait(60ms)
+  tab
+}
+
+fn twin() -> World {
+  var world = World(1)
+  world.camera.resize(window)
+  world
+}
+
+fn color_of(tab: BrowserTab, world: World, at: Vec2) -> TestColor {
+  pixel = world.camera.pixel_of(at)
+  tab.color_at(css("canvas"), pixel.x, pixel.y)
+}
+
+fn is_in_view(world: World, at: Vec2) -> Bool {
+  ((world.camera.pixel_of(at) - window / 2) / window).max_abs_component() < 0.3
+}
+
+fn is_dark(color: TestColor) -> Bool { color.r < 170 and color.g < 150 }
+
+test "the lake is pink, its island is white, and its birds are where they should be" {
+  set_time_limit(2m)
+  (tab, world) = (open_lake(), twin())
+  island = color_of(tab, world, vec2(181, 56))
+  expect island.r > 220 and island.g > 180
+
+  pickers = world.lake.flock.birds
+    .filter(
+      bird => bird.height < 0.01 and bird.swirl() is none and is_in_view(world, bird.at)
+    )[..20]
+    .list()
+  expect pickers.count(bird => is_dark(color_of(tab, world, bird.at))) >= 18
+  beside =
+    pickers.map(bird => color_of(tab, world, bird.at + direction(bird.heading).perpendicular()))
+  expect beside.count(color => color.r > color.g + 25 and not is_dark(color)) >= 14
+}
+
+test "without WebGPU, the page says so" {
+  tab = open_tab("/")
+  expect tab.is_visible("This page needs a browser that has WebGPU.")
+}
+
+expect seed_in("/?lake=7") == 7
+expect seed_in("/") is none and seed_in("/?lake=-1") is none

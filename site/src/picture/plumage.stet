@@ -1,0 +1,135 @@
+// A red-necked phalarope from above. Its shapes are measured from the middle of its back, with x
+// toward the bill. The two sides are alike, so y is never negative.
+import shading {
+  Quad, Rgb, Rgba, Vec2, abs, clamp, cos, direction, mix, random, saturate, sin, smoothstep, srgb,
+  vec2,
+}
+import ../bird { Bird }
+import ./shot { Shot }
+
+const down: Rgb = srgb(0xfffdf8)
+const slate: Rgb = srgb(0x2c2a3d)
+const ash: Rgb = srgb(0x6f7088)
+const rust: Rgb = srgb(0xd4501e)
+const buff: Rgb = srgb(0xe9b872)
+const shade: Rgb = srgb(0x5a1846)
+
+// `spread` runs from 0.0 for folded wings to 1.0, and `quirk` is a random number that sets each
+// bird's size, color and wingbeat.
+pub data Figure {
+  at: Vec2,
+  velocity: Vec2,
+  heading: F32,
+  turning: F32,
+  whirl: F32,
+  height: F32,
+  gulp: F32,
+  quirk: F32,
+}
+
+// Those in the air come last, so they're drawn over the rest.
+pub fn figures_of(birds: [Bird]) -> List<Figure> {
+  var afloat = List<Figure>(), aloft = List<Figure>()
+  for number, bird in birds {
+    edit layer = if bird.height > 0.1 { aloft } else { afloat }
+    layer.push(Figure {
+      at: bird.at,
+      velocity: bird.velocity,
+      heading: bird.heading,
+      turning: bird.turning,
+      whirl: bird.whirl,
+      height: bird.height,
+      gulp: bird.gulp,
+      quirk: random(number),
+    })
+  }
+
+  afloat.append(aloft)
+  afloat
+}
+
+fn Figure.facing(self, shot: Shot) -> Vec2 { direction(@heading + @turning * shot.lag) }
+
+fn Figure.size(self) -> F32 { 0.92 + @quirk * 0.16 + @height * 0.25 }
+
+fn Figure.spread(self) -> F32 { smoothstep(0.02, 0.3, @height) }
+
+// How far its quad reaches from its middle, in its own measure.
+fn Figure.extent(self) -> Vec2 { vec2(1.15, 0.55 + @spread() * 0.85) }
+
+// A spinner swims a tight circle round the middle of its whirlpool.
+pub fn Figure.quad(self, shot: Shot) -> Quad {
+  (ahead, extent) = (@facing(shot), @extent() * @size())
+  center = @at + @velocity * shot.lag - ahead.perpendicular() * (clamp(@whirl, -1, 1) * 0.28)
+  Quad { center, across: ahead * extent.x, down: ahead.perpendicular() * extent.y }
+}
+
+pub fn Figure.shadow_quad(self, shot: Shot) -> Quad {
+  quad = @quad(shot)
+  Quad { ..quad, center: quad.center + vec2(0.6, 0.8) * (0.16 + @height * 3.2) }
+}
+
+fn Figure.place_of(self, uv: Vec2) -> Vec2 { vec2(uv.x * 2 - 1, abs(uv.y * 2 - 1)) * @extent() }
+
+pub fn Figure.shadow_at(self, uv: Vec2, shot: Shot) -> Rgba {
+  at = @place_of(uv)
+  outline = min(min(body(at), @head(at)), @wing(at, shot))
+  blur = 0.08 + @height * 0.08 + shot.pixel * 0.5
+  shade.with_alpha(smoothstep(blur, -blur, outline) * (0.4 - @height * 0.12))
+}
+
+pub fn Figure.color_at(self, uv: Vec2, shot: Shot) -> Rgba? {
+  at = @place_of(uv)
+  (head, wing) = (@head(at), @wing(at, shot))
+  bill = limb(at, vec2(0.6, 0), vec2(0.95 + @gulp * 0.14, 0), 0.03, 0.01)
+  neck = limb(at, vec2(0.2, 0), vec2(0.42 + @gulp * 0.1, 0), 0.19, 0.135)
+  coverage = shot.coverage(min(min(min(body(at), neck), min(head, bill)), wing))
+  if coverage == 0 { return none }
+
+  color = @wing_color(at, wing)
+    .mix(down, shot.coverage(body(at)))
+    .mix(rust.mix(buff, @quirk * @quirk * 0.6), shot.coverage(neck))
+    .mix(@back_color(at, shot), shot.coverage(back(at)))
+    .mix(down, shot.coverage(head))
+    .mix(slate, shot.coverage(min(head + 0.03, bill)))
+  color.with_alpha(coverage)
+}
+
+fn body(at: Vec2) -> F32 {
+  min(oval(at, vec2(0.42, 0.3)), limb(at, vec2(-0.1, 0), vec2(-0.7, 0), 0.28, 0.04))
+}
+
+// The folded wings cover all of the body but a white rim.
+fn back(at: Vec2) -> F32 { limb(at, vec2(0, 0), vec2(-0.76, 0.025), 0.215, 0.02) }
+
+// The head darts forward at each catch.
+fn Figure.head(self, at: Vec2) -> F32 { oval(at - vec2(0.53 + @gulp * 0.13, 0), vec2(0.16, 0.125)) }
+
+// Two buff stripes run down the back, between rows of feathers.
+fn Figure.back_color(self, at: Vec2, shot: Shot) -> Rgb {
+  stripe = shot.coverage(limb(at, vec2(0.1, 0.11), vec2(-0.42, 0.045), 0.022, 0.008))
+  feathers = sin(at.x * 34 + at.y * 40) * smoothstep(0.06, 0.02, shot.pixel)
+  slate.mix(ash, saturate(@quirk * 0.3 + at.y * 1.5 + feathers * 0.12)).mix(buff, stripe * 0.85)
+}
+
+// A wing bends at the wrist, and looks shorter at the top and the bottom of its beat.
+fn Figure.wing(self, at: Vec2, shot: Shot) -> F32 {
+  if @spread() == 0 { return 1 }
+  beat = shot.time * (19 + @quirk * 6) + @quirk * 90
+  span = @spread() * (0.95 + sin(beat) * 0.3)
+  wrist = vec2(0.14 + cos(beat) * 0.06, span * 0.48)
+  min(limb(at, vec2(0, 0), wrist, 0.2, 0.16), limb(at, wrist, vec2(-0.36, span), 0.16, 0.015))
+}
+
+// A white bar runs along the middle of each wing.
+fn Figure.wing_color(self, at: Vec2, wing: F32) -> Rgb {
+  slate.mix(ash, 0.35).mix(down, smoothstep(-0.07, -0.14, wing) * smoothstep(0.12, -0.02, at.x))
+}
+
+fn oval(at: Vec2, radii: Vec2) -> F32 { ((at / radii).length() - 1) * min(radii.x, radii.y) }
+
+// The distance to a line whose thickness changes evenly from one end to the other.
+pub fn limb(at: Vec2, from: Vec2, to: Vec2, from_radius: F32, to_radius: F32) -> F32 {
+  along = saturate((at - from).dot(to - from) / ((to - from).length_squared() + 1e-6))
+  (at - from.mix(to, along)).length() - mix(from_radius, to_radius, along)
+}
