@@ -40,7 +40,7 @@ fn seed_in(address: Str) -> u32? {
 
 fn show(edit world: World, canvas: HTMLCanvasElement) {
   graphics.resize_to_display(canvas)
-  var scene = Scene(world.lake)
+  var scene = Scene(world.lake, canvas)
   var last_frame = await Window.next_frame()
   loop {
     now = await Window.next_frame()

@@ -3,6 +3,8 @@
 import shading { Vec2, direction }
 import test_tabs { BrowserTab, TestColor, css, open_blank_tab, open_tab, wait }
 
+import ./shore
+
 with test_tabs
 
 const window: Vec2 = vec2(960, 600)
@@ -57,3 +59,54 @@ test "without WebGPU, the page says so" {
 
 expect seed_in("/?lake=7") == 7
 expect seed_in("/") is none and seed_in("/?lake=-1") is none
+
+// The average color at some places.
+fn mean_color(tab: BrowserTab, world: World, places: [Vec2]) -> TestColor {
+  expect places.size >= 8
+  colors = places.first_items(24).map(at => color_of(tab, world, at))
+  TestColor {
+    r: colors.sum(color => color.r) / colors.size,
+    g: colors.sum(color => color.g) / colors.size,
+    b: colors.sum(color => color.b) / colors.size,
+  }
+}
+
+// The places in view where the deep has this much prey, and nothing is whirling.
+fn calm_water(world: World, low: Int, high: Int) -> List<Vec2> {
+  swirls = world.lake.swirls()
+  List.filled_by(shore.cell_count, shore.center_of).filter(at => {
+    low <= world.lake.prey.deep[shore.cell_at(at)] <= high
+      and is_in_view(world, at)
+      and shore.offshore(at) > 8
+      and swirls.all(swirl => (swirl.at - at).length() > 2.2)
+  })
+}
+
+test "storms are colored by their turn, deep prey is dark, and lifted prey is gold" {
+  set_time_limit(2m)
+  (tab, world) = (open_lake(), twin())
+  storms =
+    world.lake.swirls().filter(swirl => swirl.upwelling > 0.9 and is_in_view(world, swirl.at))
+  clockwise = mean_color(
+    tab,
+    world,
+    storms.filter(swirl => swirl.spin > 0).map(swirl => swirl.at + vec2(1.1, 0)),
+  )
+  counter = mean_color(
+    tab,
+    world,
+    storms.filter(swirl => swirl.spin < 0).map(swirl => swirl.at + vec2(1.1, 0)),
+  )
+  expect clockwise.r - clockwise.b > counter.r - counter.b + 35
+
+  (rich, poor) = (
+    mean_color(tab, world, calm_water(world, 110, 9999)),
+    mean_color(tab, world, calm_water(world, 0, 20)),
+  )
+  expect rich.r < poor.r - 30 and poor.r > 215
+
+  specks =
+    world.lake.prey.surface.filter(speck => 2 < speck.age < 4 and is_in_view(world, speck.at))
+  gold = mean_color(tab, world, specks.map(speck => speck.at))
+  expect gold.g > gold.b + 25 and poor.g < poor.b
+}

@@ -54,7 +54,7 @@ pub fn Bird.is_afloat(self) -> Bool { @mind.activity is not :flying and @height 
 pub fn Bird.swirl(self) -> Swirl? {
   strength = abs(@whirl)
   if strength < 0.05 { return none }
-  Swirl { at: @at, reach: 2.7 + strength * 1.2, spin: @whirl * 3, upwelling: strength }
+  Swirl { at: @at, reach: 2.7 + strength * 1.2, spin: @whirl * 3.4, upwelling: strength }
 }
 
 table sign_of(turn: Turn) -> F32 {
@@ -66,7 +66,7 @@ table sign_of(turn: Turn) -> F32 {
 // water that's going against it spoils.
 pub fn Bird.vigor(self) -> F32 {
   :spinning(turn) = @mind.activity else return 0
-  1 + clamp(@around.twist * sign_of(turn) * 0.16, -0.6, 0.6)
+  1 + clamp(@around.twist * sign_of(turn) * 0.26, -0.6, 0.6)
 }
 
 pub fn Bird.think(edit self) {

@@ -17,9 +17,11 @@ data Bloom { at: Vec2, heading: F32, radius: F32, seconds_left: F32 }
 
 pub type Blooms { blooms: List<Bloom>, dice: Dice }
 
+// One begins in the middle of the lake, where the viewer will first look.
 pub fn Blooms.new(seed: u32) -> Blooms {
   var dice = Dice(seed)
-  blooms = List.filled_by(bloom_count, _ => new_bloom(edit dice))
+  var blooms = List.filled_by(bloom_count, _ => new_bloom(edit dice))
+  blooms[0] = Bloom { ..blooms[0], at: shore.middle, radius: 17 }
   Blooms { blooms, dice }
 }
 

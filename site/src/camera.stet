@@ -2,11 +2,11 @@
 import shading { Camera2d, Vec2, sqrt, vec2 }
 
 // At first the window shows as much as a square with sides this long, whatever its shape.
-const first_span: F32 = 92
+const first_span: F32 = 78
 
 // `window` is its size in the page's pixels.
 pub type Camera {
-  pub readonly center: Vec2 = vec2(150, 62),
+  pub readonly center: Vec2 = vec2(146, 70),
   pub readonly zoom: F32 = 1,
   window: Vec2 = vec2(1280, 800),
 }

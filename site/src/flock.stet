@@ -22,7 +22,7 @@ const neighbor_sight: F32 = 6
 const flock_sight: F32 = 70
 
 // A bird needs this much space from the nearest spinner to start a whirlpool.
-const elbow_room: F32 = 2.9
+const elbow_room: F32 = 3.2
 
 pub type Flock { pub readonly birds: List<Bird>, dice: Dice, steps: Size = 0 }
 
@@ -94,9 +94,9 @@ fn notice(edit around: Surroundings, bird: Bird, neighbor: Bird) {
 // A spinner holds its place against pickers, which keep to the edge of its whirlpool.
 fn space_between(bird: Bird, neighbor: Bird) -> F32 {
   match (bird.mind.is_spinning(), neighbor.mind.is_spinning()) {
-    (true, true) => 4.3
+    (true, true) => 5
     (true, false) => 0.1
-    (false, true) => 2.9
+    (false, true) => 3.1
     (false, false) => 1.7
   }
 }

@@ -1,24 +1,57 @@
 // Draws the lake, from the water up to the birds.
 import browser
 import gpu
-import graphics { Frame, RenderPass }
-import shading { Camera2d, black, srgb }
+import graphics { Frame, RenderPass, Texture }
+import shading { Camera2d, black }
 import ../lake { Lake }
+import ../prey { Speck }
+import ./bed
+import ./marbling { Marbling }
 import ./plumage { Figure }
 import ./salt
 import ./shot { Shot }
+import ./specks
+import ./water
 
 // All that the GPU holds. It can be made again from the lake if the GPU is lost.
-pub type Scene { figures: gpu.Buffer<Figure>, time: F32 }
+pub type Scene {
+  streaks: Marbling,
+  bed: Texture,
+  specks: gpu.Buffer<Speck>,
+  figures: gpu.Buffer<Figure>,
+  time: F32,
+}
 
-pub fn Scene.new(lake: Lake) -> Scene {
-  Scene { figures: gpu.Buffer.of(plumage.figures_of(lake.flock.birds)), time: F32(lake.time) }
+// The water is stirred for a few seconds first, so that the first picture is already marbled.
+pub fn Scene.new(lake: Lake, canvas: HTMLCanvasElement) -> Scene {
+  time = F32(lake.time)
+  var scene = Scene {
+    streaks: Marbling(Int(canvas.width) * canvas.height, time),
+    bed: marbling.blank(1),
+    specks: gpu.Buffer.of(List<Speck>()),
+    figures: gpu.Buffer.of(List<Figure>()),
+    time,
+  }
+
+  scene.update(lake)
+  swirls = gpu.Buffer.of(lake.swirls())
+  for round in reverse 0..20 {
+    scene.streaks.set_flow(scene.bed, swirls, time - F32(round) * 0.16)
+    scene.streaks.carry(0.16, time)
+  }
+
+  scene
 }
 
 // Catches up with the lake, after it has taken one or more steps.
 pub fn Scene.update(edit self, lake: Lake) {
-  @figures = gpu.Buffer.of(plumage.figures_of(lake.flock.birds))
+  seconds = F32(lake.time) - @time
   @time = F32(lake.time)
+  @specks = gpu.Buffer.of(lake.prey.surface)
+  @figures = gpu.Buffer.of(plumage.figures_of(lake.flock.birds))
+  bed.survey(@bed, lake)
+  @streaks.set_flow(@bed, gpu.Buffer.of(lake.swirls()), @time)
+  @streaks.carry(seconds, @time)
 }
 
 pub fn Scene.draw(self, canvas: HTMLCanvasElement, view: Camera2d, lag: F32) {
@@ -26,7 +59,15 @@ pub fn Scene.draw(self, canvas: HTMLCanvasElement, view: Camera2d, lag: F32) {
   shot = Shot { view, pixel: view.size.y / F32(frame.height), time: @time + lag, lag }
   frame.render_to_screen(black, (edit pass) => {
     pass.camera = view
-    pass.fill(pixel => salt.over(srgb(0xf08098), pixel.position_2d(), shot))
+    pass.fill(
+      pixel => salt.over(water.color_at(pixel, @streaks, @bed, shot), pixel.position_2d(), shot)
+    )
+    pass.draw_quads(
+      @specks,
+      :alpha,
+      speck => specks.quad_of(speck, @streaks.flow, shot),
+      (pixel, _) => specks.color_at(pixel.uv),
+    )
     @draw_birds(edit pass, shot)
   })
 }

@@ -1,0 +1,58 @@
+// The color of the water, from the ink on it and the prey beneath it.
+import graphics { Fragment, Texture }
+import shading {
+  Rgb, Vec2, abs, floor, fract, mix, noise, saturate, sin, smoothstep, srgb, vec2, white,
+}
+import ../shore { map_size }
+import ./marbling { Marbling }
+import ./shot { Shot }
+
+const rose: Rgb = srgb(0xdf5580)
+const pink: Rgb = srgb(0xf07d97)
+const blush: Rgb = srgb(0xf9a9b2)
+const wine: Rgb = srgb(0xa3215a)
+const garnet: Rgb = srgb(0x4c0f45)
+const coral: Rgb = srgb(0xff9282)
+const cream: Rgb = srgb(0xffefdf)
+const orchid: Rgb = srgb(0xc470c4)
+const lilac: Rgb = srgb(0xe6dcff)
+
+// How many bands of color there are to each unit of ink.
+const grain_bands: F32 = 10
+const stain_bands: F32 = 5
+
+pub fn color_at(pixel: Fragment, streaks: Marbling, bed: Texture, shot: Shot) -> Rgb {
+  uv = pixel.position_2d() / map_size
+  upstream = uv - streaks.flow.sample(uv).rg() * shot.lag / map_size
+  ink = marbling.sample_sharply(streaks.ink, upstream)
+  (grain, vein) = terrace(pixel, ink.r * grain_bands)
+  (stain, rim) = terrace(pixel, ink.g * stain_bands + 0.5)
+
+  deep = marbling.sample_sharply(bed, uv).b
+  stained(brine(grain, deep).mix(cream, vein * 0.16), stain / stain_bands).mix(cream, rim * 0.2)
+}
+
+// The bands of the grain are different pinks, and darken to wine where there's prey below.
+fn brine(band: F32, deep: F32) -> Rgb {
+  tone = band / grain_bands * 0.55 + sin(band * 2.4) * 0.17
+  ramp(ramp(rose, pink, blush, 0.55 + tone), wine, garnet, (deep - 0.1) * (0.75 - tone * 0.35))
+}
+
+// Clockwise storms are coral and cream, and the others are orchid and lilac.
+fn stained(water: Rgb, stain: F32) -> Rgb {
+  strength = abs(stain)
+  (faint, full) = if stain > 0 { (coral, cream) } else { (orchid, lilac) }
+  water.mix(faint.mix(full, smoothstep(0.25, 0.85, strength)), smoothstep(0, 0.75, strength) * 0.95)
+}
+
+// Cuts a slope into level steps with smooth edges. The second number is 1.0 along those edges.
+fn terrace(pixel: Fragment, height: F32) -> (F32, F32) {
+  width = pixel.width_of(_ => height) + 1e-4
+  from_edge = fract(height + 0.5) - 0.5
+  level = floor(height + 0.5) - smoothstep(width * 0.7, width * -0.7, from_edge)
+  (level, smoothstep(width * 1.1, 0, abs(from_edge)) * smoothstep(0.9, 0.3, width))
+}
+
+fn ramp(low: Rgb, middle: Rgb, high: Rgb, amount: F32) -> Rgb {
+  low.mix(middle, saturate(amount * 2)).mix(high, saturate(amount * 2 - 1))
+}
