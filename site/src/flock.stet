@@ -67,7 +67,7 @@ fn Flock.surroundings_of(self, number: Int, neighbors: Nearby, surface: Surface)
     around.twist += eddy.twist_at((eddy.at - bird.at).length())
   }
 
-  neighbors.each(bird.at, neighbor_sight, other => {
+  neighbors.each(bird.at, neighbor_sight, (other, _) => {
     if other != number and @birds[other].is_afloat() { notice(edit around, bird, @birds[other]) }
   })
 
@@ -77,8 +77,6 @@ fn Flock.surroundings_of(self, number: Int, neighbors: Nearby, surface: Surface)
 fn notice(edit around: Surroundings, bird: Bird, neighbor: Bird) {
   offset = bird.at - neighbor.at
   distance = offset.length()
-  if distance > neighbor_sight { return }
-
   space = space_between(bird, neighbor)
   around.shove += offset * (smoothstep(space, space * 0.6, distance) * 1.6 / (distance + 0.01))
   if neighbor.mind.is_spinning() {
@@ -109,10 +107,10 @@ fn Flock.forage(edit self, number: Int, surface: Surface, edit is_caught: List<B
   if not bird.is_afloat() { return }
 
   var nearest: Int? = none, nearest_distance = bill_reach, pull = Vec2.zero()
-  surface.specks_nearby.each(bird.at, prey_sight, speck => {
-    offset = surface.specks[speck].at - bird.at
+  surface.specks_nearby.each(bird.at, prey_sight, (speck, at) => {
+    offset = at - bird.at
     distance = offset.length()
-    if distance < prey_sight and not is_caught[speck] {
+    if not is_caught[speck] {
       pull += offset / (distance + 0.3)
       if distance < nearest_distance { (nearest, nearest_distance) = (speck, distance) }
     }
@@ -160,7 +158,7 @@ fn Flock.choose_goal(edit self, number: Int, neighbors: Nearby) -> Vec2 {
 fn Flock.goal_of_passerby(self, number: Int, neighbors: Nearby) -> Vec2? {
   from = @birds[number].at
   var goal: Vec2? = none
-  neighbors.each(from, neighbor_sight, other => {
+  neighbors.each(from, neighbor_sight, (other, _) => {
     passerby = @birds[other]
     is_going_far = passerby.mind.activity is :flying and (passerby.goal - from).length() > 20
     if other != number and is_going_far { goal = passerby.goal }

@@ -63,11 +63,10 @@ fn Lake.lift(edit self, from: Swirl) {
 
 // The velocity of the water at each speck.
 fn Lake.velocities(self, swirls: [Swirl], specks_nearby: Nearby) -> List<Vec2> {
-  specks = @prey.surface
-  var velocities = specks.map(speck => @wind.current_at(speck.at))
+  var velocities = @prey.surface.map(speck => @wind.current_at(speck.at))
   for swirl in swirls {
-    specks_nearby.each(swirl.at, swirl.reach, speck => {
-      velocities[speck] += swirl.velocity_at(specks[speck].at)
+    specks_nearby.each(swirl.at, swirl.reach, (speck, at) => {
+      velocities[speck] += swirl.velocity_at(at)
     })
   }
 
