@@ -8,6 +8,7 @@ import ./world { World }
 
 var screen: HTMLCanvasElement? = none
 var has_gpu: Bool? = none
+var is_paused = Window.matches_media("(prefers-reduced-motion: reduce)")
 
 // A browser may take its GPU away, as after a long sleep, and then have none for a while.
 task find_gpu {
@@ -48,7 +49,7 @@ fn show(edit world: World, canvas: HTMLCanvasElement) {
 
     graphics.resize_to_display(canvas)
     world.camera.resize(vec2(F32(canvas.client_width), F32(canvas.client_height)))
-    if world.advance(F32(now - last_frame) / 1000) { scene.update(world.lake) }
+    if not @is_paused and world.advance(F32(now - last_frame) / 1000) { scene.update(world.lake) }
     scene.draw(canvas, world.camera.shown(), world.lag)
     last_frame = now
   }
@@ -61,6 +62,9 @@ view Page() {
       aria-label="Thousands of phalaropes on a pink salt lake, spinning to draw up their food."
       on.mount={@screen = element}
     ></canvas>
+    <button on.click={@is_paused = not @is_paused}>
+      if @is_paused { "Play" } else { "Pause" }
+    </button>
     if @has_gpu == false {
       <p class="notice">"This page needs a browser that has WebGPU."</p>
     }

@@ -9,10 +9,12 @@ with test_tabs
 
 const window: Vec2 = vec2(960, 600)
 
+// For someone who has asked for less motion the page opens paused, so it matches its twin exactly.
 fn open_lake() -> BrowserTab {
   tab = open_blank_tab()
   tab.add_gpu()
   tab.resize(960, 600)
+  tab.set_reduced_motion(true)
   tab.visit("/?lake=1")
   wait(60ms)
   tab
