@@ -57,7 +57,8 @@ pub fn Lake.swirls(self) -> List<Swirl> { @flock.birds.filter_map(bird => bird.s
 fn Lake.lift(edit self, from: Swirl) {
   for _ in 0..@dice.round(from.upwelling * draws_per_second * step_seconds) {
     at = from.at + @dice.in_patch(from.reach * swirl.core)
-    if @dice.chance(F32(@prey.deep[shore.cell_at(at)]) / plenty) { @prey.lift(at) }
+    is_found = @dice.chance(F32(@prey.deep[shore.cell_at(at)]) / plenty)
+    if is_found and shore.is_wet(at) { @prey.lift(at) }
   }
 }
 

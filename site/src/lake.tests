@@ -64,5 +64,10 @@ test "the specks that were caught are eaten, and old ones sink" {
 test "no prey ends up on the salt" {
   var lake = Lake(2, birds: 200)
   run(edit lake, 20)
-  for cell, count in lake.prey.deep { expect count == 0 or shore.is_wet(shore.center_of(cell)) }
+  for cell, count in lake.prey.deep {
+    // A cell at the shore is partly wet, though its center may be dry.
+    expect count == 0 or shore.offshore(shore.center_of(cell)) > -2
+  }
+
+  expect lake.prey.surface.all(speck => shore.offshore(speck.at) > 0)
 }

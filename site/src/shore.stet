@@ -50,7 +50,10 @@ pub fn seaward(at: Vec2) -> Vec2 {
   vec2(offshore(at + vec2(0.5, 0)) - here, offshore(at + vec2(0, 0.5)) - here).normalize_or_zero()
 }
 
-const offshore_by_cell: List<F32> = List.filled_by(cell_count, cell => offshore(center_of(cell)))
+// Birds and prey keep this far from the salt.
+const margin: F32 = 0.9
 
-// Whether the whole cell around this place is water. It's much quicker than `offshore`.
-pub fn is_wet(at: Vec2) -> Bool { offshore_by_cell[cell_at(at)] > cell_width * 1.5 }
+const is_open_water: List<Bool> = List.filled_by(cell_count, cell => offshore(center_of(cell)) > 5)
+
+// Most places are far from any salt, which is much quicker to look up than to work out.
+pub fn is_wet(at: Vec2) -> Bool { is_open_water[cell_at(at)] or offshore(at) > margin }

@@ -10,12 +10,12 @@ test "most of the map is water, and its whole border is land" {
   }
 }
 
-test "no corner of a wet cell is on land" {
+test "no corner of a cell of open water is near the salt" {
   for cell in 0..cell_count {
     center = center_of(cell)
-    if not is_wet(center) { continue }
+    if not is_open_water[cell] { continue }
     for corner in [vec2(-1, -1), vec2(1, -1), vec2(-1, 1), vec2(1, 1)] {
-      expect offshore(center + corner) > 0
+      expect offshore(center + corner) > margin
     }
   }
 }
