@@ -111,6 +111,7 @@ fn Flock.forage(edit self, number: Int, surface: Surface, edit is_caught: List<B
     offset = at - bird.at
     distance = offset.length()
     if not is_caught[speck] {
+      bird.around.prey_in_sight += 1
       pull += offset / (distance + 0.3)
       if distance < nearest_distance { (nearest, nearest_distance) = (speck, distance) }
     }
@@ -147,7 +148,7 @@ fn Flock.choose_goal(edit self, number: Int, neighbors: Nearby) -> Vec2 {
     else @best_spinner_in_sight(from)
     else from + @dice.heading() * 30
   for _ in 0..8 {
-    goal = aim + @dice.in_disc(7)
+    goal = aim + @dice.in_disc(9)
     if shore.is_wet(goal) { return goal }
   }
 
@@ -167,14 +168,15 @@ fn Flock.goal_of_passerby(self, number: Int, neighbors: Nearby) -> Vec2? {
   goal
 }
 
-// It only looks at a few birds, so the best patch doesn't draw the whole lake.
+// It goes by the prey that glitters round each spinner. It only looks at a few of them, so the best
+// patch doesn't draw the whole lake.
 fn Flock.best_spinner_in_sight(edit self, from: Vec2) -> Vec2? {
-  var best: Vec2? = none, best_catch = mind.effort + 4
-  for _ in 0..16 {
+  var best: Vec2? = none, most_prey = 8
+  for _ in 0..50 {
     other = @birds[@dice.below(@birds.size)]
     is_in_sight = 12 < (other.at - from).length() < flock_sight
-    if is_in_sight and other.mind.is_spinning() and other.mind.recent_catch() > best_catch {
-      (best, best_catch) = (other.at, other.mind.recent_catch())
+    if is_in_sight and other.mind.is_spinning() and other.around.prey_in_sight > most_prey {
+      (best, most_prey) = (other.at, other.around.prey_in_sight)
     }
   }
 

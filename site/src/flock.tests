@@ -2,12 +2,12 @@ import shading { vec2 }
 
 const spot: Vec2 = vec2(120, 80)
 
-// Steps the flock in a lake with no eddies, and returns how many specks were caught.
-fn run(edit flock: Flock, steps: Int, specks: [Speck] = []) -> ignorable Int {
+// Steps the flock, and returns how many specks were caught.
+fn run(edit flock: Flock, steps: Int, specks: [Speck] = [], eddies: [Swirl] = []) -> ignorable Int {
   (specks_nearby, wind) = (Nearby.of(specks, speck => speck.at), Wind(0))
   var caught = 0
   for _ in 0..steps {
-    caught += flock.step(Surface { specks, specks_nearby, eddies: [], wind }).count(it => it)
+    caught += flock.step(Surface { specks, specks_nearby, eddies, wind }).count(it => it)
   }
 
   caught
@@ -80,4 +80,12 @@ test "hungry birds fly, and are only ever afloat on water" {
   }
 
   expect flights > 20
+}
+
+test "an eddy helps a bird that turns with it, and spoils one that turns against it" {
+  (spin, low, high) = each((F32(1), F32(1.2), F32(1.6)), (F32(-1), F32(0.4), F32(0.7)))
+  var flock = Flock([spot], 1)
+  start_spinning(edit flock.birds[0], :clockwise)
+  run(edit flock, 60, eddies: [Swirl { at: spot, reach: 12, spin, upwelling: 0 }])
+  expect low < flock.birds[0].whirl < high
 }

@@ -4,6 +4,7 @@ import ./blooms { Blooms }
 import ./dice { Dice }
 import ./flock { Flock, Surface, step_seconds }
 import ./nearby { Nearby }
+import ./paddle { Paddle }
 import ./prey { Prey }
 import ./shore
 import ./swirl { Swirl }
@@ -12,14 +13,16 @@ import ./wind { Wind }
 pub const bird_count = 2400
 
 // A speck that nobody eats stays at the surface for this many seconds.
-pub const speck_seconds: F32 = 6
+pub const speck_seconds: F32 = 5.5
 
-// A lone bird's whirlpool draws on this many places a second.
-const draws_per_second: F32 = 13
+pub const patch_radius: F32 = 10
+
+// Rising water draws on this many places a second, for each square of its swirl's reach.
+const draws_per_second: F32 = 1.7
 
 // A draw always brings something up from a cell that has this much, and less often from one that
 // has less. That's how the water under a bird is exhausted.
-const plenty: F32 = 70
+const plenty: F32 = 140
 
 pub type Lake {
   pub readonly prey: Prey,
@@ -27,6 +30,7 @@ pub type Lake {
   pub readonly wind: Wind,
   pub readonly time: F64 = 0.0,
   blooms: Blooms,
+  paddle: Paddle = Paddle(),
   dice: Dice,
 }
 
@@ -37,25 +41,45 @@ pub fn Lake.new(seed: u32, birds: Size = bird_count) -> Lake {
   Lake { prey, flock: Flock(places, seed +% 2), wind: Wind(0), blooms: nursery, dice }
 }
 
-// Moves the lake on by `step_seconds`.
-pub fn Lake.step(edit self) {
+// Moves the lake on by `step_seconds`. `blade` is where the viewer is stirring.
+pub fn Lake.step(edit self, blade: Vec2? = none) {
   @time += step_seconds
   @wind.step(F32(@time))
   @blooms.step(edit @prey, step_seconds)
+  @paddle.step(blade, step_seconds)
 
   swirls = @swirls()
   for swirl in swirls { @lift(swirl) }
 
   specks_nearby = Nearby.of(@prey.surface, speck => speck.at)
-  is_caught = @flock.step(Surface { specks: @prey.surface, specks_nearby, eddies: [], wind: @wind })
+  is_caught = @flock.step(Surface {
+    specks: @prey.surface,
+    specks_nearby,
+    eddies: @paddle.swirls(),
+    wind: @wind,
+  })
+
   @prey.drift(@velocities(swirls, specks_nearby), step_seconds)
   @clear_surface(is_caught)
 }
 
-pub fn Lake.swirls(self) -> List<Swirl> { @flock.birds.filter_map(bird => bird.swirl()) }
+// Sows a patch in the deep. Like any new prey, it comes out of what has been eaten.
+pub fn Lake.seed(edit self, center: Vec2, count: Size) {
+  claim identical(@flock, old @flock) and identical(@prey.surface, old @prey.surface)
+
+  for _ in 0..count {
+    at = center + @dice.in_patch(patch_radius)
+    if shore.is_wet(at) { @prey.hatch(shore.cell_at(at), 1) }
+  }
+}
+
+pub fn Lake.swirls(self) -> List<Swirl> {
+  @flock.birds.filter_map(bird => bird.swirl()) + @paddle.swirls()
+}
 
 fn Lake.lift(edit self, from: Swirl) {
-  for _ in 0..@dice.round(from.upwelling * draws_per_second * step_seconds) {
+  draws = from.upwelling * from.reach * from.reach * draws_per_second * step_seconds
+  for _ in 0..@dice.round(draws) {
     at = from.at + @dice.in_patch(from.reach * swirl.core)
     is_found = @dice.chance(F32(@prey.deep[shore.cell_at(at)]) / plenty)
     if is_found and shore.is_wet(at) { @prey.lift(at) }

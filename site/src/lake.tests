@@ -71,3 +71,49 @@ test "no prey ends up on the salt" {
 
   expect lake.prey.surface.all(speck => shore.offshore(speck.at) > 0)
 }
+
+fn count_near(lake: Lake, at: Vec2) -> Int {
+  lake.flock.birds.count(bird => (bird.at - at).length() < 14 and bird.is_afloat())
+}
+
+test "seeding moves prey from the eaten to the deep, under the viewer's hand" {
+  var lake = Lake(1, birds: 0)
+  before = copy lake.prey
+  lake.seed(vec2(100, 60), 5000)
+  expect lake.prey.eaten == before.eaten - 5000
+  for cell, count in lake.prey.deep {
+    if (shore.center_of(cell) - vec2(100, 60)).length() > 12 { expect count == before.deep[cell] }
+  }
+}
+
+test "seeding the salt does nothing" {
+  var lake = Lake(1, birds: 0)
+  before = lake.prey.tally()
+  lake.seed(vec2(-20, 500), 5000)
+  expect lake.prey.tally() == before
+}
+
+test "birds find a seeded patch, and gather there" {
+  set_time_limit(2m)
+  var plain = Lake(1)
+  spot = List.filled_by(shore.cell_count, shore.center_of)
+      .filter(at => shore.offshore(at) > 25)
+      .min_by(at => plain.prey.deep[shore.cell_at(at)])
+    else panic("the lake has no middle")
+  var seeded = copy plain
+  seeded.seed(spot, 20_000)
+  run(edit plain, 25)
+  run(edit seeded, 25)
+  expect count_near(seeded, spot) > count_near(plain, spot) * 3 / 2
+}
+
+test "stirring lifts prey, and carries it round" {
+  var lake = Lake(1, birds: 0)
+  for _ in 0..90 { lake.step(blade: shore.middle) }
+  expect lake.prey.surface.size > 30
+
+  before = lake.prey.surface[0].at - shore.middle
+  lake.step()
+  after = lake.prey.surface[0].at - shore.middle
+  expect before.cross(after) > 0.1 and after.length() > before.length()
+}
