@@ -3,12 +3,12 @@ import browser
 import gpu
 import graphics
 import shading { vec2 }
+import ./controls
 import ./picture/scene { Scene }
 import ./world { World }
 
 var screen: HTMLCanvasElement? = none
 var has_gpu: Bool? = none
-var is_paused = Window.matches_media("(prefers-reduced-motion: reduce)")
 
 // A browser may take its GPU away, as after a long sleep, and then have none for a while.
 task find_gpu {
@@ -49,24 +49,31 @@ fn show(edit world: World, canvas: HTMLCanvasElement) {
 
     graphics.resize_to_display(canvas)
     world.camera.resize(vec2(F32(canvas.client_width), F32(canvas.client_height)))
-    if not @is_paused and world.advance(F32(now - last_frame) / 1000) { scene.update(world.lake) }
-    scene.draw(canvas, world.camera.shown(), world.lag)
+    for input in controls.take_inputs() { world.apply(input) }
+    if not controls.is_paused and world.advance(F32(now - last_frame) / 1000) {
+      scene.update(world.lake)
+    }
+
+    scene.draw(canvas, world)
     last_frame = now
   }
 }
 
 view Page() {
-  <main>
+  <main class="light">
     <canvas
       role="img"
       aria-label="Thousands of phalaropes on a pink salt lake, spinning to draw up their food."
       on.mount={@screen = element}
+      on.pointerdown={controls.press(event)}
+      on.pointermove={controls.move(event)}
+      on.pointerup={controls.release()}
+      on.pointercancel={controls.release()}
     ></canvas>
-    <button on.click={@is_paused = not @is_paused}>
-      if @is_paused { "Play" } else { "Pause" }
-    </button>
     if @has_gpu == false {
-      <p class="notice">"This page needs a browser that has WebGPU."</p>
+      <p class="glass notice">"This page needs a browser that has WebGPU."</p>
+    } else {
+      <controls.Toolbar/>
     }
   </main>
 }

@@ -35,6 +35,8 @@ fn is_in_view(world: World, at: Vec2) -> Bool {
   ((world.camera.pixel_of(at) - window / 2) / window).max_abs_component() < 0.3
 }
 
+fn is_gold(color: TestColor) -> Bool { color.r > 200 and color.g > color.b + 50 }
+
 fn is_dark(color: TestColor) -> Bool { color.r < 170 and color.g < 150 }
 
 test "the lake is pink, its island is white, and its birds are where they should be" {
@@ -111,4 +113,42 @@ test "storms are colored by their turn, deep prey is dark, and lifted prey is go
     world.lake.prey.surface.filter(speck => 2 < speck.age < 4 and is_in_view(world, speck.at))
   gold = mean_color(tab, world, specks.map(speck => speck.at))
   expect gold.g > gold.b + 25 and poor.g < poor.b
+}
+
+fn ring_around(center: Vec2, radius: F32) -> List<Vec2> {
+  List.filled_by(24, k => center + direction(F32(k) * 0.26) * radius)
+}
+
+fn press_at(tab: BrowserTab, world: World, at: Vec2) {
+  pixel = world.camera.pixel_of(at)
+  tab.point_at(css("canvas"), pixel.x, pixel.y)
+  tab.pointer_down()
+}
+
+// Lets time pass without drawing, which is slow in a test, and then draws a little.
+fn skip(tab: BrowserTab, time: Duration) {
+  tab.set_gpu_drawing(false)
+  wait(time)
+  tab.set_gpu_drawing(true)
+  wait(100ms)
+}
+
+test "seeding darkens the water under the pointer, and stirring turns that to gold" {
+  set_time_limit(3m)
+  (tab, world) = (open_lake(), twin())
+  spot = calm_water(world, 0, 20).first() else panic("there's no poor water in view")
+  before = mean_color(tab, world, ring_around(spot, 2))
+  tab.set_frame_rate(20)
+  tab.click("Seed")
+  press_at(tab, world, spot)
+  skip(tab, 1s)
+  tab.pointer_up()
+  seeded = mean_color(tab, world, ring_around(spot, 2))
+  expect seeded.r < before.r - 50
+
+  tab.click("Stir")
+  press_at(tab, world, spot)
+  skip(tab, 3s)
+  around = ring_around(spot, 3) + ring_around(spot, 4) + ring_around(spot, 5)
+  expect around.count(at => is_gold(color_of(tab, world, at))) >= 8
 }

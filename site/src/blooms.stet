@@ -1,6 +1,6 @@
 // Where new prey hatches. Most of it comes in blooms, which wander across the lake bed and die
 // away, so the birds are always a little behind.
-import shading { Vec2, direction }
+import shading { Vec2, direction, vec2 }
 import ./dice { Dice }
 import ./prey { Prey }
 import ./shore
@@ -17,11 +17,11 @@ data Bloom { at: Vec2, heading: F32, radius: F32, seconds_left: F32 }
 
 pub type Blooms { blooms: List<Bloom>, dice: Dice }
 
-// One begins in the middle of the lake, where the viewer will first look.
+// One begins near the middle of the lake, where the viewer will first look.
 pub fn Blooms.new(seed: u32) -> Blooms {
   var dice = Dice(seed)
   var blooms = List.filled_by(bloom_count, _ => new_bloom(edit dice))
-  blooms[0] = Bloom { ..blooms[0], at: shore.middle, radius: 17 }
+  blooms[0] = Bloom { ..blooms[0], at: shore.middle + vec2(10, -6), radius: 17 }
   Blooms { blooms, dice }
 }
 

@@ -2,11 +2,11 @@
 import shading { Camera2d, Vec2, sqrt, vec2 }
 
 // At first the window shows as much as a square with sides this long, whatever its shape.
-const first_span: F32 = 78
+const first_span: F32 = 66
 
 // `window` is its size in the page's pixels.
 pub type Camera {
-  pub readonly center: Vec2 = vec2(146, 70),
+  pub readonly center: Vec2 = vec2(152, 70),
   pub readonly zoom: F32 = 1,
   window: Vec2 = vec2(1280, 800),
 }
@@ -24,3 +24,7 @@ pub fn Camera.shown(self) -> Camera2d {
 
 // Where a place on the lake is in the window.
 pub fn Camera.pixel_of(self, at: Vec2) -> Vec2 { (at - @center) * @pixels_per_unit() + @window / 2 }
+
+pub fn Camera.place_under(self, pixel: Vec2) -> Vec2 {
+  @center + (pixel - @window / 2) / @pixels_per_unit()
+}

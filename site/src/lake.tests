@@ -93,18 +93,26 @@ test "seeding the salt does nothing" {
   expect lake.prey.tally() == before
 }
 
+// One empty cell may be right beside a bloom, so this goes by the water all around.
+fn poorest_water(lake: Lake) -> Vec2 {
+  places = List.filled_by(shore.cell_count, shore.center_of)
+  candidates = List.filled_by(270, k => places[k * 37]).filter(at => shore.offshore(at) > 25)
+  candidates.min_by(center => {
+    places
+      .filter(at => (at - center).length() < 24)
+      .sum(at => Int(lake.prey.deep[shore.cell_at(at)]))
+  }) else panic("the lake has no middle")
+}
+
 test "birds find a seeded patch, and gather there" {
   set_time_limit(2m)
   var plain = Lake(1)
-  spot = List.filled_by(shore.cell_count, shore.center_of)
-      .filter(at => shore.offshore(at) > 25)
-      .min_by(at => plain.prey.deep[shore.cell_at(at)])
-    else panic("the lake has no middle")
+  spot = poorest_water(plain)
   var seeded = copy plain
   seeded.seed(spot, 20_000)
   run(edit plain, 25)
   run(edit seeded, 25)
-  expect count_near(seeded, spot) > count_near(plain, spot) * 3 / 2
+  expect count_near(seeded, spot) > count_near(plain, spot) * 2
 }
 
 test "stirring lifts prey, and carries it round" {

@@ -1,7 +1,9 @@
 // The lake as the viewer has it: running in real time, and seen through a camera.
+import shading { Vec2 }
 import ./camera { Camera }
 import ./flock { step_seconds, steps_per_second }
 import ./lake { Lake }
+import ./shore
 
 // The lake has been running this long when the viewer arrives, so the birds are already at work.
 const head_start_seconds = 9
@@ -9,8 +11,31 @@ const head_start_seconds = 9
 // A slow computer shows a slow lake, and a hidden tab doesn't have to make up for lost time.
 const most_steps_per_frame: F32 = 3
 
+// A press sows a handful of prey at once, and then a pinch more at each step while it's held.
+const handful = 6000
+const pinch = 300
+
+pub const splash_seconds: F32 = 1.6
+const steps_per_splash = 9
+
+pub type Tool = stir | seed
+
+// Places are in the window's pixels.
+pub type Input = touch(Tool, Vec2) | release
+
+// A hand stays until the lake has taken a step with it, so that even the quickest tap counts.
+data Hand { tool: Tool, pixel: Vec2, steps: Int = 0, is_lifting: Bool = false }
+
+pub data Splash { at: Vec2, age: F32 = 0 }
+
 // `lag` is the time that has passed since the lake's last step.
-pub type World { pub readonly lake: Lake, pub camera: Camera, pub readonly lag: F32 = 0 }
+pub type World {
+  pub readonly lake: Lake,
+  pub camera: Camera,
+  pub readonly splashes: List<Splash> = [],
+  pub readonly lag: F32 = 0,
+  hand: Hand? = none,
+}
 
 pub fn World.new(seed: u32) -> World {
   var lake = Lake(seed)
@@ -18,14 +43,39 @@ pub fn World.new(seed: u32) -> World {
   World { lake, camera: Camera() }
 }
 
+pub fn World.apply(edit self, input: Input) {
+  match input {
+    :touch(tool, pixel) => {
+      steps = if @hand is some(hand) and not hand.is_lifting { hand.steps } else { 0 }
+      @hand = Hand { tool, pixel, steps }
+    }
+    :release => if edit @hand is some(hand) { hand.is_lifting = true }
+  }
+}
+
 // Lets some time pass, and returns whether the lake took a step.
 pub fn World.advance(edit self, seconds: F32) -> Bool {
   @lag = min(@lag + seconds, step_seconds * (most_steps_per_frame + 0.5))
   is_due = @lag >= step_seconds
   while @lag >= step_seconds {
-    @lake.step()
+    @step()
     @lag -= step_seconds
   }
 
   is_due
+}
+
+fn World.step(edit self) {
+  for edit splash in @splashes { splash.age += step_seconds }
+  @splashes.retain(splash => splash.age < splash_seconds)
+
+  hand = @hand else return @lake.step()
+  at = @camera.place_under(hand.pixel)
+  if hand.tool == :seed {
+    @lake.seed(at, if hand.steps == 0 { handful } else { pinch })
+    if hand.steps % steps_per_splash == 0 and shore.is_wet(at) { @splashes.push(Splash { at }) }
+  }
+
+  @lake.step(blade: if hand.tool == :stir { at } else { none })
+  @hand = if hand.is_lifting { none } else { Hand { ..hand, steps: hand.steps + 1 } }
 }

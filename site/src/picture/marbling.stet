@@ -64,10 +64,10 @@ pub fn Marbling.set_flow(self, bed: Texture, swirls: gpu.Buffer<Swirl>, time: F3
 // Deep water comes up in two slowly turning plumes, which the swirl winds into a spiral.
 fn flow_from(source: Swirl, at: Vec2, time: F32) -> Rgba {
   (offset, turn) = ((at - source.at) / source.reach, sign(source.spin))
-  plumes = cos(offset.y.atan2(offset.x + 1e-5) * turn * 2 + offset.length() * 19 - time * 3.1)
-  welling = smoothstep(0.36, 0.14, offset.length()) * source.upwelling * source.upwelling
+  plumes = cos(offset.y.atan2(offset.x + 1e-5) * turn * 2 + offset.length() * 17 - time * 4.1)
+  welling = smoothstep(0.42, 0.15, offset.length()) * source.upwelling
   velocity = source.velocity_at(at)
-  rgba(velocity.x, velocity.y, turn * (0.45 + plumes * 0.7) * welling, welling)
+  rgba(velocity.x, velocity.y, turn * (0.42 + plumes * 0.66) * welling, welling)
 }
 
 // Each point takes the ink that was upstream of it.

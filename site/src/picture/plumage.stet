@@ -118,12 +118,12 @@ fn Figure.wing(self, at: Vec2, shot: Shot) -> F32 {
   beat = shot.time * (19 + @quirk * 6) + @quirk * 90
   span = @spread() * (0.95 + sin(beat) * 0.3)
   wrist = vec2(0.14 + cos(beat) * 0.06, span * 0.48)
-  min(limb(at, vec2(0, 0), wrist, 0.2, 0.16), limb(at, wrist, vec2(-0.36, span), 0.16, 0.015))
+  min(limb(at, vec2(0, 0), wrist, 0.19, 0.145), limb(at, wrist, vec2(-0.3, span), 0.145, 0.02))
 }
 
-// A white bar runs along the middle of each wing.
+// A wing is white, with gray edges and a dark tip.
 fn Figure.wing_color(self, at: Vec2, wing: F32) -> Rgb {
-  slate.mix(ash, 0.35).mix(down, smoothstep(-0.07, -0.14, wing) * smoothstep(0.12, -0.02, at.x))
+  down.mix(ash, smoothstep(-0.08, -0.02, wing) * 0.85).mix(slate, smoothstep(0.55, 0.9, at.y))
 }
 
 fn oval(at: Vec2, radii: Vec2) -> F32 { ((at / radii).length() - 1) * min(radii.x, radii.y) }

@@ -2,15 +2,17 @@
 import browser
 import gpu
 import graphics { Frame, RenderPass, Texture }
-import shading { Camera2d, black }
+import shading { black }
 import ../lake { Lake }
 import ../prey { Speck }
+import ../world { World }
 import ./bed
 import ./marbling { Marbling }
 import ./plumage { Figure }
 import ./salt
 import ./shot { Shot }
 import ./specks
+import ./splashes
 import ./water
 
 // All that the GPU holds. It can be made again from the lake if the GPU is lost.
@@ -54,8 +56,8 @@ pub fn Scene.update(edit self, lake: Lake) {
   @streaks.carry(seconds, @time)
 }
 
-pub fn Scene.draw(self, canvas: HTMLCanvasElement, view: Camera2d, lag: F32) {
-  frame = Frame.new(canvas)
+pub fn Scene.draw(self, canvas: HTMLCanvasElement, world: World) {
+  (frame, view, lag) = (Frame.new(canvas), world.camera.shown(), world.lag)
   shot = Shot { view, pixel: view.size.y / F32(frame.height), time: @time + lag, lag }
   frame.render_to_screen(black, (edit pass) => {
     pass.camera = view
@@ -67,6 +69,12 @@ pub fn Scene.draw(self, canvas: HTMLCanvasElement, view: Camera2d, lag: F32) {
       :alpha,
       speck => specks.quad_of(speck, @streaks.flow, shot),
       (pixel, _) => specks.color_at(pixel.uv),
+    )
+    pass.draw_quads(
+      gpu.Buffer.of(world.splashes),
+      :alpha,
+      splashes.quad_of,
+      (pixel, splash) => splashes.color_at(splash, pixel.position_2d(), shot),
     )
     @draw_birds(edit pass, shot)
   })

@@ -26,10 +26,10 @@ pub fn color_at(pixel: Fragment, streaks: Marbling, bed: Texture, shot: Shot) ->
   upstream = uv - streaks.flow.sample(uv).rg() * shot.lag / map_size
   ink = marbling.sample_sharply(streaks.ink, upstream)
   (grain, vein) = terrace(pixel, ink.r * grain_bands)
-  (stain, rim) = terrace(pixel, ink.g * stain_bands + 0.5)
+  (stain, _) = terrace(pixel, ink.g * stain_bands + 0.5)
 
   deep = marbling.sample_sharply(bed, uv).b
-  stained(brine(grain, deep).mix(cream, vein * 0.16), stain / stain_bands).mix(cream, rim * 0.2)
+  stained(brine(grain, deep).mix(cream, vein * 0.16), stain / stain_bands)
 }
 
 // The bands of the grain are different pinks, and darken to wine where there's prey below.

@@ -1,0 +1,35 @@
+import shading { vec2 }
+
+const middle_pixel: Vec2 = vec2(640, 400)
+
+fn small_world() -> World { World { lake: Lake(1, birds: 0), camera: Camera() } }
+
+test "the lake keeps time whatever the frame rate, but doesn't make up for a long gap" {
+  rate = each(20, 60, 144)
+  var world = small_world()
+  for _ in 0..rate { _ = world.advance(1 / F32(rate)) }
+  expect 0.99 < world.lake.time + world.lag < 1.01
+  expect world.advance(600) and world.lake.time < 1.2
+}
+
+test "a tap that's over between two steps still sows a handful, and only once" {
+  var tapped = small_world(), plain = small_world()
+  tapped.apply(:touch(:seed, middle_pixel))
+  tapped.apply(:release)
+  for _ in 0..5 { _ = (tapped.advance(0.04), plain.advance(0.04)) }
+  expect handful - 50 < tapped.lake.prey.tally().deep - plain.lake.prey.tally().deep <= handful
+}
+
+test "holding goes on sowing" {
+  var held = small_world(), plain = small_world()
+  held.apply(:touch(:seed, middle_pixel))
+  for _ in 0..25 { _ = (held.advance(0.04), plain.advance(0.04)) }
+  expect held.lake.prey.tally().deep - plain.lake.prey.tally().deep > handful * 2
+}
+
+test "the paddle goes in under the pointer" {
+  var world = small_world()
+  world.apply(:touch(:stir, vec2(200, 300)))
+  _ = world.advance(0.04)
+  expect (world.camera.pixel_of(world.lake.swirls()[0].at) - vec2(200, 300)).length() < 0.1
+}
