@@ -3,6 +3,7 @@
 
 :root { --radius: 14px; --font-heading: "Iowan Old Style", Palatino, Georgia, serif; }
 html, body { height: 100%; overflow: hidden; background: #f07d97; }
+main { position: fixed; inset: 0; }
 canvas { position: fixed; inset: 0; width: 100%; height: 100%; touch-action: none; cursor: crosshair; }
 
 /* Everything that floats over the lake is a slab of salt. */

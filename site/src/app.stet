@@ -3,12 +3,19 @@ import browser
 import gpu
 import graphics
 import shading { vec2 }
+import extra/gestures
+import extra/zoomable/buttons
 import ./controls
+import ./ledger { Ledger }
 import ./picture/scene { Scene }
-import ./world { World }
+import ./world { Report, World }
+
+// Figures that changed on every frame couldn't be read.
+const report_ms = 250.0
 
 var screen: HTMLCanvasElement? = none
 var has_gpu: Bool? = none
+var report: Report? = none
 
 // A browser may take its GPU away, as after a long sleep, and then have none for a while.
 task find_gpu {
@@ -39,10 +46,11 @@ fn seed_in(address: Str) -> u32? {
   u32.of(try (try number).to_int())
 }
 
+// Runs until the GPU is lost.
 fn show(edit world: World, canvas: HTMLCanvasElement) {
   graphics.resize_to_display(canvas)
   var scene = Scene(world.lake, canvas)
-  var last_frame = await Window.next_frame()
+  var last_frame = await Window.next_frame(), next_report = 0.0
   loop {
     now = await Window.next_frame()
     if @has_gpu != true { return }
@@ -50,12 +58,12 @@ fn show(edit world: World, canvas: HTMLCanvasElement) {
     graphics.resize_to_display(canvas)
     world.camera.resize(vec2(F32(canvas.client_width), F32(canvas.client_height)))
     for input in controls.take_inputs() { world.apply(input) }
-    if not controls.is_paused and world.advance(F32(now - last_frame) / 1000) {
-      scene.update(world.lake)
-    }
 
+    seconds = F32(now - replace(edit last_frame, now)) / 1000
+    if not controls.is_paused and world.advance(seconds) { scene.update(world.lake) }
+    world.camera.glide(seconds)
     scene.draw(canvas, world)
-    last_frame = now
+    if now >= next_report { (@report, next_report) = (world.report(), now + report_ms) }
   }
 }
 
@@ -67,13 +75,21 @@ view Page() {
       on.mount={@screen = element}
       on.pointerdown={controls.press(event)}
       on.pointermove={controls.move(event)}
-      on.pointerup={controls.release()}
-      on.pointercancel={controls.release()}
+      on.pointerup={controls.lift(event)}
+      on.pointercancel={controls.cancel(event)}
+      on.wheel.prevent={controls.move_view(gestures.wheel(event, always_zooms: true))}
+      on.contextmenu.prevent={}
     ></canvas>
     if @has_gpu == false {
       <p class="glass notice">"This page needs a browser that has WebGPU."</p>
-    } else {
+    } else if @report is some(report) {
+      <Ledger tally={report.tally} census={report.census}/>
       <controls.Toolbar/>
+      <buttons.Buttons
+        can_zoom_in={report.can_zoom_in}
+        can_zoom_out={report.can_zoom_out}
+        on.zoom={controls.zoom_by(value)}
+      />
     }
   </main>
 }

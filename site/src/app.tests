@@ -10,9 +10,10 @@ with test_tabs
 const window: Vec2 = vec2(960, 600)
 
 // For someone who has asked for less motion the page opens paused, so it matches its twin exactly.
-fn open_lake() -> BrowserTab {
+fn open_lake(is_drawn: Bool = true) -> BrowserTab {
   tab = open_blank_tab()
   tab.add_gpu()
+  tab.set_gpu_drawing(is_drawn)
   tab.resize(960, 600)
   tab.set_reduced_motion(true)
   tab.visit("/?lake=1")
@@ -37,13 +38,14 @@ fn is_in_view(world: World, at: Vec2) -> Bool {
 
 fn is_gold(color: TestColor) -> Bool { color.r > 200 and color.g > color.b + 50 }
 
+fn is_salt(color: TestColor) -> Bool { color.r > 220 and color.g > 190 }
+
 fn is_dark(color: TestColor) -> Bool { color.r < 170 and color.g < 150 }
 
 test "the lake is pink, its island is white, and its birds are where they should be" {
   set_time_limit(2m)
   (tab, world) = (open_lake(), twin())
-  island = color_of(tab, world, vec2(181, 56))
-  expect island.r > 220 and island.g > 180
+  expect is_salt(color_of(tab, world, vec2(185, 56)))
 
   pickers = world.lake.flock.birds
     .filter(
@@ -151,4 +153,51 @@ test "seeding darkens the water under the pointer, and stirring turns that to go
   skip(tab, 3s)
   around = ring_around(spot, 3) + ring_around(spot, 4) + ring_around(spot, 5)
   expect around.count(at => is_gold(color_of(tab, world, at))) >= 8
+}
+
+test "the view zooms out to the whole lake, and can be dragged" {
+  set_time_limit(2m)
+  tab = open_lake()
+  var world = twin()
+  tab.set_frame_rate(2)
+  tab.click("Watch")
+  tab.point_at(css("canvas"), 700.0, 300.0)
+  tab.pointer_down()
+  tab.point_at(css("canvas"), 400.0, 400.0)
+  tab.pointer_up()
+  wait(1s)
+  world.camera.drag(vec2(700, 300), vec2(400, 400), 1)
+  expect is_salt(color_of(tab, world, vec2(185, 56)))
+  expect tab.is_visible("Play")
+
+  tab.click("Show all")
+  wait(2s)
+  world.camera.zoom_by(0)
+  world.camera.glide(10)
+  expect tab.is_disabled("Zoom out") and not tab.is_disabled("Zoom in")
+  expect [vec2(4, 4), vec2(250, 8), vec2(70, 108)].all(at => is_salt(color_of(tab, world, at)))
+  expect not is_salt(mean_color(tab, world, ring_around(shore.middle, 40)))
+}
+
+fn figures_in(tab: BrowserTab) -> List<Int> {
+  tab.texts(css("header dd")).map(text => text.replace(",", "").to_int() else panic("not a number"))
+}
+
+test "the ledger has the lake's own figures, and follows them until it's paused" {
+  set_time_limit(2m)
+  (tab, lake) = (open_lake(is_drawn: false), twin().lake)
+  (tally, census) = (lake.prey.tally(), lake.census())
+  expect tab.texts(css("header dt")) == ["In the deep", "At the surface", "Eaten", "All prey"]
+  expect figures_in(tab) == [tally.deep, tally.surface, tally.eaten, 600_000]
+  expect tab.texts(css(".census")).map(text => text.replace(",", ""))
+    == ["{census.spinning} spinning · {census.picking} picking · {census.flying} flying"]
+
+  tab.click("Play")
+  wait(1s)
+  tab.click("Pause")
+  wait(300ms)
+  later = figures_in(tab)
+  expect later[1] != tally.surface and later[..3].sum() == 600_000
+  wait(1s)
+  expect figures_in(tab) == later
 }

@@ -1,19 +1,20 @@
 // Which part of the lake the window shows.
-import shading { Camera2d, Vec2, sqrt, vec2 }
+import shading { Camera2d, Vec2, clamp, exp, mix, sqrt, vec2 }
+import ./shore { map_size, middle }
 
 // At first the window shows as much as a square with sides this long, whatever its shape.
 const first_span: F32 = 66
+const most_zoom: F32 = 4
 
-// `window` is its size in the page's pixels.
+// `window` is its size in the page's pixels. `zoom` eases toward `wanted_zoom`.
 pub type Camera {
-  pub readonly center: Vec2 = vec2(152, 70),
-  pub readonly zoom: F32 = 1,
+  center: Vec2 = vec2(152, 70),
+  zoom: F32 = 1,
+  wanted_zoom: F32 = 1,
   window: Vec2 = vec2(1280, 800),
 }
 
 pub fn Camera.new() -> Camera { Camera {} }
-
-pub fn Camera.resize(edit self, window: Vec2) { @window = window.max(vec2(1, 1)) }
 
 fn Camera.pixels_per_unit(self) -> F32 { sqrt(@window.x * @window.y) / first_span * @zoom }
 
@@ -27,4 +28,42 @@ pub fn Camera.pixel_of(self, at: Vec2) -> Vec2 { (at - @center) * @pixels_per_un
 
 pub fn Camera.place_under(self, pixel: Vec2) -> Vec2 {
   @center + (pixel - @window / 2) / @pixels_per_unit()
+}
+
+// At this zoom the whole lake just fits.
+fn Camera.least_zoom(self) -> F32 {
+  share = @shown().size * @zoom / map_size
+  min(min(share.x, share.y), 1)
+}
+
+fn Camera.limited(self, zoom: F32) -> F32 { clamp(zoom, @least_zoom(), most_zoom) }
+
+pub fn Camera.can_zoom_in(self) -> Bool { @wanted_zoom < most_zoom }
+
+pub fn Camera.can_zoom_out(self) -> Bool { @wanted_zoom > @least_zoom() * 1.001 }
+
+pub fn Camera.resize(edit self, window: Vec2) {
+  @window = window.max(vec2(1, 1))
+  @wanted_zoom = @limited(@wanted_zoom)
+}
+
+// Brings what was at one pixel to another, and magnifies everything about that point.
+pub fn Camera.drag(edit self, from: Vec2, to: Vec2, scale: F32) {
+  held = @place_under(from)
+  @zoom = @limited(@zoom * scale)
+  @wanted_zoom = @zoom
+  @look_at(@center + held - @place_under(to))
+}
+
+pub fn Camera.zoom_by(edit self, scale: F32) { @wanted_zoom = @limited(@wanted_zoom * scale) }
+
+pub fn Camera.glide(edit self, seconds: F32) {
+  @zoom = mix(@wanted_zoom, @zoom, exp(seconds * -5))
+  @look_at(@center)
+}
+
+// The view stays on the map, or else has the map in its middle.
+fn Camera.look_at(edit self, at: Vec2) {
+  slack = (map_size - @shown().size).max(Vec2.zero()) / 2
+  @center = at.max(middle - slack).min(middle + slack)
 }

@@ -1,47 +1,72 @@
 // What the viewer has chosen, and the touches that the world hasn't had yet.
 import icons { Icon }
 import shading { Vec2, vec2 }
+import extra/gestures
 import ./world { Input, Tool }
 
 pub var tool = Tool.stir
 pub var is_paused = Window.matches_media("(prefers-reduced-motion: reduce)")
 
 var inputs: List<Input> = []
+var pointers = gestures.Pointers()
 var is_touching = false
 
 pub fn take_inputs() -> List<Input> { replace(edit @inputs, []) }
 
 fn pixel_of(event: PointerEvent) -> Vec2 { vec2(F32(event.x), F32(event.y)) }
 
-// Nothing would come of touching a paused lake, so a touch sets it going.
+// One pointer stirs or seeds. A second finger or another button moves the view instead.
 pub fn press(event: PointerEvent) {
-  if event.button != 0 { return }
+  @pointers.press(event)
+  if @tool == :watch or event.button != 0 or @pointers.count() > 1 { return stop_touching() }
+
+  // Nothing would come of touching a paused lake, so a touch sets it going.
   (@is_touching, @is_paused) = (true, false)
   @inputs.push(:touch(@tool, pixel_of(event)))
 }
 
 pub fn move(event: PointerEvent) {
-  if @is_touching { @inputs.push(:touch(@tool, pixel_of(event))) }
+  motion = @pointers.move(event) else return
+  if @is_touching { @inputs.push(:touch(@tool, pixel_of(event))) } else { move_view(motion) }
 }
 
-pub fn release() {
-  @is_touching = false
-  @inputs.push(:release)
+pub fn lift(event: PointerEvent) {
+  @pointers.lift(event)
+  stop_touching()
 }
+
+pub fn cancel(event: PointerEvent) {
+  @pointers.cancel(event)
+  stop_touching()
+}
+
+fn stop_touching() {
+  if replace(edit @is_touching, false) { @inputs.push(:release) }
+}
+
+pub fn move_view(motion: gestures.Motion) {
+  to = vec2(F32(motion.x), F32(motion.y))
+  @inputs.push(:drag(to - vec2(F32(motion.dx), F32(motion.dy)), to, F32(motion.scale)))
+}
+
+pub fn zoom_by(scale: F64) { @inputs.push(:zoom(F32(scale))) }
 
 table label_of(choice: Tool) -> Str {
-  :stir => "Stir"
-  :seed => "Seed"
+  :stir  => "Stir"
+  :seed  => "Seed"
+  :watch => "Watch"
 }
 
 table icon_of(choice: Tool) -> icons.Drawing {
-  :stir => icons.tornado
-  :seed => icons.shrimp
+  :stir  => icons.tornado
+  :seed  => icons.shrimp
+  :watch => icons.binoculars
 }
 
 table hint_for(choice: Tool) -> Str {
-  :stir => "Drag to stir up what's below, or hold still to wind a whirlpool."
-  :seed => "Press to sow prey in the deep. The birds won't know until something lifts it."
+  :stir  => "Drag to stir up what's below, or hold still to wind a whirlpool."
+  :seed  => "Press to sow prey in the deep. The birds won't know until something lifts it."
+  :watch => "Drag to look around, and scroll or pinch to zoom."
 }
 
 pub view Toolbar() {

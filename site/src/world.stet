@@ -2,7 +2,8 @@
 import shading { Vec2 }
 import ./camera { Camera }
 import ./flock { step_seconds, steps_per_second }
-import ./lake { Lake }
+import ./lake { Census, Lake }
+import ./prey { Tally }
 import ./shore
 
 // The lake has been running this long when the viewer arrives, so the birds are already at work.
@@ -18,10 +19,10 @@ const pinch = 300
 pub const splash_seconds: F32 = 1.6
 const steps_per_splash = 9
 
-pub type Tool = stir | seed
+pub type Tool = stir | seed | watch
 
 // Places are in the window's pixels.
-pub type Input = touch(Tool, Vec2) | release
+pub type Input = touch(Tool, Vec2) | release | drag(from: Vec2, to: Vec2, scale: F32) | zoom(F32)
 
 // A hand stays until the lake has taken a step with it, so that even the quickest tap counts.
 data Hand { tool: Tool, pixel: Vec2, steps: Int = 0, is_lifting: Bool = false }
@@ -50,6 +51,8 @@ pub fn World.apply(edit self, input: Input) {
       @hand = Hand { tool, pixel, steps }
     }
     :release => if edit @hand is some(hand) { hand.is_lifting = true }
+    :drag(from, to, scale) => @camera.drag(from, to, scale)
+    :zoom(scale) => @camera.zoom_by(scale)
   }
 }
 
@@ -78,4 +81,16 @@ fn World.step(edit self) {
 
   @lake.step(blade: if hand.tool == :stir { at } else { none })
   @hand = if hand.is_lifting { none } else { Hand { ..hand, steps: hand.steps + 1 } }
+}
+
+// What the page shows beside the picture.
+pub data Report { tally: Tally, census: Census, can_zoom_in: Bool, can_zoom_out: Bool }
+
+pub fn World.report(self) -> Report {
+  Report {
+    tally: @lake.prey.tally(),
+    census: @lake.census(),
+    can_zoom_in: @camera.can_zoom_in(),
+    can_zoom_out: @camera.can_zoom_out(),
+  }
 }
