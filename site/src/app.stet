@@ -5,6 +5,7 @@ import graphics
 import shading { vec2 }
 import extra/gestures
 import extra/zoomable/buttons
+import ./bird_card { BirdCard }
 import ./controls
 import ./ledger { Ledger }
 import ./picture/scene { Scene }
@@ -61,7 +62,7 @@ fn show(edit world: World, canvas: HTMLCanvasElement) {
 
     seconds = F32(now - replace(edit last_frame, now)) / 1000
     if not controls.is_paused and world.advance(seconds) { scene.update(world.lake) }
-    world.camera.glide(seconds)
+    world.camera.glide(seconds, target: world.watched_place())
     scene.draw(canvas, world)
     if now >= next_report { (@report, next_report) = (world.report(), now + report_ms) }
   }
@@ -84,6 +85,9 @@ view Page() {
       <p class="glass notice">"This page needs a browser that has WebGPU."</p>
     } else if @report is some(report) {
       <Ledger tally={report.tally} census={report.census}/>
+      if report.watched is some(watched) {
+        <BirdCard number={watched.number} bird={watched.bird} on.close={controls.stop_watching()}/>
+      }
       <controls.Toolbar/>
       <buttons.Buttons
         can_zoom_in={report.can_zoom_in}

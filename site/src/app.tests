@@ -201,3 +201,31 @@ test "the ledger has the lake's own figures, and follows them until it's paused"
   wait(1s)
   expect figures_in(tab) == later
 }
+
+test "a tapped bird is ringed in the middle of the window, and has a card" {
+  set_time_limit(2m)
+  tab = open_lake()
+  var world = twin()
+  birds = copy world.lake.flock.birds
+  number = birds.find_where(
+    bird => bird.whirl > 0.9 and bird.mind.seconds >= 4 and is_in_view(world, bird.at)
+  ) else panic("nobody is spinning")
+  bird = birds[number]
+  tab.set_frame_rate(1)
+  tab.click("Watch")
+  press_at(tab, world, bird.at)
+  tab.pointer_up()
+  wait(4s)
+  expect tab.texts(css("aside h2")) == ["Phalarope {(number + 1).with_commas()}"]
+  expect tab.is_visible("Spinning clockwise")
+  expect tab.is_visible("Caught {bird.mind.recent_catch()} in 4 seconds. A spin costs 8.")
+
+  world.camera.close_in()
+  world.camera.glide(10, target: bird.at)
+  expect mean_color(tab, world, ring_around(bird.at, 1.7)).g > 215
+
+  tab.click("Stop watching")
+  wait(2s)
+  expect not tab.is_visible("Spinning clockwise")
+  expect mean_color(tab, world, ring_around(bird.at, 1.7)).g < 200
+}

@@ -4,6 +4,7 @@ import ./shore { map_size, middle }
 
 // At first the window shows as much as a square with sides this long, whatever its shape.
 const first_span: F32 = 66
+const close_zoom: F32 = 2.4
 const most_zoom: F32 = 4
 
 // `window` is its size in the page's pixels. `zoom` eases toward `wanted_zoom`.
@@ -57,9 +58,12 @@ pub fn Camera.drag(edit self, from: Vec2, to: Vec2, scale: F32) {
 
 pub fn Camera.zoom_by(edit self, scale: F32) { @wanted_zoom = @limited(@wanted_zoom * scale) }
 
-pub fn Camera.glide(edit self, seconds: F32) {
+pub fn Camera.close_in(edit self) { @wanted_zoom = max(@wanted_zoom, close_zoom) }
+
+// Eases toward the wanted zoom, and toward whatever is being followed.
+pub fn Camera.glide(edit self, seconds: F32, target: Vec2? = none) {
   @zoom = mix(@wanted_zoom, @zoom, exp(seconds * -5))
-  @look_at(@center)
+  @look_at((target else @center).mix(@center, exp(seconds * -3)))
 }
 
 // The view stays on the map, or else has the map in its middle.

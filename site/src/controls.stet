@@ -31,7 +31,7 @@ pub fn move(event: PointerEvent) {
 }
 
 pub fn lift(event: PointerEvent) {
-  @pointers.lift(event)
+  if @pointers.lift(event) and @tool == :watch { @inputs.push(:watch(pixel_of(event))) }
   stop_touching()
 }
 
@@ -51,6 +51,8 @@ pub fn move_view(motion: gestures.Motion) {
 
 pub fn zoom_by(scale: F64) { @inputs.push(:zoom(F32(scale))) }
 
+pub fn stop_watching() { @inputs.push(:stop_watching) }
+
 table label_of(choice: Tool) -> Str {
   :stir  => "Stir"
   :seed  => "Seed"
@@ -66,7 +68,7 @@ table icon_of(choice: Tool) -> icons.Drawing {
 table hint_for(choice: Tool) -> Str {
   :stir  => "Drag to stir up what's below, or hold still to wind a whirlpool."
   :seed  => "Press to sow prey in the deep. The birds won't know until something lifts it."
-  :watch => "Drag to look around, and scroll or pinch to zoom."
+  :watch => "Tap a bird to follow it. Drag to look around, and scroll or pinch to zoom."
 }
 
 pub view Toolbar() {

@@ -1,5 +1,6 @@
 // The lake as the viewer has it: running in real time, and seen through a camera.
 import shading { Vec2 }
+import ./bird { Bird }
 import ./camera { Camera }
 import ./flock { step_seconds, steps_per_second }
 import ./lake { Census, Lake }
@@ -19,23 +20,33 @@ const pinch = 300
 pub const splash_seconds: F32 = 1.6
 const steps_per_splash = 9
 
+const tap_reach: F32 = 6
+
 pub type Tool = stir | seed | watch
 
 // Places are in the window's pixels.
-pub type Input = touch(Tool, Vec2) | release | drag(from: Vec2, to: Vec2, scale: F32) | zoom(F32)
+pub type Input =
+  | touch(Tool, Vec2)
+  | release
+  | drag(from: Vec2, to: Vec2, scale: F32)
+  | zoom(F32)
+  | watch(Vec2)
+  | stop_watching
 
 // A hand stays until the lake has taken a step with it, so that even the quickest tap counts.
 data Hand { tool: Tool, pixel: Vec2, steps: Int = 0, is_lifting: Bool = false }
 
 pub data Splash { at: Vec2, age: F32 = 0 }
 
-// `lag` is the time that has passed since the lake's last step.
+// `lag` is the time that has passed since the lake's last step, and `watched` is the number of the
+// bird that the camera follows.
 pub type World {
   pub readonly lake: Lake,
   pub camera: Camera,
   pub readonly splashes: List<Splash> = [],
   pub readonly lag: F32 = 0,
   hand: Hand? = none,
+  watched: Int? = none,
 }
 
 pub fn World.new(seed: u32) -> World {
@@ -51,9 +62,30 @@ pub fn World.apply(edit self, input: Input) {
       @hand = Hand { tool, pixel, steps }
     }
     :release => if edit @hand is some(hand) { hand.is_lifting = true }
-    :drag(from, to, scale) => @camera.drag(from, to, scale)
+    :drag(from, to, scale) => {
+      if scale == 1 and from != to { @watched = none }
+      @camera.drag(from, to, scale)
+    }
+    :watch(pixel) => @watch(@camera.place_under(pixel))
+    :stop_watching => @watched = none
     :zoom(scale) => @camera.zoom_by(scale)
   }
+}
+
+// A tap that's near no bird lets go of the one being watched.
+fn World.watch(edit self, at: Vec2) {
+  birds = @lake.flock.birds
+  @watched = none
+  nearest = birds.find_min_by(bird => (bird.at - at).length()) else return
+  if (birds[nearest].at - at).length() > tap_reach { return }
+  @watched = nearest
+  @camera.close_in()
+}
+
+// Where the bird being watched is at this instant.
+pub fn World.watched_place(self) -> Vec2? {
+  bird = @lake.flock.birds[try @watched]
+  bird.at + bird.velocity * @lag
 }
 
 // Lets some time pass, and returns whether the lake took a step.
@@ -83,13 +115,22 @@ fn World.step(edit self) {
   @hand = if hand.is_lifting { none } else { Hand { ..hand, steps: hand.steps + 1 } }
 }
 
+pub data Watched { number: Int, bird: Bird }
+
 // What the page shows beside the picture.
-pub data Report { tally: Tally, census: Census, can_zoom_in: Bool, can_zoom_out: Bool }
+pub data Report {
+  tally: Tally,
+  census: Census,
+  watched: Watched?,
+  can_zoom_in: Bool,
+  can_zoom_out: Bool,
+}
 
 pub fn World.report(self) -> Report {
   Report {
     tally: @lake.prey.tally(),
     census: @lake.census(),
+    watched: @watched.map(number => Watched { number, bird: @lake.flock.birds[number] }),
     can_zoom_in: @camera.can_zoom_in(),
     can_zoom_out: @camera.can_zoom_out(),
   }

@@ -7,6 +7,7 @@ import ../lake { Lake }
 import ../prey { Speck }
 import ../world { World }
 import ./bed
+import ./halo
 import ./marbling { Marbling }
 import ./plumage { Figure }
 import ./salt
@@ -76,6 +77,10 @@ pub fn Scene.draw(self, canvas: HTMLCanvasElement, world: World) {
       splashes.quad_of,
       (pixel, splash) => splashes.color_at(splash, pixel.position_2d(), shot),
     )
+    if world.watched_place() is some(center) {
+      pass.draw_quads(gpu.Buffer.of([center]), :alpha, halo.quad_of, (pixel, at) => halo.color_at(at, pixel.position_2d(), shot))
+    }
+
     @draw_birds(edit pass, shot)
   })
 }

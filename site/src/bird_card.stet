@@ -1,0 +1,46 @@
+// The card that tells what the bird being watched is doing, and why.
+import icons { Icon }
+import ./bird { Bird }
+import ./mind { effort, memory_seconds }
+
+// The most that a bird can catch in the time that it remembers.
+const full_meter = 20.0
+
+fn doing(bird: Bird) -> Text {
+  match bird.mind.activity {
+    :spinning(turn) => "Spinning {turn.name}"
+    :picking if bird.around.best_neighbor > 0 and not bird.around.has_room =>
+      "Picking at the edge of a whirlpool"
+    :picking => "Looking for scraps"
+    :flying => "Flying to other water"
+  }
+}
+
+fn outlook(bird: Bird) -> Str {
+  if bird.mind.activity is :flying { return "It can only guess what's below." }
+  if not bird.mind.is_spinning() { return "Picking costs it nothing." }
+  if bird.mind.seconds < memory_seconds { return "It's too soon to tell if this will pay." }
+  if bird.vigor() > 1.1 { return "The swirls nearby are helping." }
+  if bird.vigor() < 0.9 { return "The swirls nearby are spoiling its own." }
+  "Its catch covers the effort."
+}
+
+fn percent(count: Int) -> F64 { min(F64(count) / full_meter, 1.0) * 100.0 }
+
+pub view BirdCard(number: Int, bird: Bird, on.close) {
+  <aside class="glass bird" aria-label="The bird you're watching">
+    <header>
+      <h2>"Phalarope {(number + 1).with_commas()}"</h2>
+      <button class="ghost icon small" aria-label="Stop watching" on.click={on.close()}>
+        <Icon name={icons.x}/>
+      </button>
+    </header>
+    <p><strong>{doing(bird)}</strong></p>
+    <p>{outlook(bird)}</p>
+    <div class="meter" aria-hidden="true">
+      <span class="catch" style.width="{percent(bird.mind.recent_catch())}%"></span>
+      <span class="effort" style.left="{percent(effort)}%"></span>
+    </div>
+    <p>"Caught {bird.mind.recent_catch()} in {memory_seconds} seconds. A spin costs {effort}."</p>
+  </aside>
+}
