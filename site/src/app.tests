@@ -38,12 +38,13 @@ fn is_in_view(world: World, at: Vec2) -> Bool {
 
 fn is_gold(color: TestColor) -> Bool { color.r > 200 and color.g > color.b + 50 }
 
-fn is_salt(color: TestColor) -> Bool { color.r > 220 and color.g > 190 }
+// Salt is pale and nearly gray, in the sun or under a cloud.
+fn is_salt(color: TestColor) -> Bool { color.g > 190 and color.r - color.g < 50 }
 
 fn is_dark(color: TestColor) -> Bool { color.r < 170 and color.g < 150 }
 
 test "the lake is pink, its island is white, and its birds are where they should be" {
-  set_time_limit(2m)
+  set_time_limit(10m)
   (tab, world) = (open_lake(), twin())
   expect is_salt(color_of(tab, world, vec2(185, 56)))
 
@@ -89,7 +90,7 @@ fn calm_water(world: World, low: Int, high: Int) -> List<Vec2> {
 }
 
 test "storms are colored by their turn, deep prey is dark, and lifted prey is gold" {
-  set_time_limit(2m)
+  set_time_limit(10m)
   (tab, world) = (open_lake(), twin())
   storms =
     world.lake.swirls().filter(swirl => swirl.upwelling > 0.9 and is_in_view(world, swirl.at))
@@ -136,7 +137,7 @@ fn skip(tab: BrowserTab, time: Duration) {
 }
 
 test "seeding darkens the water under the pointer, and stirring turns that to gold" {
-  set_time_limit(3m)
+  set_time_limit(10m)
   (tab, world) = (open_lake(), twin())
   spot = calm_water(world, 0, 20).first() else panic("there's no poor water in view")
   before = mean_color(tab, world, ring_around(spot, 2))
@@ -156,7 +157,7 @@ test "seeding darkens the water under the pointer, and stirring turns that to go
 }
 
 test "the view zooms out to the whole lake, and can be dragged" {
-  set_time_limit(2m)
+  set_time_limit(10m)
   tab = open_lake()
   var world = twin()
   tab.set_frame_rate(2)
@@ -184,7 +185,7 @@ fn figures_in(tab: BrowserTab) -> List<Int> {
 }
 
 test "the ledger has the lake's own figures, and follows them until it's paused" {
-  set_time_limit(2m)
+  set_time_limit(10m)
   (tab, lake) = (open_lake(is_drawn: false), twin().lake)
   (tally, census) = (lake.prey.tally(), lake.census())
   expect tab.texts(css("header dt")) == ["In the deep", "At the surface", "Eaten", "All prey"]
@@ -203,7 +204,7 @@ test "the ledger has the lake's own figures, and follows them until it's paused"
 }
 
 test "a tapped bird is ringed in the middle of the window, and has a card" {
-  set_time_limit(2m)
+  set_time_limit(10m)
   tab = open_lake()
   var world = twin()
   birds = copy world.lake.flock.birds

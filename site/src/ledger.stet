@@ -15,7 +15,9 @@ pub view Ledger(tally: Tally, census: Census) {
       <div><dt>"In the deep"</dt><dd>{tally.deep.with_commas()}</dd></div>
       <div><dt>"At the surface"</dt><dd>{tally.surface.with_commas()}</dd></div>
       <div><dt>"Eaten"</dt><dd>{tally.eaten.with_commas()}</dd></div>
-      <div><dt>"All prey"</dt><dd>{(tally.deep + tally.surface + tally.eaten).with_commas()}</dd></div>
+      <div>
+        <dt>"All prey"</dt><dd>{(tally.deep + tally.surface + tally.eaten).with_commas()}</dd>
+      </div>
     </dl>
     <p class="census">
       "{census.spinning.with_commas()} spinning · {census.picking.with_commas()} picking · "

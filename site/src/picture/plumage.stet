@@ -2,7 +2,7 @@
 // toward the bill. The two sides are alike, so y is never negative.
 import shading {
   Quad, Rgb, Rgba, Vec2, abs, clamp, cos, direction, mix, random, saturate, sin, smoothstep, srgb,
-  vec2,
+  vec2, white,
 }
 import ../bird { Bird }
 import ./shot { Shot }
@@ -50,7 +50,7 @@ pub fn figures_of(birds: [Bird]) -> List<Figure> {
 
 fn Figure.facing(self, shot: Shot) -> Vec2 { direction(@heading + @turning * shot.lag) }
 
-fn Figure.size(self) -> F32 { 0.92 + @quirk * 0.16 + @height * 0.25 }
+fn Figure.size(self) -> F32 { 0.9 + @quirk * 0.16 + @height * 0.2 }
 
 fn Figure.spread(self) -> F32 { smoothstep(0.02, 0.3, @height) }
 
@@ -66,7 +66,7 @@ pub fn Figure.quad(self, shot: Shot) -> Quad {
 
 pub fn Figure.shadow_quad(self, shot: Shot) -> Quad {
   quad = @quad(shot)
-  Quad { ..quad, center: quad.center + vec2(0.6, 0.8) * (0.16 + @height * 3.2) }
+  Quad { ..quad, center: quad.center + shot.light.shadow * (0.16 + @height * 3.2) }
 }
 
 fn Figure.place_of(self, uv: Vec2) -> Vec2 { vec2(uv.x * 2 - 1, abs(uv.y * 2 - 1)) * @extent() }
@@ -75,7 +75,7 @@ pub fn Figure.shadow_at(self, uv: Vec2, shot: Shot) -> Rgba {
   at = @place_of(uv)
   outline = min(min(body(at), @head(at)), @wing(at, shot))
   blur = 0.08 + @height * 0.08 + shot.pixel * 0.5
-  shade.with_alpha(smoothstep(blur, -blur, outline) * (0.4 - @height * 0.12))
+  shot.light.on(shade).with_alpha(smoothstep(blur, -blur, outline) * (0.4 - @height * 0.12))
 }
 
 pub fn Figure.color_at(self, uv: Vec2, shot: Shot) -> Rgba? {
@@ -86,13 +86,13 @@ pub fn Figure.color_at(self, uv: Vec2, shot: Shot) -> Rgba? {
   coverage = shot.coverage(min(min(min(body(at), neck), min(head, bill)), wing))
   if coverage == 0 { return none }
 
-  color = @wing_color(at, wing)
+  color = wing_color(at, wing)
     .mix(down, shot.coverage(body(at)))
     .mix(rust.mix(buff, @quirk * @quirk * 0.6), shot.coverage(neck))
     .mix(@back_color(at, shot), shot.coverage(back(at)))
     .mix(down, shot.coverage(head))
     .mix(slate, shot.coverage(min(head + 0.03, bill)))
-  color.with_alpha(coverage)
+  shot.light.on(color).mix(color, 0.3).with_alpha(coverage)
 }
 
 fn body(at: Vec2) -> F32 {
@@ -100,7 +100,7 @@ fn body(at: Vec2) -> F32 {
 }
 
 // The folded wings cover all of the body but a white rim.
-fn back(at: Vec2) -> F32 { limb(at, vec2(0, 0), vec2(-0.76, 0.025), 0.215, 0.02) }
+fn back(at: Vec2) -> F32 { limb(at, vec2(0, 0), vec2(-0.76, 0.025), 0.195, 0.02) }
 
 // The head darts forward at each catch.
 fn Figure.head(self, at: Vec2) -> F32 { oval(at - vec2(0.53 + @gulp * 0.13, 0), vec2(0.16, 0.125)) }
@@ -121,9 +121,11 @@ fn Figure.wing(self, at: Vec2, shot: Shot) -> F32 {
   min(limb(at, vec2(0, 0), wrist, 0.19, 0.145), limb(at, wrist, vec2(-0.3, span), 0.145, 0.02))
 }
 
-// A wing is white, with gray edges and a dark tip.
-fn Figure.wing_color(self, at: Vec2, wing: F32) -> Rgb {
-  down.mix(ash, smoothstep(-0.08, -0.02, wing) * 0.85).mix(slate, smoothstep(0.55, 0.9, at.y))
+// A wing darkens toward its tip, and has a white bar along its middle.
+fn wing_color(at: Vec2, wing: F32) -> Rgb {
+  ash
+    .mix(slate, 0.5 + at.y * 0.4)
+    .mix(down, smoothstep(-0.1, -0.135, wing) * smoothstep(0.8, 0.4, at.y) * 0.8)
 }
 
 fn oval(at: Vec2, radii: Vec2) -> F32 { ((at / radii).length() - 1) * min(radii.x, radii.y) }

@@ -6,6 +6,7 @@ import ./shot { Shot }
 const crust: Rgb = srgb(0xfff6ee)
 const damp: Rgb = srgb(0xf6c9c4)
 const crack: Rgb = srgb(0xd9a9ac)
+const shoals: Rgb = srgb(0xff8a96)
 const shallows: Rgb = srgb(0xffd3c4)
 
 // Lays the shore over the color of the water.
@@ -16,7 +17,8 @@ pub fn over(water: Rgb, at: Vec2, shot: Shot) -> Rgb {
   offshore = smooth_offshore - 0.6 + noise(at * 0.8) * 0.9 + noise(at * 2.9) * 0.3
   lapping = smoothstep(0.75, 1, sin(offshore * 3.2 + shot.time * 1.1 + noise(at * 0.2) * 7))
   near_shore = water
-    .mix(shallows, smoothstep(9, -1, offshore).powi(2) * 0.9)
+    .mix(shoals, smoothstep(9, 1, offshore) * 0.55)
+    .mix(shallows, smoothstep(4.5, -1, offshore) * 0.9)
     .mix(crust, lapping * smoothstep(3, 0, offshore) * 0.6)
   if offshore > 1 { return near_shore }
 

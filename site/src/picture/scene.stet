@@ -7,9 +7,11 @@ import ../lake { Lake }
 import ../prey { Speck }
 import ../world { World }
 import ./bed
+import ./daylight { Daylight }
 import ./halo
 import ./marbling { Marbling }
 import ./plumage { Figure }
+import ./ripples
 import ./salt
 import ./shot { Shot }
 import ./specks
@@ -58,31 +60,59 @@ pub fn Scene.update(edit self, lake: Lake) {
 }
 
 pub fn Scene.draw(self, canvas: HTMLCanvasElement, world: World) {
-  (frame, view, lag) = (Frame.new(canvas), world.camera.shown(), world.lag)
-  shot = Shot { view, pixel: view.size.y / F32(frame.height), time: @time + lag, lag }
+  (frame, view, time) = (Frame.new(canvas), world.camera.shown(), @time + world.lag)
+  shot = Shot {
+    pixel: view.size.y / F32(frame.height),
+    time,
+    lag: world.lag,
+    light: Daylight.at(time),
+  }
+
   frame.render_to_screen(black, (edit pass) => {
     pass.camera = view
-    pass.fill(
-      pixel => salt.over(water.color_at(pixel, @streaks, @bed, shot), pixel.position_2d(), shot)
-    )
-    pass.draw_quads(
-      @specks,
-      :alpha,
-      speck => specks.quad_of(speck, @streaks.flow, shot),
-      (pixel, _) => specks.color_at(pixel.uv),
-    )
-    pass.draw_quads(
-      gpu.Buffer.of(world.splashes),
-      :alpha,
-      splashes.quad_of,
-      (pixel, splash) => splashes.color_at(splash, pixel.position_2d(), shot),
-    )
-    if world.watched_place() is some(center) {
-      pass.draw_quads(gpu.Buffer.of([center]), :alpha, halo.quad_of, (pixel, at) => halo.color_at(at, pixel.position_2d(), shot))
-    }
-
+    @draw_water(edit pass, shot)
+    draw_touches(edit pass, world, shot)
     @draw_birds(edit pass, shot)
   })
+}
+
+fn Scene.draw_water(self, edit pass: RenderPass, shot: Shot) {
+  pass.fill(pixel => {
+    at = pixel.position_2d()
+    shot.light.on(salt.over(water.color_at(pixel, @streaks, @bed, shot), at, shot))
+      * daylight.through_clouds(at, shot.time)
+  })
+
+  pass.draw_quads(
+    @figures,
+    :alpha,
+    figure => ripples.quad_of(figure, shot),
+    (pixel, figure) => ripples.color_at(figure, pixel.position_2d(), shot),
+  )
+  pass.draw_quads(
+    @specks,
+    :alpha,
+    speck => specks.quad_of(speck, @streaks.flow, shot),
+    (pixel, _) => specks.color_at(pixel.uv, shot),
+  )
+}
+
+// The marks that the viewer has made.
+fn draw_touches(edit pass: RenderPass, world: World, shot: Shot) {
+  pass.draw_quads(
+    gpu.Buffer.of(world.splashes),
+    :alpha,
+    splashes.quad_of,
+    (pixel, splash) => splashes.color_at(splash, pixel.position_2d(), shot),
+  )
+
+  watched = world.watched_place() else return
+  pass.draw_quads(
+    gpu.Buffer.of([watched]),
+    :alpha,
+    halo.quad_of,
+    (pixel, center) => halo.color_at(center, pixel.position_2d(), shot),
+  )
 }
 
 fn Scene.draw_birds(self, edit pass: RenderPass, shot: Shot) {

@@ -12,7 +12,7 @@ const pink: Rgb = srgb(0xf07d97)
 const blush: Rgb = srgb(0xf9a9b2)
 const wine: Rgb = srgb(0xa3215a)
 const garnet: Rgb = srgb(0x4c0f45)
-const coral: Rgb = srgb(0xff9282)
+const coral: Rgb = srgb(0xff8580)
 const cream: Rgb = srgb(0xffefdf)
 const orchid: Rgb = srgb(0xc470c4)
 const lilac: Rgb = srgb(0xe6dcff)
