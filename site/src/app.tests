@@ -41,6 +41,8 @@ fn is_gold(color: TestColor) -> Bool { color.r > 200 and color.g > color.b + 50 
 // Salt is pale and nearly gray, in the sun or under a cloud.
 fn is_salt(color: TestColor) -> Bool { color.g > 190 and color.r - color.g < 50 }
 
+fn is_green(color: TestColor) -> Bool { color.g > color.r + 30 }
+
 fn is_dark(color: TestColor) -> Bool { color.r < 170 and color.g < 150 }
 
 test "the lake is pink, its island is white, and its birds are where they should be" {
@@ -229,4 +231,18 @@ test "a tapped bird is ringed in the middle of the window, and has a card" {
   wait(2s)
   expect not tab.is_visible("Spinning clockwise")
   expect mean_color(tab, world, ring_around(bird.at, 1.7)).g < 200
+}
+
+test "a stroke leaves a green wake along its path" {
+  set_time_limit(10m)
+  (tab, world) = (open_lake(), twin())
+  path = List.filled_by(12, k => vec2(125 + F32(k) * 3, 75))
+  expect not path.any(at => is_green(color_of(tab, world, at)))
+  tab.set_frame_rate(10)
+  press_at(tab, world, path[0])
+  wait(200ms)
+  tab.point_at(css("canvas"), world.camera.pixel_of(path[11]).x, world.camera.pixel_of(path[11]).y)
+  wait(100ms)
+  expect path.count(at => is_green(color_of(tab, world, at))) >= 8
+  expect not path.any(at => is_green(color_of(tab, world, at + vec2(0, 8))))
 }

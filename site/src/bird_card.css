@@ -1,6 +1,6 @@
 .bird { position: fixed; top: 1rem; right: 1rem; width: 17.5rem; padding: 0.6rem 1rem 0.8rem; font-size: 0.8rem; }
 header { display: flex; align-items: center; justify-content: space-between; }
-h2 { margin: 0; font-size: 1.1rem; font-style: italic; font-weight: 600; }
+h2 { margin: 0; font-family: var(--font-heading); font-size: 1.1rem; font-style: italic; font-weight: 600; }
 p { margin: 0; }
 
 .meter { position: relative; height: 8px; margin: 0.6rem 0 0.4rem; border-radius: 4px; background: #f3bcc4; }

@@ -24,11 +24,13 @@ const draws_per_second: F32 = 1.7
 // has less. That's how the water under a bird is exhausted.
 const plenty: F32 = 140
 
+// `blade` is where the viewer stirred in the last step.
 pub type Lake {
   pub readonly prey: Prey,
   pub readonly flock: Flock,
   pub readonly wind: Wind,
   pub readonly time: F64 = 0.0,
+  pub readonly blade: Vec2? = none,
   blooms: Blooms,
   paddle: Paddle = Paddle(),
   dice: Dice,
@@ -44,6 +46,7 @@ pub fn Lake.new(seed: u32, birds: Size = bird_count) -> Lake {
 // Moves the lake on by `step_seconds`. `blade` is where the viewer is stirring.
 pub fn Lake.step(edit self, blade: Vec2? = none) {
   @time += step_seconds
+  @blade = blade
   @wind.step(F32(@time))
   @blooms.step(edit @prey, step_seconds)
   @paddle.step(blade, step_seconds)

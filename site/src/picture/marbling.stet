@@ -1,6 +1,6 @@
 // The streaks of color that the water carries. They're only for the eye, and no bird heeds them.
 //
-// The GPU keeps two smooth numbers for each point of the lake, and moves them with the water. They
+// The GPU keeps three smooth numbers for each point of the lake, and moves them with the water. They
 // only become colors at the screen, as contour lines do on a map, so the streaks stay sharp however
 // close the viewer comes.
 import gpu
@@ -11,17 +11,21 @@ import shading {
 }
 import ../shore { map_size }
 import ../swirl { Swirl }
+import ./shapes
 
 pub const whole_map: Camera2d = Camera2d { top_left: Vec2.zero(), size: map_size }
 pub const plain: Sampler = Sampler { repeats: false, mipmaps: false }
 
-// The share that fades each second, of the lake's own grain and of the stain that a swirl leaves.
+// The share that fades each second, of the lake's own grain, of the stain that a swirl leaves, and of the paddle's wake.
 const grain_fading: F32 = 0.05
 const stain_fading: F32 = 0.16
+const wake_fading: F32 = 0.06
+
+const wake_radius: F32 = 2.4
 
 // In `flow`, red and green are the water's velocity, alpha is how fast deep water is welling up,
 // and blue is that times its stain. In `ink`, red is the grain, and green is the stain, which is
-// positive from a clockwise swirl and negative from the other kind.
+// positive from a clockwise swirl and negative from the other kind. Its blue is the paddle's wake.
 pub type Marbling { pub readonly flow: Texture, pub readonly ink: Texture, spare_ink: Texture }
 
 // A larger screen gets finer streaks.
@@ -83,10 +87,24 @@ pub fn Marbling.carry(edit self, seconds: F32, time: F32) {
       carried.g * (1 - seconds * stain_fading),
       exp(here.a * seconds * -9),
     )
-    rgba(grain, stain, 0, 0)
+    rgba(grain, stain, carried.b * exp(seconds * -(wake_fading + here.a * 0.3)), 0)
   }))
 
   swap(edit @ink, edit @spare_ink)
+}
+
+// The paddle cuts through the pink, and leaves a streak of clear green water.
+pub fn Marbling.add_wake(self, from: Vec2, to: Vec2) {
+  @ink.redraw(none, (edit pass) => {
+    pass.camera = whole_map
+    pass.draw_quads(
+      gpu.Buffer.of([Quad.stroke(from, to + vec2(0.001, 0), wake_radius)]),
+      :max,
+      quad => quad,
+      // Red and green are lower than any ink, so the blend leaves those as they are.
+      (pixel, _) => rgba(-9, -9, smoothstep(wake_radius, 0, shapes.limb(pixel.position_2d(), from, to, 0, 0)), 0),
+    )
+  })
 }
 
 // A plain sample blurs a little each time, which would soon wash out the streaks. This one follows

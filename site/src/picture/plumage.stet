@@ -5,6 +5,7 @@ import shading {
   vec2, white,
 }
 import ../bird { Bird }
+import ./shapes { limb, oval }
 import ./shot { Shot }
 
 const down: Rgb = srgb(0xfffdf8)
@@ -126,12 +127,4 @@ fn wing_color(at: Vec2, wing: F32) -> Rgb {
   ash
     .mix(slate, 0.5 + at.y * 0.4)
     .mix(down, smoothstep(-0.1, -0.135, wing) * smoothstep(0.8, 0.4, at.y) * 0.8)
-}
-
-fn oval(at: Vec2, radii: Vec2) -> F32 { ((at / radii).length() - 1) * min(radii.x, radii.y) }
-
-// The distance to a line whose thickness changes evenly from one end to the other.
-pub fn limb(at: Vec2, from: Vec2, to: Vec2, from_radius: F32, to_radius: F32) -> F32 {
-  along = saturate((at - from).dot(to - from) / ((to - from).length_squared() + 1e-6))
-  (at - from.mix(to, along)).length() - mix(from_radius, to_radius, along)
 }

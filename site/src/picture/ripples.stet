@@ -18,7 +18,7 @@ pub fn color_at(figure: Figure, at: Vec2, shot: Shot) -> Rgba {
   behind = offset.y.atan2(offset.x + 1e-5) - figure.heading - figure.turning * shot.lag
   spiral = crest(behind * sign(figure.whirl) + distance * 9, shot)
   rings = crest(distance * 11 - shot.time * 5 + figure.quirk * 50, shot)
-  strength = mix(rings * 0.3, spiral * 0.62, saturate(abs(figure.whirl) * 2))
+  strength = mix(rings * 0.24, spiral * 0.46, saturate(abs(figure.whirl) * 2))
   shot.light.on(white)
     .with_alpha(strength * smoothstep(1, 0.3, distance / (reach_of(figure) + 0.01)))
 }

@@ -2,7 +2,7 @@
 import browser
 import gpu
 import graphics { Frame, RenderPass, Texture }
-import shading { black }
+import shading { Vec2, black }
 import ../lake { Lake }
 import ../prey { Speck }
 import ../world { World }
@@ -25,6 +25,7 @@ pub type Scene {
   specks: gpu.Buffer<Speck>,
   figures: gpu.Buffer<Figure>,
   time: F32,
+  blade: Vec2? = none,
 }
 
 // The water is stirred for a few seconds first, so that the first picture is already marbled.
@@ -57,6 +58,8 @@ pub fn Scene.update(edit self, lake: Lake) {
   bed.survey(@bed, lake)
   @streaks.set_flow(@bed, gpu.Buffer.of(lake.swirls()), @time)
   @streaks.carry(seconds, @time)
+  if lake.blade is some(blade) { @streaks.add_wake(@blade else blade, blade) }
+  @blade = lake.blade
 }
 
 pub fn Scene.draw(self, canvas: HTMLCanvasElement, world: World) {

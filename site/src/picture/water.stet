@@ -16,10 +16,14 @@ const coral: Rgb = srgb(0xff8580)
 const cream: Rgb = srgb(0xffefdf)
 const orchid: Rgb = srgb(0xc470c4)
 const lilac: Rgb = srgb(0xe6dcff)
+const mint: Rgb = srgb(0xdcf7ea)
+const jade: Rgb = srgb(0x62d2c6)
+const teal: Rgb = srgb(0x148c9e)
 
 // How many bands of color there are to each unit of ink.
 const grain_bands: F32 = 10
 const stain_bands: F32 = 5
+const wake_bands: F32 = 7
 
 pub fn color_at(pixel: Fragment, streaks: Marbling, bed: Texture, shot: Shot) -> Rgb {
   uv = pixel.position_2d() / map_size
@@ -28,8 +32,11 @@ pub fn color_at(pixel: Fragment, streaks: Marbling, bed: Texture, shot: Shot) ->
   (grain, vein) = terrace(pixel, ink.r * grain_bands)
   (stain, _) = terrace(pixel, ink.g * stain_bands + 0.5)
 
+  (wake, _) = terrace(pixel, ink.b * wake_bands + 0.3)
+
   deep = marbling.sample_sharply(bed, uv).b
-  stained(brine(grain, deep).mix(cream, vein * 0.16), stain / stain_bands)
+  color = stained(brine(grain, deep).mix(cream, vein * 0.16), stain / stain_bands)
+  color.mix(ramp(mint, jade, teal, (wake - 1) / 5), saturate(wake))
 }
 
 // The bands of the grain are different pinks, and darken to wine where there's prey below.
