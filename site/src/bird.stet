@@ -25,6 +25,7 @@ pub data Surroundings {
   has_room: Bool = true,
   best_neighbor: Int = 0,
   prey_in_sight: Int = 0,
+  crowd: Int = 0,
 }
 
 // `whirl` is the strength of its whirlpool, which is 1.0 for a lone bird turning clockwise and -1.0

@@ -77,6 +77,7 @@ fn Flock.surroundings_of(self, number: Int, neighbors: Nearby, surface: Surface)
 fn notice(edit around: Surroundings, bird: Bird, neighbor: Bird) {
   offset = bird.at - neighbor.at
   distance = offset.length()
+  around.crowd += 1
   space = space_between(bird, neighbor)
   around.shove += offset * (smoothstep(space, space * 0.6, distance) * 1.6 / (distance + 0.01))
   if neighbor.mind.is_spinning() {
@@ -95,7 +96,7 @@ fn space_between(bird: Bird, neighbor: Bird) -> F32 {
     (true, true) => 5
     (true, false) => 0.1
     (false, true) => 3.1
-    (false, false) => 1.7
+    (false, false) => 2.2
   }
 }
 
@@ -168,15 +169,16 @@ fn Flock.goal_of_passerby(self, number: Int, neighbors: Nearby) -> Vec2? {
   goal
 }
 
-// It goes by the prey that glitters round each spinner. It only looks at a few of them, so the best
-// patch doesn't draw the whole lake.
+// It goes by the prey that glitters round each spinner, and by how many birds are there to share
+// it. It only looks at a few of them, so the best patch doesn't draw the whole lake.
 fn Flock.best_spinner_in_sight(edit self, from: Vec2) -> Vec2? {
-  var best: Vec2? = none, most_prey = 8
+  var best: Vec2? = none, best_share: F32 = 0.8
   for _ in 0..50 {
     other = @birds[@dice.below(@birds.size)]
     is_in_sight = 12 < (other.at - from).length() < flock_sight
-    if is_in_sight and other.mind.is_spinning() and other.around.prey_in_sight > most_prey {
-      (best, most_prey) = (other.at, other.around.prey_in_sight)
+    share = F32(other.around.prey_in_sight) / F32(other.around.crowd + 4)
+    if is_in_sight and other.mind.is_spinning() and share > best_share {
+      (best, best_share) = (other.at, share)
     }
   }
 

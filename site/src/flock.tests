@@ -89,3 +89,14 @@ test "an eddy helps a bird that turns with it, and spoils one that turns against
   run(edit flock, 60, eddies: [Swirl { at: spot, reach: 12, spin, upwelling: 0 }])
   expect low < flock.birds[0].whirl < high
 }
+
+test "a bird that's leaving heads for the spinner with the most prey to spare" {
+  var flock = Flock([spot, spot + vec2(30, 0), spot + vec2(0, 30), spot + vec2(-90, 0)], 1)
+  for number, (prey_in_sight, crowd) in [(40, 2), (60, 20), (500, 0)] {
+    start_spinning(edit flock.birds[number + 1], :clockwise)
+    flock.birds[number + 1].around = Surroundings { prey_in_sight, crowd }
+  }
+
+  // The richest of them is too far away to see.
+  expect flock.best_spinner_in_sight(spot) == spot + vec2(30, 0)
+}
