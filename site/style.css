@@ -39,3 +39,9 @@ canvas { position: fixed; inset: 0; width: 100%; height: 100%; touch-action: non
   background: rgb(76 15 69 / 0.8);
   border-radius: 1rem;
 }
+
+/* A phone has no room for these beside the tools, and can pinch instead. */
+@media (max-width: 640px) {
+  .zoomable-buttons { display: none; }
+  .buttons button { padding-inline: 0.55rem; }
+}

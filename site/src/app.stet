@@ -69,7 +69,7 @@ fn show(edit world: World, canvas: HTMLCanvasElement) {
 }
 
 view Page() {
-  <main class="light">
+  <main class="light" on.keydown={controls.press_key(event)}>
     <canvas
       role="img"
       aria-label="Thousands of phalaropes on a pink salt lake, spinning to draw up their food."

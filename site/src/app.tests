@@ -246,3 +246,53 @@ test "a stroke leaves a green wake along its path" {
   expect path.count(at => is_green(color_of(tab, world, at))) >= 8
   expect not path.any(at => is_green(color_of(tab, world, at + vec2(0, 8))))
 }
+
+test "keys choose tools, pause, zoom and open the guide" {
+  set_time_limit(10m)
+  tab = open_lake(is_drawn: false)
+  tab.press("2")
+  expect tab.texts(css("[aria-pressed=true]")) == ["Seed"]
+  expect tab.has_text(css(".hint"), "sow prey in the deep")
+  tab.press("0")
+  wait(300ms)
+  expect tab.is_disabled("Zoom out")
+  tab.press("p")
+  expect tab.is_visible("Pause")
+  tab.press("?")
+  expect tab.is_visible("Cream storms turn clockwise.")
+  tab.click("Back to the lake")
+  expect not tab.is_visible("Cream storms turn clockwise.")
+}
+
+test "on a phone the tools fit, and a second finger zooms instead of stirring" {
+  set_time_limit(10m)
+  tab = open_blank_tab()
+  tab.add_gpu()
+  tab.add_touch_screen()
+  tab.set_gpu_drawing(false)
+  tab.resize(360, 700)
+  tab.visit("/?lake=1")
+  wait(100ms)
+  tools = tab.bounding_box(css(".buttons"))
+  expect tools.x >= 0.0 and tools.x + tools.width <= 360.0
+  expect not tools.overlaps(tab.bounding_box(css("header")))
+
+  tab.finger_down(css("canvas"), 170.0, 350.0)
+  tab.finger_down(css("canvas"), 190.0, 350.0, finger: 2)
+  tab.finger_move(css("canvas"), 350.0, 350.0, finger: 2)
+  wait(300ms)
+  tab.resize(960, 600)
+  expect tab.is_disabled("Zoom in")
+}
+
+test "the same lake is drawn again after the GPU is lost" {
+  set_time_limit(10m)
+  (tab, world) = (open_lake(is_drawn: false), twin())
+  tab.set_frame_rate(1)
+  tab.lose_gpu(missing_for: 1s)
+  tab.set_gpu_drawing(true)
+  wait(6s)
+  expect is_salt(color_of(tab, world, vec2(185, 56)))
+  expect mean_color(tab, world, calm_water(world, 110, 9999)).r < 190
+  expect figures_in(tab)[0] == world.lake.prey.tally().deep
+}

@@ -2,6 +2,9 @@
 import icons { Icon }
 import shading { Vec2, vec2 }
 import extra/gestures
+import widgets/shortcuts { Command }
+import widgets/tooltips
+import ./guide { Guide }
 import ./world { Input, Tool }
 
 pub var tool = Tool.stir
@@ -10,6 +13,18 @@ pub var is_paused = Window.matches_media("(prefers-reduced-motion: reduce)")
 var inputs: List<Input> = []
 var pointers = gestures.Pointers()
 var is_touching = false
+var shows_guide = false
+var keys = shortcuts.Listener()
+
+type Order = pick_up(Tool) | pause | explain
+
+const commands: List<Command<Order>> = [
+  Command { id: :pick_up(:stir), label: "Stir", keys: "1" },
+  Command { id: :pick_up(:seed), label: "Seed", keys: "2" },
+  Command { id: :pick_up(:watch), label: "Watch", keys: "3" },
+  Command { id: :pause, label: "Pause or play", keys: "p" },
+  Command { id: :explain, label: "Show this guide", keys: "?" },
+]
 
 pub fn take_inputs() -> List<Input> { replace(edit @inputs, []) }
 
@@ -53,6 +68,18 @@ pub fn zoom_by(scale: F64) { @inputs.push(:zoom(F32(scale))) }
 
 pub fn stop_watching() { @inputs.push(:stop_watching) }
 
+// The arrows, + and - move the view.
+pub fn press_key(event: KeyEvent) {
+  (width, height) = Window.size()
+  if gestures.key(event, F64(width), F64(height)) is some(motion) { return move_view(motion) }
+  order = @keys.press(event, commands) else return
+  match order {
+    :pick_up(choice) => @tool = choice
+    :pause => @is_paused = not @is_paused
+    :explain => @shows_guide = true
+  }
+}
+
 table label_of(choice: Tool) -> Str {
   :stir  => "Stir"
   :seed  => "Seed"
@@ -83,10 +110,18 @@ pub view Toolbar() {
       <button
         class="ghost icon"
         aria-label={if @is_paused { "Play" } else { "Pause" }}
+        data-tip={if @is_paused { "Play" } else { "Pause" }}
         on.click={@is_paused = not @is_paused}
       >
         <Icon name={if @is_paused { icons.play } else { icons.pause }}/>
       </button>
+      <button class="ghost icon" aria-label="Guide" data-tip="Guide" on.click={@shows_guide = true}>
+        <Icon name={icons.info}/>
+      </button>
     </div>
   </footer>
+  <tooltips.Tooltips/>
+  if @shows_guide {
+    <Guide commands={commands} on.close={@shows_guide = false}/>
+  }
 }

@@ -1,8 +1,8 @@
 // The streaks of color that the water carries. They're only for the eye, and no bird heeds them.
 //
-// The GPU keeps three smooth numbers for each point of the lake, and moves them with the water. They
-// only become colors at the screen, as contour lines do on a map, so the streaks stay sharp however
-// close the viewer comes.
+// The GPU keeps three smooth numbers for each point of the lake, and moves them with the water.
+// They only become colors at the screen, as contour lines do on a map, so the streaks stay sharp
+// however close the viewer comes.
 import gpu
 import graphics { Extent, Fragment, Sampler, Texture }
 import shading {
@@ -16,7 +16,8 @@ import ./shapes
 pub const whole_map: Camera2d = Camera2d { top_left: Vec2.zero(), size: map_size }
 pub const plain: Sampler = Sampler { repeats: false, mipmaps: false }
 
-// The share that fades each second, of the lake's own grain, of the stain that a swirl leaves, and of the paddle's wake.
+// The share that fades each second, of the lake's own grain, of the stain that a swirl leaves, and
+// of the paddle's wake.
 const grain_fading: F32 = 0.05
 const stain_fading: F32 = 0.16
 const wake_fading: F32 = 0.06
@@ -102,7 +103,12 @@ pub fn Marbling.add_wake(self, from: Vec2, to: Vec2) {
       :max,
       quad => quad,
       // Red and green are lower than any ink, so the blend leaves those as they are.
-      (pixel, _) => rgba(-9, -9, smoothstep(wake_radius, 0, shapes.limb(pixel.position_2d(), from, to, 0, 0)), 0),
+      (pixel, _) => rgba(
+        -9,
+        -9,
+        smoothstep(wake_radius, 0, shapes.limb(pixel.position_2d(), from, to, 0, 0)),
+        0,
+      ),
     )
   })
 }

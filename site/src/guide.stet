@@ -1,0 +1,31 @@
+// The dialog that explains what's on the lake.
+import widgets/dialog
+import widgets/shortcuts
+
+pub view Guide<T: Copy + Equal + Owned>(commands: [shortcuts.Command<T>], on.close) {
+  <dialog.Dialog aria-label="About the lake" on.close={on.close()}>
+    <h2>"What you're looking at"</h2>
+    <p>
+      "Phalaropes swim in tight circles to lift their prey. Spinning is hard work, so a bird stops "
+      "when its catch no longer covers the effort. Others save their strength, and pick at what "
+      "spills over."
+    </p>
+    <ul>
+      <li>
+        <i class="deep"></i>"Dark water has prey in the deep. You can see it, but the birds can't."
+      </li>
+      <li><i class="surface"></i>"Each gold speck is one animal that something has lifted."</li>
+      <li><i class="clockwise"></i>"Cream storms turn clockwise."</li>
+      <li>
+        <i class="counter"></i>
+        "Lilac ones turn the other way. Opposites mesh like gears, and twins spoil each other."
+      </li>
+      <li><i class="wake"></i>"Green is the wake of your paddle."</li>
+    </ul>
+    <p>
+      "What's eaten feeds the next hatch, and the patches that you sow, so the total never changes."
+    </p>
+    <div class="wide-only"><shortcuts.Sheet commands={commands}/></div>
+    <button class="primary" on.click={on.close()}>"Back to the lake"</button>
+  </dialog.Dialog>
+}
