@@ -16,6 +16,7 @@ const report_ms = 250.0
 
 var screen: HTMLCanvasElement? = none
 var has_gpu: Bool? = none
+var gpus_lost = 0
 var report: Report? = none
 
 // A browser may take its GPU away, as after a long sleep, and then have none for a while.
@@ -24,7 +25,7 @@ task find_gpu {
     @has_gpu = await gpu.start()
     if @has_gpu == true {
       await gpu.lost()
-      @has_gpu = none
+      (@has_gpu, @gpus_lost) = (none, @gpus_lost + 1)
     }
 
     await sleep(2s)
@@ -47,14 +48,15 @@ fn seed_in(address: Str) -> u32? {
   u32.of(try (try number).to_int())
 }
 
-// Runs until the GPU is lost.
+// Runs until the GPU is lost. In a hidden tab, a new one may have been found by the next frame.
 fn show(edit world: World, canvas: HTMLCanvasElement) {
   graphics.resize_to_display(canvas)
+  lost_before = @gpus_lost
   var scene = Scene(world.lake, canvas)
   var last_frame = await Window.next_frame(), next_report = 0.0
   loop {
     now = await Window.next_frame()
-    if @has_gpu != true { return }
+    if @gpus_lost != lost_before { return }
 
     graphics.resize_to_display(canvas)
     world.camera.resize(vec2(F32(canvas.client_width), F32(canvas.client_height)))

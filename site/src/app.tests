@@ -289,9 +289,15 @@ test "the same lake is drawn again after the GPU is lost" {
   set_time_limit(10m)
   (tab, world) = (open_lake(is_drawn: false), twin())
   tab.set_frame_rate(1)
+
+  // A hidden tab gets no frames, so the GPU goes and comes back between one frame and the next.
+  is_hidden = each(false, true)
+  if is_hidden { tab.hide() }
   tab.lose_gpu(missing_for: 1s)
   tab.set_gpu_drawing(true)
-  wait(6s)
+  wait(5s)
+  if is_hidden { tab.show() }
+  wait(3s)
   expect is_salt(color_of(tab, world, vec2(185, 56)))
   expect mean_color(tab, world, calm_water(world, 110, 9999)).r < 190
   expect figures_in(tab)[0] == world.lake.prey.tally().deep
