@@ -59,6 +59,17 @@ test "the lake is pink, its island is white, and its birds are where they should
   beside =
     pickers.map(bird => color_of(tab, world, bird.at + direction(bird.heading).perpendicular()))
   expect beside.count(color => color.r > color.g + 25 and not is_dark(color)) >= 14
+
+  // The rusty neck is in front, and only a flying bird has gray wings out at its sides.
+  necks = pickers.map(bird => color_of(tab, world, bird.at + direction(bird.heading) * 0.3))
+  expect necks.count(color => color.r > color.b + 60 and color.g > color.b) >= 14
+  fliers = world.lake.flock.birds.filter(bird => bird.height > 0.6 and is_in_view(world, bird.at))
+  wings = mean_color(
+    tab,
+    world,
+    fliers.map(bird => bird.at + direction(bird.heading).perpendicular() * 0.5),
+  )
+  expect wings.r < 190 and wings.r < wings.g + 35
 }
 
 test "without WebGPU, the page says so" {

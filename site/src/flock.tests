@@ -100,3 +100,25 @@ test "a bird that's leaving heads for the spinner with the most prey to spare" {
   // The richest of them is too far away to see.
   expect flock.best_spinner_in_sight(spot) == spot + vec2(30, 0)
 }
+
+test "a spinner stops when nothing comes up, and its whirlpool dies away" {
+  var flock = Flock([spot], 1)
+  start_spinning(edit flock.birds[0], :clockwise)
+  run(edit flock, 3 * steps_per_second)
+  expect flock.birds[0].swirl() is not none
+  run(edit flock, steps_per_second)
+  expect not flock.birds[0].mind.is_spinning()
+  run(edit flock, 2 * steps_per_second)
+  expect flock.birds[0].swirl() is none
+}
+
+test "a spinner's mind is told of just what it caught" {
+  var flock = Flock([spot], 1), caught = 0
+  start_spinning(edit flock.birds[0], :clockwise)
+  for _ in 0..4 {
+    caught += run(edit flock, steps_per_second, [Speck { at: flock.birds[0].at }])
+  }
+
+  expect caught > mind.effort and flock.birds[0].mind.is_spinning()
+  expect flock.birds[0].mind.recent_catch() + flock.birds[0].caught == caught
+}

@@ -66,7 +66,8 @@ pub fn Mind.think(edit self, senses: Senses) {
 
   // A bird only starts when it's rested and has room, and then turns the easier way.
   claim if @is_spinning() and not old @is_spinning() {
-    old @seconds + 1 >= rest_seconds
+    old @activity == :picking
+      and old @seconds + 1 >= rest_seconds
       and senses.has_room
       and @activity == :spinning(senses.easier_turn)
   }
@@ -108,17 +109,21 @@ fn Mind.begin(edit self, activity: Activity) {
   if activity is :spinning(_) { @spins_here += 1 }
 }
 
+// This is 31 years. The two rules below stop there, so that the count of seconds can't overflow.
+const lifetime = 1_000_000_000
+
 // However well it has done until now, a bird whose water is empty stops within four seconds.
 pub proof fn gives_up_on_empty_water(mind: Mind, senses: [Senses; 4]) {
   require mind.is_spinning() and senses.all(second => second.caught == 0)
+  require mind.seconds < lifetime
   claim not keeps_spinning(mind, senses)
 }
 
-// A bird that catches two a second from the start of a spin never walks away from its supper.
+// A bird that keeps catching two a second never walks away from its supper.
 pub proof fn stays_while_it_is_fed(mind: Mind, senses: [Senses; 4]) {
   require mind.is_spinning() and senses.all(second => second.caught >= 2)
   require mind.seconds == 0 or mind.catches.all(count => count >= 2)
-  require mind.seconds < 1_000_000_000  // That's 31 years, and keeps the count from overflowing.
+  require mind.seconds < lifetime
   claim keeps_spinning(mind, senses)
 }
 
