@@ -35,7 +35,8 @@ pub fn color_at(pixel: Fragment, streaks: Marbling, bed: Texture, shot: Shot) ->
   (wake, _) = terrace(pixel, ink.b * wake_bands + 0.3)
 
   deep = marbling.sample_sharply(bed, uv).b
-  color = stained(brine(grain, deep).mix(cream, vein * 0.16), stain / stain_bands)
+  base = brine(grain, deep)
+  color = stained(base + (base * 0.25 + rose * 0.1) * vein, stain / stain_bands)
   color.mix(ramp(mint, jade, teal, (wake - 1) / 5), saturate(wake))
 }
 
