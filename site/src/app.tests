@@ -206,6 +206,11 @@ test "the ledger has the lake's own figures, and follows them until it's paused"
   expect tab.texts(css(".census")).map(text => text.replace(",", ""))
     == ["{census.spinning} spinning · {census.picking} picking · {census.flying} flying"]
 
+  bar = tab.bounding_box(css(".bar")).width
+  for (part, count) in [(".bar .deep", tally.deep), (".bar .surface", tally.surface)] {
+    expect (tab.bounding_box(css(part)).width - bar * F64(count) / 600_000.0).abs() < 0.2
+  }
+
   tab.click("Play")
   wait(1s)
   tab.click("Pause")

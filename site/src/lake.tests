@@ -125,3 +125,20 @@ test "stirring lifts prey, and carries it round" {
   after = lake.prey.surface[0].at - shore.middle
   expect before.cross(after) > 0.1 and after.length() > before.length()
 }
+
+test "stirring carries the birds round too" {
+  var lake = Lake(1, birds: 1)
+  blade = lake.flock.birds[0].at + vec2(3, 0)
+  for _ in 0..45 { lake.step(blade: blade) }
+  bird = lake.flock.birds[0]
+  expect (bird.at - blade).cross(bird.around.current) > 5
+}
+
+test "left alone for three minutes, the lake is still lively" {
+  set_time_limit(5m)
+  var lake = Lake(3)
+  run(edit lake, 180)
+  (census, tally) = (lake.census(), lake.prey.tally())
+  expect census.spinning > 500 and census.picking > 500 and 20 < census.flying < 500
+  expect 10_000 < tally.surface < 60_000 and tally.eaten > 100_000 and tally.deep > 100_000
+}
