@@ -50,7 +50,13 @@ pub fn Bird.new(at: Vec2, edit dice: Dice) -> Bird {
   Bird { mind: Mind(temper), at, heading: dice.fraction() * tau, goal: at }
 }
 
-pub fn Bird.is_afloat(self) -> Bool { @mind.activity is not :flying and @height < 0.3 }
+// A bird is in the air from when it decides to leave until it has come right down again.
+pub fn Bird.is_afloat(self) -> Bool {
+  claim if @mind.activity is :flying or @height >= 0.3 { not result }
+  claim if @mind.activity is not :flying and @height == 0 { result }
+
+  @mind.activity is not :flying and @height < 0.3
+}
 
 // A whirlpool takes a moment to build, and lingers after the bird has stopped.
 pub fn Bird.swirl(self) -> Swirl? {

@@ -104,6 +104,13 @@ fn space_between(bird: Bird, neighbor: Bird) -> F32 {
 
 // A bird pecks at the nearest speck, and is drawn toward the rest.
 fn Flock.forage(edit self, number: Int, surface: Surface, edit is_caught: List<Bool>) {
+  require 0 <= number < @birds.size
+
+  // A bird in the air neither looks for prey nor eats it.
+  claim if not old @birds[number].is_afloat() {
+    identical(self, old self) and is_caught == old is_caught
+  }
+
   edit bird = @birds[number]
   if not bird.is_afloat() { return }
 

@@ -122,3 +122,31 @@ test "a spinner's mind is told of just what it caught" {
   expect caught > mind.effort and flock.birds[0].mind.is_spinning()
   expect flock.birds[0].mind.recent_catch() + flock.birds[0].caught == caught
 }
+
+// A lone bird that has just set off on a long flight.
+fn one_taking_off() -> Flock {
+  var flock = Flock([spot], 1)
+  edit bird = flock.birds[0]
+  bird.around.has_room = false
+  while bird.mind.activity is not :flying { bird.think() }
+  bird.goal = spot + vec2(20, 0)
+  flock
+}
+
+test "a bird neither sees nor eats the prey below it, from taking off until it's down again" {
+  // The bird glances round every sixth step, so this tries each moment of the flight.
+  var flock = one_taking_off(), steps_flying = 0, steps_coming_down = 0
+  flock.steps = each(0..steps_per_glance)
+  loop {
+    bird = copy flock.birds[0]
+    is_flying = bird.mind.activity is :flying
+    if not is_flying and bird.height < 0.3 { break }
+    if is_flying { steps_flying += 1 } else { steps_coming_down += 1 }
+    expect run(edit flock, 1, List.filled(9, Speck { at: bird.at })) == 0
+    expect flock.birds[0].caught == 0 and flock.birds[0].around.prey_in_sight == 0
+  }
+
+  expect steps_flying > steps_per_second and steps_coming_down > 0
+  run(edit flock, steps_per_glance, List.filled(9, Speck { at: flock.birds[0].at }))
+  expect flock.birds[0].around.prey_in_sight == 9
+}
