@@ -30,7 +30,8 @@ pub data Surroundings {
 
 // `whirl` is the strength of its whirlpool, which is 1.0 for a lone bird turning clockwise and -1.0
 // for one turning the other way. `height` runs from 0.0 on the water to 1.0 in full flight, and
-// `gulp` fades from 1.0 after each catch. `caught` counts since its last thought.
+// `gulp` fades from 1.0 after each catch. `caught` counts since its last thought, and `meals`
+// counts for its whole life.
 pub data Bird {
   mind: Mind,
   at: Vec2,
@@ -42,6 +43,7 @@ pub data Bird {
   height: F32 = 0,
   gulp: F32 = 0,
   caught: u8 = 0,
+  meals: Size = 0,
   around: Surroundings = Surroundings {},
 }
 
@@ -78,6 +80,17 @@ pub fn Bird.vigor(self) -> F32 {
 }
 
 pub fn Bird.think(edit self) {
+  // The mind is told of each catch once.
+  claim @mind.catches[0] == old @caught
+  claim identical(self, Bird { ..old self, mind: @mind, caught: 0 })
+
+  // It only starts to spin on the water, where it has noticed room, and goes with the twist there.
+  claim if @mind.is_spinning() and not old @mind.is_spinning() {
+    old @is_afloat()
+      and @around.has_room
+      and (@mind.activity == :spinning(:clockwise)) == (@around.twist > 0)
+  }
+
   @mind.think(mind.Senses {
     caught: replace(edit @caught, 0),
     best_neighbor: u16(@around.best_neighbor),
@@ -87,6 +100,9 @@ pub fn Bird.think(edit self) {
 }
 
 pub fn Bird.move(edit self, seconds: F32) {
+  claim @caught == old @caught and @meals == old @meals and @mind.catches == old @mind.catches
+  claim if old @mind.activity is not :flying { identical(@mind, old @mind) }
+
   var wanted_whirl: F32 = 0
   match @mind.activity {
     :picking => @swim(seconds)

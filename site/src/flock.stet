@@ -37,10 +37,30 @@ pub fn Flock.new(places: [Vec2], seed: u32) -> Flock {
 
 // Returns whether each speck was caught.
 pub fn Flock.step(edit self, surface: Surface) -> List<Bool> {
+  claim result.size == surface.specks.size
+  claim @birds.size == old @birds.size and @steps == old @steps + 1
+
+  // Each speck that's caught is one meal for one bird.
+  claim @meals() == old @meals() + result.count(it => it)
+
+  // Every bird keeps the rules at the end of this file, and thinks once a second.
+  claim every number, was in old @birds {
+    keeps_the_rules(was, @birds[number], (@steps + number) % steps_per_second == 0)
+  }
+
   @steps += 1
   neighbors = Nearby.of(@birds, bird => bird.at)
   var is_caught = List.filled(surface.specks.size, false)
   for number in 0..@birds.size {
+    invariant is_caught.size == surface.specks.size
+    invariant @birds.size == old @birds.size and @steps == old @steps + 1
+    invariant @meals() == old @meals() + is_caught.count(it => it)
+    invariant every done in 0..number {
+      keeps_the_rules(old @birds[done], @birds[done], (@steps + done) % steps_per_second == 0)
+    }
+
+    invariant every later in number..@birds.size { identical(@birds[later], old @birds[later]) }
+
     turn = @steps + number
     if turn % steps_per_glance == 0 {
       @birds[number].around = @surroundings_of(number, neighbors, surface)
@@ -111,11 +131,21 @@ fn Flock.forage(edit self, number: Int, surface: Surface, edit is_caught: List<B
     identical(self, old self) and is_caught == old is_caught
   }
 
+  // It takes at most one speck, which nobody else has taken, and that's counted as its own.
+  spec was = old @birds[number]
+  claim @changes_only(number, old self) and is_caught.size == old is_caught.size
+  claim eats_fairly(was, @birds[number]) and identical(@birds[number].mind, was.mind)
+  claim @birds[number].caught - was.caught == @birds[number].meals - was.meals
+  claim is_caught.count(it => it) - (old is_caught).count(it => it)
+    == @birds[number].meals - was.meals
+
   edit bird = @birds[number]
   if not bird.is_afloat() { return }
 
   var nearest: Int? = none, nearest_distance = bill_reach, pull = Vec2.zero()
   surface.specks_nearby.each(bird.at, prey_sight, (speck, at) => {
+    invariant if nearest is some(found) { 0 <= found < is_caught.size and not is_caught[found] }
+
     offset = at - bird.at
     distance = offset.length()
     if not is_caught[speck] {
@@ -136,12 +166,17 @@ fn Flock.forage(edit self, number: Int, surface: Surface, edit is_caught: List<B
   if not @dice.chance(if bird.mind.is_spinning() { 0.95 } else { 0.25 }) { return }
   is_caught[speck] = true
   bird.caught += 1
+  bird.meals += 1
   bird.gulp = 1
 }
 
 // ## Leaving
 
 fn Flock.think(edit self, number: Int, neighbors: Nearby) {
+  require 0 <= number < @birds.size
+  claim @changes_only(number, old self) and @birds[number].meals == old @birds[number].meals
+  claim keeps_the_rules(old @birds[number], @birds[number], true)
+
   was_flying = @birds[number].mind.activity is :flying
   @birds[number].think()
   if not was_flying and @birds[number].mind.activity is :flying {
@@ -190,4 +225,51 @@ fn Flock.best_spinner_in_sight(edit self, from: Vec2) -> Vec2? {
   }
 
   best
+}
+
+// ## What the claims mean
+
+// All that the birds have ever caught.
+pub spec fn Flock.meals(self) -> Int { @birds.sum(bird => Int(bird.meals)) }
+
+// A bird catches one at a time, and none while it's in the air.
+spec fn eats_fairly(was: Bird, now: Bird) -> Bool {
+  now.meals == was.meals or (now.meals == was.meals + 1 and was.is_afloat())
+}
+
+// Its catches add up until it thinks, and then its mind is told of just those.
+spec fn knows_its_catch(was: Bird, now: Bird, thinks: Bool) -> Bool {
+  caught = was.caught + now.meals - was.meals
+  if thinks {
+    now.caught == 0
+      and now.mind.catches[0] == caught
+      and now.mind.catches[1..] == was.mind.catches[..3]
+  } else {
+    now.caught == caught and now.mind.catches == was.mind.catches
+  }
+}
+
+// Nothing ends a spin but a thought that finds it running at a loss.
+spec fn spins_while_it_pays(was: Bird, now: Bird, thinks: Bool) -> Bool {
+  if not was.mind.is_spinning() { return true }
+  seconds = was.mind.seconds + Int(thinks)
+  if thinks and seconds >= mind.memory_seconds and now.mind.recent_catch() < mind.effort {
+    now.mind.activity == :picking
+  } else {
+    now.mind.activity == was.mind.activity and now.mind.seconds == seconds
+  }
+}
+
+// What one step may do to a bird.
+spec fn keeps_the_rules(was: Bird, now: Bird, thinks: Bool) -> Bool {
+  eats_fairly(was, now)
+    and knows_its_catch(was, now, thinks)
+    and spins_while_it_pays(was, now, thinks)
+}
+
+spec fn Flock.changes_only(self, number: Int, was: Flock) -> Bool {
+  0 <= number < @birds.size
+    and @birds.size == was.birds.size
+    and identical(@birds, was.birds.with_item_at(number, @birds[number]))
+    and @steps == was.steps
 }

@@ -150,3 +150,31 @@ test "a bird neither sees nor eats the prey below it, from taking off until it's
   run(edit flock, steps_per_glance, List.filled(9, Speck { at: flock.birds[0].at }))
   expect flock.birds[0].around.prey_in_sight == 9
 }
+
+test "in a crowd, the specks that are taken are those under the bills of the birds that ate" {
+  var dice = Dice(1)
+  var flock = Flock(List.filled_by(40, _ => spot + dice.in_disc(12)), 1), meals = 0
+  wind = Wind(0)
+  for _ in 0..10 * steps_per_second {
+    specks = List.filled_by(200, _ => Speck { at: spot + dice.in_disc(14) })
+    specks_nearby = Nearby.of(specks, speck => speck.at)
+    before = copy flock.birds
+    is_caught = flock.step(Surface { specks, specks_nearby, eddies: [], wind })
+
+    var eaters = List<Vec2>(), taken = List<Vec2>()
+    for number, bird in before {
+      if flock.birds[number].meals > bird.meals { eaters.push(bird.at) }
+    }
+
+    for number, speck in specks {
+      if is_caught[number] { taken.push(speck.at) }
+    }
+
+    expect taken.size == eaters.size
+    expect taken.all(speck => eaters.any(bird => (bird - speck).length() < 1))
+    expect eaters.all(bird => taken.any(speck => (bird - speck).length() < 1))
+    meals += taken.size
+  }
+
+  expect meals > 200
+}

@@ -31,7 +31,7 @@ pub data Senses { caught: u8, best_neighbor: u16, has_room: Bool, easier_turn: T
 pub type Mind {
   pub readonly activity: Activity = :picking,
   pub readonly seconds: Size = 0,
-  catches: [u8; memory_seconds] = [0; memory_seconds],
+  pub readonly catches: [u8; memory_seconds] = [0; memory_seconds],
   spins_here: Size = 0,
   temper: Temper,
 }
@@ -98,6 +98,7 @@ fn Mind.choose_while_picking(self, recent_catch: Int, seconds: Int, senses: Sens
 
 pub fn Mind.land(edit self) {
   claim @activity == (if old @activity == :flying { Activity.picking } else { old @activity })
+  claim @catches == old @catches
 
   if @activity == :flying { @begin(:picking) }
 }
