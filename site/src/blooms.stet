@@ -42,6 +42,8 @@ pub fn somewhere_wet(edit dice: Dice) -> Vec2 {
 }
 
 pub fn Blooms.step(edit self, edit prey: Prey, seconds: F32) {
+  claim prey.losses() == old prey.losses() and identical(prey.surface, old prey.surface)
+
   for edit bloom in @blooms {
     bloom.heading += @dice.between(-1, 1) * seconds
     bloom.at += direction(bloom.heading) * (seconds * 0.7)
@@ -54,6 +56,8 @@ pub fn Blooms.step(edit self, edit prey: Prey, seconds: F32) {
 
 // Hatches some broods, each of which has `brood_size` prey in one cell.
 pub fn Blooms.hatch(edit self, edit prey: Prey, broods: Int, brood_size: Size) {
+  claim prey.losses() == old prey.losses() and identical(prey.surface, old prey.surface)
+
   for _ in 0..broods {
     bloom = @blooms[@dice.below(@blooms.size)]
     at = if @dice.chance(scattered) {

@@ -30,6 +30,8 @@ pub type Flock { pub readonly birds: List<Bird>, dice: Dice, steps: Size = 0 }
 pub data Surface { specks: [Speck], specks_nearby: read Nearby, eddies: [Swirl], wind: read Wind }
 
 pub fn Flock.new(places: [Vec2], seed: u32) -> Flock {
+  claim result.birds.size == places.size and result.meals() == 0
+
   var dice = Dice(seed)
   birds = places.map(at => Bird.new(at, edit dice))
   Flock { birds, dice }

@@ -5,7 +5,7 @@ import ./dice { Dice }
 import ./flock { Flock, Surface, step_seconds }
 import ./nearby { Nearby }
 import ./paddle { Paddle }
-import ./prey { Prey }
+import ./prey { Prey, Speck }
 import ./shore
 import ./swirl { Swirl }
 import ./wind { Wind }
@@ -35,6 +35,9 @@ pub type Lake {
   paddle: Paddle = Paddle(),
   dice: Dice,
 }
+  // What counts as eaten is just what the birds have caught, less what has hatched. The lake began
+  // picked clean.
+  claim @prey.eaten == prey.total + @flock.meals() - @prey.hatched
 
 pub fn Lake.new(seed: u32, birds: Size = bird_count) -> Lake {
   var dice = Dice(seed), prey = Prey(), nursery = Blooms(seed +% 1)
@@ -62,8 +65,8 @@ pub fn Lake.step(edit self, blade: Vec2? = none) {
     wind: @wind,
   })
 
-  @prey.drift(@velocities(swirls, specks_nearby), step_seconds)
-  @clear_surface(is_caught)
+  @prey.drift(velocities_of(@prey.surface, specks_nearby, swirls, @wind), step_seconds)
+  clear_surface(edit @prey, is_caught)
 }
 
 // Sows a patch in the deep. Like any new prey, it comes out of what has been eaten.
@@ -90,8 +93,13 @@ fn Lake.lift(edit self, from: Swirl) {
 }
 
 // The velocity of the water at each speck.
-fn Lake.velocities(self, swirls: [Swirl], specks_nearby: Nearby) -> List<Vec2> {
-  var velocities = @prey.surface.map(speck => @wind.current_at(speck.at))
+fn velocities_of(
+  specks: [Speck],
+  specks_nearby: Nearby,
+  swirls: [Swirl],
+  wind: Wind,
+) -> List<Vec2> {
+  var velocities = specks.map(speck => wind.current_at(speck.at))
   for swirl in swirls {
     specks_nearby.each(swirl.at, swirl.reach, (speck, at) => {
       velocities[speck] += swirl.velocity_at(at)
@@ -102,14 +110,36 @@ fn Lake.velocities(self, swirls: [Swirl], specks_nearby: Nearby) -> List<Vec2> {
 }
 
 // This goes from last to first, since taking a speck away renumbers the last one.
-fn Lake.clear_surface(edit self, is_caught: [Bool]) {
+fn clear_surface(edit prey: Prey, is_caught: [Bool]) {
+  require is_caught.size == prey.surface.size
+  claim prey.eaten == old prey.eaten + is_caught.count(it => it)
+    and prey.hatched == old prey.hatched
+
+  // Just the specks that were neither caught nor old are left.
+  claim is_permutation(prey.surface, staying(old prey.surface, is_caught, 0))
+
   for speck in reverse 0..is_caught.size {
+    invariant prey.eaten == old prey.eaten + is_caught[speck..].count(it => it)
+    invariant prey.hatched == old prey.hatched
+    invariant prey.surface.size >= speck
+      and identical(prey.surface[..speck], (old prey.surface)[..speck])
+    invariant is_permutation(prey.surface[speck..], staying(old prey.surface, is_caught, speck))
+
     if is_caught[speck] {
-      @prey.eat(speck)
-    } else if @prey.surface[speck].age > speck_seconds {
-      @prey.sink(speck)
+      prey.eat(speck)
+    } else if prey.surface[speck].age > speck_seconds {
+      prey.sink(speck)
     }
   }
+}
+
+spec fn staying(specks: [Speck], is_caught: [Bool], from: Int) -> [Speck] {
+  require 0 <= from <= specks.size and is_caught.size == specks.size
+  decreases specks.size - from
+
+  if from == specks.size { return [] }
+  leaves = is_caught[from] or specks[from].age > speck_seconds
+  (if leaves { [] } else { [specks[from]] }) + staying(specks, is_caught, from + 1)
 }
 
 // How many birds are doing each thing.

@@ -56,7 +56,7 @@ test "the specks that were caught are eaten, and old ones sink" {
   }
 
   before = lake.prey.tally()
-  lake.clear_surface([true, false, true, false])
+  clear_surface(edit lake.prey, [true, false, true, false])
   expect lake.prey.surface.map(speck => speck.at.x) == [131]
   expect lake.prey.eaten == before.eaten + 2 and lake.prey.tally().deep == before.deep + 1
 }

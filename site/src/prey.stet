@@ -8,11 +8,12 @@ pub const total = 600_000
 // One prey animal at the surface. `age` is the seconds since it was lifted.
 pub data Speck { at: Vec2, age: F32 = 0 }
 
-// `deep` has a count for each cell of the map.
+// `deep` has a count for each cell of the map, and `hatched` is all that has ever hatched.
 pub type Prey {
   pub readonly deep: List<Size>,
   pub readonly surface: List<Speck>,
   pub readonly eaten: Size,
+  pub readonly hatched: Size = 0,
 } where deep.size == cell_count
   claim @deep.sum() + @surface.size + @eaten == total
 
@@ -23,6 +24,9 @@ pub data Tally { deep: Int, surface: Int, eaten: Int }
 pub fn Prey.new() -> Prey {
   Prey { deep: List.filled(cell_count, 0), surface: [], eaten: total }
 }
+
+// How many have ever been eaten at the surface. Only `eat` changes this.
+pub spec fn Prey.losses(self) -> Int { @eaten + @hatched - total }
 
 pub fn Prey.tally(self) -> Tally {
   claim result.deep + result.surface + result.eaten == total
@@ -35,9 +39,11 @@ pub fn Prey.tally(self) -> Tally {
 pub fn Prey.hatch(edit self, cell: Cell, wanted: Size) {
   claim @deep == (old @deep).with_item_at(cell, old @deep[cell] + min(wanted, old @eaten))
   claim identical(@surface, old @surface)
+  claim @hatched == old @hatched + min(wanted, old @eaten) and @losses() == old @losses()
 
   count = min(wanted, @eaten)
   @eaten -= count
+  @hatched += count
   @deep[cell] += count
 }
 
