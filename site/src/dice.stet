@@ -36,3 +36,9 @@ pub fn Dice.in_disc(edit self, radius: F32) -> Vec2 { @heading() * (sqrt(@fracti
 pub fn Dice.in_patch(edit self, radius: F32) -> Vec2 {
   @in_disc(radius * 0.7) + @in_disc(radius * 0.3)
 }
+
+pub fn Dice.scatter(edit self, center: Vec2, radius: F32, count: Size) -> List<Vec2> {
+  claim result.size == count
+
+  List.filled_by(count, _ => center + @in_patch(radius))
+}

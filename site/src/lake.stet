@@ -72,11 +72,23 @@ pub fn Lake.step(edit self, blade: Vec2? = none) {
 // Sows a patch in the deep. Like any new prey, it comes out of what has been eaten.
 pub fn Lake.seed(edit self, center: Vec2, count: Size) {
   claim identical(@flock, old @flock) and identical(@prey.surface, old @prey.surface)
+  claim identical(self, Lake { ..old self, prey: @prey, dice: @dice })
 
-  for _ in 0..count {
-    at = center + @dice.in_patch(patch_radius)
-    if shore.is_wet(at) { @prey.hatch(shore.cell_at(at), 1) }
+  // Each one that lands on water goes into the cell below, until there's none left to sow.
+  spec cells = landings(old @dice, center, count).filter(shore.is_wet).map(shore.cell_at)
+  spec sown = cells[..min(cells.size, old @prey.eaten)]
+  claim @prey.eaten == old @prey.eaten - sown.size
+  claim every cell in 0..shore.cell_count {
+    @prey.deep[cell] == old @prey.deep[cell] + sown.count(it => it == cell)
   }
+
+  @prey.sow(@dice.scatter(center, patch_radius, count).filter(shore.is_wet).map(shore.cell_at))
+}
+
+// Where a handful will land. A claim can't roll the lake's own dice, so this rolls a copy.
+fn landings(dice: Dice, center: Vec2, count: Size) -> List<Vec2> {
+  var same = copy dice
+  same.scatter(center, patch_radius, count)
 }
 
 pub fn Lake.swirls(self) -> List<Swirl> {

@@ -93,6 +93,13 @@ test "seeding the salt does nothing" {
   expect lake.prey.tally() == before
 }
 
+test "seeding stops when all that was eaten has been sown" {
+  var lake = Lake(1, birds: 0)
+  lake.prey.hatch(0, lake.prey.eaten - 10)
+  lake.seed(vec2(100, 60), 5000)
+  expect lake.prey.tally() == prey.Tally { deep: 600_000, surface: 0, eaten: 0 }
+}
+
 // One empty cell may be right beside a bloom, so this goes by the water all around.
 fn poorest_water(lake: Lake) -> Vec2 {
   places = List.filled_by(shore.cell_count, shore.center_of)

@@ -16,6 +16,8 @@ pub type Prey {
   pub readonly hatched: Size = 0,
 } where deep.size == cell_count
   claim @deep.sum() + @surface.size + @eaten == total
+  // No speck is ever on the salt.
+  claim every speck in @surface { shore.is_wet(speck.at) }
 
 // How much prey is in each of the three places.
 pub data Tally { deep: Int, surface: Int, eaten: Int }
@@ -47,8 +49,29 @@ pub fn Prey.hatch(edit self, cell: Cell, wanted: Size) {
   @deep[cell] += count
 }
 
+// Hatches one in each of these cells, until there's none left to hatch.
+pub fn Prey.sow(edit self, cells: [Cell]) {
+  spec sown = cells[..min(cells.size, old @eaten)]
+  claim @eaten == old @eaten - sown.size and @losses() == old @losses()
+  claim every cell in 0..cell_count {
+    @deep[cell] == old @deep[cell] + sown.count(it => it == cell)
+  }
+
+  claim identical(@surface, old @surface)
+
+  for done, cell in cells.first_items(@eaten) {
+    invariant @eaten == old @eaten - done and @losses() == old @losses()
+    invariant every other in 0..cell_count {
+      @deep[other] == old @deep[other] + sown[..done].count(it => it == other)
+    }
+
+    @hatch(cell, 1)
+  }
+}
+
 // Brings one up from straight below this place, if there's one there.
 pub fn Prey.lift(edit self, at: Vec2) {
+  proved require shore.is_wet(at)
   spec cell = cell_at(at)
   claim if old @deep[cell] == 0 { identical(self, old self) }
   claim if old @deep[cell] > 0 {
@@ -85,11 +108,22 @@ pub fn Prey.sink(edit self, speck: Size) {
 // Each speck goes with the water that it's in, unless that would strand it on the salt.
 pub fn Prey.drift(edit self, velocities: [Vec2], seconds: F32) {
   require velocities.size == @surface.size
-  claim @deep == old @deep and @eaten == old @eaten
+  claim @deep == old @deep and @eaten == old @eaten and @surface.size == old @surface.size
+  claim every index, was in old @surface {
+    identical(@surface[index], drifted(was, velocities[index], seconds))
+  }
 
   for index, edit speck in @surface {
     moved = speck.at + velocities[index] * seconds
     if shore.is_wet(moved) { speck.at = moved }
     speck.age += seconds
+  }
+}
+
+spec fn drifted(speck: Speck, velocity: Vec2, seconds: F32) -> Speck {
+  downstream = speck.at + velocity * seconds
+  Speck {
+    at: if shore.is_wet(downstream) { downstream } else { speck.at },
+    age: speck.age + seconds,
   }
 }
