@@ -10,6 +10,8 @@ import ./shore
 import ./swirl { Swirl }
 import ./wind { Wind }
 
+part blindness
+
 pub const bird_count = 2400
 
 // A speck that nobody eats stays at the surface for this many seconds.
@@ -40,7 +42,11 @@ pub type Lake {
   claim @prey.eaten == prey.total + @flock.meals() - @prey.hatched
 
 pub fn Lake.new(seed: u32, birds: Size = bird_count) -> Lake {
-  var dice = Dice(seed), prey = Prey(), nursery = Blooms(seed +% 1)
+  Lake.stocked_by(Blooms(seed +% 1), seed, birds)
+}
+
+fn Lake.stocked_by(take nursery: Blooms, seed: u32, birds: Size) -> Lake {
+  var dice = Dice(seed), prey = Prey()
   nursery.hatch(edit prey, 48_000, 6)
   places = List.filled_by(birds, _ => blooms.somewhere_wet(edit dice))
   Lake { prey, flock: Flock(places, seed +% 2), wind: Wind(0), blooms: nursery, dice }
@@ -48,6 +54,22 @@ pub fn Lake.new(seed: u32, birds: Size = bird_count) -> Lake {
 
 // Moves the lake on by `step_seconds`. `blade` is where the viewer is stirring.
 pub fn Lake.step(edit self, blade: Vec2? = none) {
+  // The proof in blindness.stet is about these two halves, so a step may do nothing else.
+  claim identical(self, fed(risen(old self, blade)))
+
+  swirls = @rise(blade)
+  @feed(swirls)
+}
+
+// The first half of a step, in which the water moves and lifts prey. It returns the swirls.
+fn Lake.rise(edit self, blade: Vec2?) -> List<Swirl> {
+  claim identical(@flock, old @flock) and @prey.losses() == old @prey.losses()
+
+  // It only adds to what's at the surface, and nothing comes up in still water.
+  claim is_added_to(@prey.surface, old @prey.surface)
+  claim identical(result, @swirls())
+  claim if result.is_empty() { identical(@prey.surface, old @prey.surface) }
+
   @time += step_seconds
   @blade = blade
   @wind.step(F32(@time))
@@ -55,8 +77,19 @@ pub fn Lake.step(edit self, blade: Vec2? = none) {
   @paddle.step(blade, step_seconds)
 
   swirls = @swirls()
-  for swirl in swirls { @lift(swirl) }
+  spec stirred = self
+  for swirl in swirls {
+    invariant identical(self, Lake { ..stirred, prey: @prey, dice: @dice })
+    invariant is_added_to(@prey.surface, old @prey.surface)
 
+    @lift(swirl)
+  }
+
+  swirls
+}
+
+// The second half, in which the birds see what's at the surface, and do all of their choosing.
+fn Lake.feed(edit self, swirls: [Swirl]) {
   specks_nearby = Nearby.of(@prey.surface, speck => speck.at)
   is_caught = @flock.step(Surface {
     specks: @prey.surface,
@@ -96,6 +129,9 @@ pub fn Lake.swirls(self) -> List<Swirl> {
 }
 
 fn Lake.lift(edit self, from: Swirl) {
+  claim identical(self, Lake { ..old self, prey: @prey, dice: @dice })
+  claim @prey.losses() == old @prey.losses() and is_added_to(@prey.surface, old @prey.surface)
+
   draws = from.upwelling * from.reach * from.reach * draws_per_second * step_seconds
   for _ in 0..@dice.round(draws) {
     at = from.at + @dice.in_patch(from.reach * swirl.core)
@@ -127,12 +163,15 @@ fn clear_surface(edit prey: Prey, is_caught: [Bool]) {
   claim prey.eaten == old prey.eaten + is_caught.count(it => it)
     and prey.hatched == old prey.hatched
 
+  claim identical(prey.surface, cleared(old prey.surface, is_caught, 0))
+
   // Just the specks that were neither caught nor old are left.
   claim is_permutation(prey.surface, staying(old prey.surface, is_caught, 0))
 
   for speck in reverse 0..is_caught.size {
     invariant prey.eaten == old prey.eaten + is_caught[speck..].count(it => it)
     invariant prey.hatched == old prey.hatched
+    invariant identical(prey.surface, cleared(old prey.surface, is_caught, speck))
     invariant prey.surface.size >= speck
       and identical(prey.surface[..speck], (old prey.surface)[..speck])
     invariant is_permutation(prey.surface[speck..], staying(old prey.surface, is_caught, speck))
@@ -145,6 +184,10 @@ fn clear_surface(edit prey: Prey, is_caught: [Bool]) {
   }
 }
 
+spec fn is_added_to(now: [Speck], was: [Speck]) -> Bool {
+  now.size >= was.size and identical(now[..was.size], was)
+}
+
 spec fn staying(specks: [Speck], is_caught: [Bool], from: Int) -> [Speck] {
   require 0 <= from <= specks.size and is_caught.size == specks.size
   decreases specks.size - from
@@ -152,6 +195,16 @@ spec fn staying(specks: [Speck], is_caught: [Bool], from: Int) -> [Speck] {
   if from == specks.size { return [] }
   leaves = is_caught[from] or specks[from].age > speck_seconds
   (if leaves { [] } else { [specks[from]] }) + staying(specks, is_caught, from + 1)
+}
+
+spec fn cleared(specks: [Speck], is_caught: [Bool], from: Int) -> [Speck] {
+  require 0 <= from <= specks.size and is_caught.size == specks.size
+  decreases specks.size - from
+  claim result.size >= from
+
+  if from == specks.size { return specks }
+  rest = cleared(specks, is_caught, from + 1)
+  if is_caught[from] or specks[from].age > speck_seconds { rest.swap_removed(from) } else { rest }
 }
 
 // How many birds are doing each thing.

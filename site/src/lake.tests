@@ -1,4 +1,5 @@
 import shading { vec2 }
+import ./mind { Activity }
 
 fn run(edit lake: Lake, seconds: Int) {
   for _ in 0..seconds * flock.steps_per_second { lake.step() }
@@ -35,6 +36,94 @@ test "birds can't tell rich water from poor until something has been lifted" {
   }
 
   expect rich.time > 2.0 and rich.prey.tally().deep > poor.prey.tally().deep + 200_000
+}
+
+// The same lake with more in its deep, by a different amount in each cell that isn't to be `kept`.
+fn restocked(lake: Lake, edit dice: Dice, kept: Set<Int> = Set()) -> Lake {
+  var richer = copy lake
+  for cell in 0..shore.cell_count {
+    if not kept.has(cell) { richer.prey.hatch(cell, dice.below(50)) }
+  }
+
+  richer
+}
+
+// The cells that these swirls may lift from.
+fn cells_under(swirls: [Swirl]) -> Set<Int> {
+  var cells = Set<Int>()
+  for Swirl { at, reach, .. } in swirls {
+    radius = reach * swirl.core
+    for row in shore.row_at(at.y - radius)..=shore.row_at(at.y + radius) {
+      for column in shore.column_at(at.x - radius)..=shore.column_at(at.x + radius) {
+        cells.add(row * shore.columns + column)
+      }
+    }
+  }
+
+  cells
+}
+
+table name_of(activity: Activity) -> Str {
+  :picking     => "picking"
+  :spinning(_) => "spinning"
+  :flying      => "flying"
+}
+
+test "all through a run, no choice that a bird makes depends on the deep" {
+  set_time_limit(3m)
+  var lake = Lake(1, birds: 400), dice = Dice(9), choices = Map<Text, Int>(), steps_left_out = 0
+  for step in 0..40 * flock.steps_per_second {
+    blade = if step % 300 < 60 { some(shore.middle) } else { none }
+    (before, halfway) = (copy lake, risen(lake, blade))
+    lake.step(blade: blade)
+
+    // Once the lifting is over, the deep can be changed anywhere, even under a spinner.
+    expect fed(restocked(halfway, edit dice)).flock == lake.flock
+
+    // Before that, it can be changed wherever nothing is lifting. The blooms then hatch a little
+    // less, which now and again does change what comes up.
+    var twin = restocked(before, edit dice, kept: cells_under(halfway.swirls()))
+    if risen(twin, blade).prey.surface != halfway.prey.surface {
+      steps_left_out += 1
+      continue
+    }
+
+    twin.step(blade: blade)
+    expect twin.flock == lake.flock and twin.prey.surface == lake.prey.surface
+    expect twin.prey.tally().deep > lake.prey.tally().deep + 150_000
+    for number, bird in before.flock.birds {
+      (from, to) = (name_of(bird.mind.activity), name_of(lake.flock.birds[number].mind.activity))
+      choices.get_or_insert("{from} to {to}", 0) += 1
+    }
+  }
+
+  expect steps_left_out < 60
+  for choice in [
+    "picking to spinning",
+    "spinning to picking",
+    "picking to flying",
+    "flying to picking",
+  ] {
+    expect (choices.get(choice) else 0) > 50
+  }
+}
+
+test "a speck only leaves the surface at the bill of a bird, until it's old" {
+  var lake = Lake(1, birds: 100), meals = 0
+  for _ in 0..20 * flock.steps_per_second {
+    (birds, halfway) = (copy lake.flock.birds, risen(lake, none))
+    lake.step()
+    meals += lake.prey.eaten - halfway.prey.eaten
+
+    // No speck drifts as far as this in one step.
+    for speck in halfway.prey.surface {
+      age = speck.age + step_seconds
+      is_left = lake.prey.surface.any(now => now.age == age and (now.at - speck.at).length() < 0.3)
+      expect is_left or age > speck_seconds or birds.any(bird => (bird.at - speck.at).length() < 1)
+    }
+  }
+
+  expect meals > 200
 }
 
 test "a whirlpool exhausts the water beneath it" {
