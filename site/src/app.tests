@@ -3,6 +3,10 @@
 import shading { Vec2, direction }
 import test_tabs { BrowserTab, TestColor, css, open_blank_tab, open_tab, wait }
 
+import ./picture/daylight { Daylight }
+import ./picture/plumage { Figure }
+import ./picture/ripples
+import ./picture/shot { Shot }
 import ./shore
 
 with test_tabs
@@ -167,6 +171,91 @@ test "seeding darkens the water under the pointer, and stirring turns that to go
   skip(tab, 3s)
   around = ring_around(spot, 3) + ring_around(spot, 4) + ring_around(spot, 5)
   expect around.count(at => is_gold(color_of(tab, world, at))) >= 8
+}
+
+// The marbling is made as the page opens. With drawing off then, the water stays one flat pink, and
+// faint marks stand out on it.
+fn open_plain_lake() -> BrowserTab {
+  tab = open_lake(is_drawn: false)
+  tab.set_frame_rate(10)
+  tab
+}
+
+fn draw_a_frame(tab: BrowserTab) {
+  tab.set_gpu_drawing(true)
+  wait(100ms)
+  tab.set_gpu_drawing(false)
+}
+
+// How much paler the picture is on the crests of these birds' ripples than between them.
+fn ripple_contrast(tab: BrowserTab, world: World, figures: [Figure]) -> Int {
+  time = F32(world.lake.time)
+  shot = Shot {
+    pixel: world.camera.shown().size.y / window.y,
+    time,
+    lag: 0,
+    light: Daylight.at(time),
+  }
+
+  var crests = List<Vec2>(), troughs = List<Vec2>()
+  for figure in figures {
+    side = direction(figure.heading).perpendicular() * (if figure.whirl < 0 { -1 } else { 1 })
+    places = List
+      .filled_by(12, k => figure.at + side * (0.55 + F32(k) * 0.06))
+      .sorted_by(at => (ripples.color_at(figure, at, shot).a * 1000).to_int_clamped())
+    troughs.push(places[0])
+    crests.push(places[11])
+  }
+
+  mean_color(tab, world, crests).g - mean_color(tab, world, troughs).g
+}
+
+test "there are ripples round pickers, and round spinners of both kinds" {
+  set_time_limit(10m)
+  (tab, world) = (open_plain_lake(), twin())
+  draw_a_frame(tab)
+  figures = plumage.figures_of(world.lake.flock.birds).filter(it => is_in_view(world, it.at))
+  afloat = figures.filter(it => it.height < 0.01)
+  expect ripple_contrast(tab, world, afloat.filter(it => it.whirl.abs() < 0.01)) > 15
+  expect ripple_contrast(tab, world, afloat.filter(it => it.whirl > 0.8)) > 28
+  expect ripple_contrast(tab, world, afloat.filter(it => it.whirl < -0.8)) > 28
+}
+
+// The radius of the outermost ring round a place that's paler than the water on both sides of it.
+fn outer_ring(tab: BrowserTab, world: World, center: Vec2) -> F32? {
+  radii = List.filled_by(54, k => 2.5 + F32(k) * 0.15)
+
+  // A ring has to be pale for three quarters of the way round, so that a storm or two isn't one.
+  greens = radii.map(
+    radius => ring_around(center, radius).map(at => color_of(tab, world, at).g).sorted()[6]
+  )
+  for k in reverse 2..radii.size - 2 {
+    if greens[k] - max(greens[k - 2], greens[k + 2]) >= 15 { return radii[k] }
+  }
+
+  none
+}
+
+test "seeding makes a splash, which spreads from under the pointer and is soon gone" {
+  set_time_limit(10m)
+  (tab, world) = (open_plain_lake(), twin())
+  spot = vec2(164, 73)
+  tab.click("Seed")
+  press_at(tab, world, spot)
+  tab.pointer_up()
+  wait(200ms)
+  draw_a_frame(tab)
+  first = outer_ring(tab, world, spot) else panic("there's no splash")
+  expect 3 < first < 4.5
+
+  wait(400ms)
+  draw_a_frame(tab)
+  second = outer_ring(tab, world, spot) else panic("the splash went too soon")
+  expect 6 < second < 7.5
+
+  wait(900ms)
+  draw_a_frame(tab)
+  expect outer_ring(tab, world, spot) is none
 }
 
 test "the view zooms out to the whole lake, and can be dragged" {

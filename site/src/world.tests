@@ -20,6 +20,16 @@ test "a tap that's over between two steps still sows a handful, and only once" {
   expect handful - 50 < tapped.lake.prey.tally().deep - plain.lake.prey.tally().deep <= handful
 }
 
+test "sowing makes a splash on water, and none on the salt" {
+  (at, splash_count) = each((vec2(150, 70), 1), (vec2(181, 56), 0))
+  var world = small_world()
+  world.apply(:touch(:seed, world.camera.pixel_of(at)))
+  world.apply(:release)
+  _ = world.advance(0.04)
+  expect world.splashes.size == splash_count
+  expect world.splashes.all(splash => (splash.at - at).length() < 0.01)
+}
+
 test "holding goes on sowing" {
   var held = small_world(), plain = small_world()
   held.apply(:touch(:seed, middle_pixel))
