@@ -258,6 +258,38 @@ test "seeding makes a splash, which spreads from under the pointer and is soon g
   expect outer_ring(tab, world, spot) is none
 }
 
+// Some places that are spread evenly over the water in the middle of the window.
+fn open_water(world: World) -> List<Vec2> {
+  List.filled_by(
+    24,
+    k => world.camera.place_under(vec2(300 + F32(k % 6) * 70, 220 + F32(k / 6) * 70)),
+  )
+}
+
+// The lake has to run until nightfall, which makes this the slowest test.
+test "the day turns to a golden evening, and then to a blue night in which the prey still glitters" {
+  set_time_limit(20m)
+  (tab, world) = (open_plain_lake(), twin())
+  (water, salt) = (open_water(world), ring_around(vec2(181, 56), 3.5))
+  draw_a_frame(tab)
+  (day_water, day_salt) = (mean_color(tab, world, water), mean_color(tab, world, salt))
+  expect day_water.r > 230 and day_salt.r - day_salt.b < 30
+
+  tab.click("Play")
+  wait(95s)
+  draw_a_frame(tab)
+  (evening_water, evening_salt) = (mean_color(tab, world, water), mean_color(tab, world, salt))
+  expect evening_water.r > evening_water.b + 70 and evening_salt.r > evening_salt.b + 40
+
+  wait(35s)
+  draw_a_frame(tab)
+  (night_water, night_salt) = (mean_color(tab, world, water), mean_color(tab, world, salt))
+  expect night_water.r < 130 and night_water.b > night_water.r - 20
+  expect night_salt.b > night_salt.r + 30 and night_salt.g > 150
+  across = List.filled_by(600, k => world.camera.place_under(vec2(180 + F32(k), 400)))
+  expect across.count(at => is_gold(color_of(tab, world, at))) >= 15
+}
+
 test "the view zooms out to the whole lake, and can be dragged" {
   set_time_limit(10m)
   tab = open_lake()
