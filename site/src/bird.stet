@@ -60,6 +60,8 @@ pub fn Bird.is_afloat(self) -> Bool {
   @mind.activity is not :flying and @height < 0.3
 }
 
+pub spec fn Bird.keeps_off_the_salt(self) -> Bool { @mind.activity is :flying or shore.is_wet(@at) }
+
 // A whirlpool takes a moment to build, and lingers after the bird has stopped.
 pub fn Bird.swirl(self) -> Swirl? {
   strength = abs(@whirl)
@@ -102,6 +104,7 @@ pub fn Bird.think(edit self) {
 pub fn Bird.move(edit self, seconds: F32) {
   claim @caught == old @caught and @meals == old @meals and @mind.catches == old @mind.catches
   claim if old @mind.activity is not :flying { identical(@mind, old @mind) }
+  claim if old @keeps_off_the_salt() { @keeps_off_the_salt() }
 
   var wanted_whirl: F32 = 0
   match @mind.activity {

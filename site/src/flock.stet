@@ -137,6 +137,7 @@ fn Flock.forage(edit self, number: Int, surface: Surface, edit is_caught: List<B
   spec was = old @birds[number]
   claim @changes_only(number, old self) and is_caught.size == old is_caught.size
   claim eats_fairly(was, @birds[number]) and identical(@birds[number].mind, was.mind)
+  claim identical(@birds[number].at, was.at)
   claim @birds[number].caught - was.caught == @birds[number].meals - was.meals
   claim is_caught.count(it => it) - (old is_caught).count(it => it)
     == @birds[number].meals - was.meals
@@ -267,6 +268,7 @@ spec fn keeps_the_rules(was: Bird, now: Bird, thinks: Bool) -> Bool {
   eats_fairly(was, now)
     and knows_its_catch(was, now, thinks)
     and spins_while_it_pays(was, now, thinks)
+    and (now.keeps_off_the_salt() or not was.keeps_off_the_salt())
 }
 
 spec fn Flock.changes_only(self, number: Int, was: Flock) -> Bool {

@@ -2,6 +2,14 @@ test "each cell's center is in that cell" {
   for cell in 0..cell_count { expect cell_at(center_of(cell)) == cell }
 }
 
+test "a cell reaches right out to its corners" {
+  for cell in 0..cell_count {
+    for corner in [vec2(-1, -1), vec2(0.99, -1), vec2(-1, 0.99), vec2(0.99, 0.99)] {
+      expect cell_at(center_of(cell) + corner) == cell
+    }
+  }
+}
+
 test "most of the map is water, and its whole border is land" {
   expect List.filled_by(cell_count, center_of).count(is_wet) > cell_count * 6 / 10
   for cell in 0..cell_count {
