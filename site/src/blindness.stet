@@ -31,6 +31,7 @@ pub fn birds_stay_blind(edit one: Lake, edit other: Lake, run: [Touches]) -> Pro
 
   spec var is_same_lifted = true
   for touches in run {
+    // Each step hands the rule on to the next.
     invariant if look_alike(old one, old other) and is_same_lifted { look_alike(one, other) }
 
     one.seed(touches.in_one.center, touches.in_one.count)

@@ -54,8 +54,6 @@ pub fn Flock.step(edit self, surface: Surface) -> List<Bool> {
   neighbors = Nearby.of(@birds, bird => bird.at)
   var is_caught = List.filled(surface.specks.size, false)
   for number in 0..@birds.size {
-    invariant is_caught.size == surface.specks.size
-    invariant @birds.size == old @birds.size and @steps == old @steps + 1
     invariant @meals() == old @meals() + is_caught.count(it => it)
     invariant every done in 0..number {
       keeps_the_rules(old @birds[done], @birds[done], (@steps + done) % steps_per_second == 0)

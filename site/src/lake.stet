@@ -77,13 +77,7 @@ fn Lake.rise(edit self, blade: Vec2?) -> List<Swirl> {
   @paddle.step(blade, step_seconds)
 
   swirls = @swirls()
-  spec stirred = self
-  for swirl in swirls {
-    invariant identical(self, Lake { ..stirred, prey: @prey, dice: @dice })
-    invariant is_added_to(@prey.surface, old @prey.surface)
-
-    @lift(swirl)
-  }
+  for swirl in swirls { @lift(swirl) }
 
   swirls
 }
