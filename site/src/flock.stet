@@ -40,15 +40,10 @@ pub fn Flock.new(places: [Vec2], seed: u32) -> Flock {
 // Returns whether each speck was caught.
 pub fn Flock.step(edit self, surface: Surface) -> List<Bool> {
   claim result.size == surface.specks.size
-  claim @birds.size == old @birds.size and @steps == old @steps + 1
+  claim @is_one_step_after(old self)
 
   // Each speck that's caught is one meal for one bird.
   claim @meals() == old @meals() + result.count(it => it)
-
-  // Every bird keeps the rules at the end of this file, and thinks once a second.
-  claim every number, was in old @birds {
-    keeps_the_rules(was, @birds[number], (@steps + number) % steps_per_second == 0)
-  }
 
   @steps += 1
   neighbors = Nearby.of(@birds, bird => bird.at)
@@ -232,6 +227,13 @@ fn Flock.best_spinner_in_sight(edit self, from: Vec2) -> Vec2? {
 
 // All that the birds have ever caught.
 pub spec fn Flock.meals(self) -> Int { @birds.sum(bird => Int(bird.meals)) }
+
+// Every bird has kept the rules, and each thinks once a second.
+pub spec fn Flock.is_one_step_after(self, was: Flock) -> Bool {
+  @steps == was.steps + 1 and @birds.size == was.birds.size and every number, bird in was.birds {
+    keeps_the_rules(bird, @birds[number], (@steps + number) % steps_per_second == 0)
+  }
+}
 
 // A bird catches one at a time, and none while it's in the air.
 spec fn eats_fairly(was: Bird, now: Bird) -> Bool {

@@ -54,6 +54,8 @@ fn Lake.stocked_by(take nursery: Blooms, seed: u32, birds: Size) -> Lake {
 
 // Moves the lake on by `step_seconds`. `blade` is where the viewer is stirring.
 pub fn Lake.step(edit self, blade: Vec2? = none) {
+  claim @flock.is_one_step_after(old @flock)
+
   // The proof in blindness.stet is about these two halves, so a step may do nothing else.
   claim identical(self, fed(risen(old self, blade)))
 
@@ -78,12 +80,13 @@ fn Lake.rise(edit self, blade: Vec2?) -> List<Swirl> {
 
   swirls = @swirls()
   for swirl in swirls { @lift(swirl) }
-
   swirls
 }
 
 // The second half, in which the birds see what's at the surface, and do all of their choosing.
 fn Lake.feed(edit self, swirls: [Swirl]) {
+  claim @flock.is_one_step_after(old @flock)
+
   specks_nearby = Nearby.of(@prey.surface, speck => speck.at)
   is_caught = @flock.step(Surface {
     specks: @prey.surface,
@@ -157,10 +160,10 @@ fn clear_surface(edit prey: Prey, is_caught: [Bool]) {
   claim prey.eaten == old prey.eaten + is_caught.count(it => it)
     and prey.hatched == old prey.hatched
 
-  claim identical(prey.surface, cleared(old prey.surface, is_caught, 0))
-
-  // Just the specks that were neither caught nor old are left.
+  // Just the specks that were neither caught nor old are left, in an order that doesn't depend on
+  // the deep.
   claim is_permutation(prey.surface, staying(old prey.surface, is_caught, 0))
+  claim identical(prey.surface, cleared(old prey.surface, is_caught, 0))
 
   for speck in reverse 0..is_caught.size {
     invariant prey.eaten == old prey.eaten + is_caught[speck..].count(it => it)
@@ -182,6 +185,7 @@ spec fn is_added_to(now: [Speck], was: [Speck]) -> Bool {
   now.size >= was.size and identical(now[..was.size], was)
 }
 
+// The specks from this number on that stay at the surface.
 spec fn staying(specks: [Speck], is_caught: [Bool], from: Int) -> [Speck] {
   require 0 <= from <= specks.size and is_caught.size == specks.size
   decreases specks.size - from
@@ -191,6 +195,7 @@ spec fn staying(specks: [Speck], is_caught: [Bool], from: Int) -> [Speck] {
   (if leaves { [] } else { [specks[from]] }) + staying(specks, is_caught, from + 1)
 }
 
+// The surface, once the specks from this number on have been dealt with.
 spec fn cleared(specks: [Speck], is_caught: [Bool], from: Int) -> [Speck] {
   require 0 <= from <= specks.size and is_caught.size == specks.size
   decreases specks.size - from
