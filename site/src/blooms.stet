@@ -35,6 +35,8 @@ fn new_bloom(edit dice: Dice) -> Bloom {
 }
 
 pub fn somewhere_wet(edit dice: Dice) -> Vec2 {
+  claim shore.is_wet(result)
+
   loop {
     at = shore.center_of(dice.below(shore.cell_count)) + dice.in_disc(1)
     if shore.is_wet(at) { return at }

@@ -31,6 +31,7 @@ pub data Surface { specks: [Speck], specks_nearby: read Nearby, eddies: [Swirl],
 
 pub fn Flock.new(places: [Vec2], seed: u32) -> Flock {
   claim result.birds.size == places.size and result.meals() == 0
+  claim every number, at in places { identical(result.birds[number].at, at) }
 
   var dice = Dice(seed)
   birds = places.map(at => Bird.new(at, edit dice))

@@ -40,6 +40,8 @@ pub type Lake {
   // What counts as eaten is just what the birds have caught, less what has hatched. The lake began
   // picked clean.
   claim @prey.eaten == prey.total + @flock.meals() - @prey.hatched
+  // A bird is only ever over the salt while it's flying.
+  claim every bird in @flock.birds { bird.keeps_off_the_salt() }
 
 pub fn Lake.new(seed: u32, birds: Size = bird_count) -> Lake {
   Lake.stocked_by(Blooms(seed +% 1), seed, birds)
