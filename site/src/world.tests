@@ -56,3 +56,35 @@ test "a tap follows the nearest bird, until the view is dragged" {
   world.apply(:watch(world.camera.pixel_of(vec2(-50, -50))))
   expect world.watched_place() is none
 }
+
+test "two taps between one step and the next both sow" {
+  var world = small_world()
+  for pixel in [vec2(300, 400), vec2(900, 400)] {
+    world.apply(:touch(:seed, pixel))
+    world.apply(:release)
+  }
+
+  for _ in 0..5 { _ = world.advance(0.04) }
+  expect world.splashes.size == 2
+}
+
+test "a flick that's over between two steps still stirs along its path" {
+  var world = small_world()
+  world.apply(:touch(:stir, vec2(200, 400)))
+  world.apply(:touch(:stir, vec2(900, 400)))
+  world.apply(:release)
+  _ = world.advance(0.1)
+  halfway = world.camera.place_under(vec2(550, 400))
+  expect world.lake.swirls().any(swirl => (swirl.at - halfway).length() < 6)
+}
+
+test "two dips in quick succession leave the water between them alone" {
+  var world = small_world()
+  world.apply(:touch(:stir, vec2(200, 400)))
+  _ = world.advance(0.04)
+  world.apply(:release)
+  _ = world.advance(0.04)
+  world.apply(:touch(:stir, vec2(1100, 400)))
+  _ = world.advance(0.04)
+  expect world.lake.swirls().size == 2
+}
