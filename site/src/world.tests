@@ -88,3 +88,49 @@ test "two dips in quick succession leave the water between them alone" {
   _ = world.advance(0.04)
   expect world.lake.swirls().size == 2
 }
+
+// A press goes down at one of a row of places, moves to another, and lifts. The lake takes some
+// steps after each of those.
+type Stop = Int where 0 <= it < 8
+type Steps = Int where 0 <= it < 3
+data Press { sows: Bool, from: Stop, to: Stop, steps: [Steps; 3] }
+
+fn pixel_at(stop: Stop) -> Vec2 { vec2(200 + F32(stop) * 90, 500) }
+
+// What has reached the lake: where each handful fell, and where each stroke began and ended.
+data Marks { handfuls: List<Vec2> = [], strokes: List<(Vec2, Vec2)> = [] }
+
+fn Marks.follow(edit self, edit world: World, steps: Int) {
+  for _ in 0..steps {
+    (was_stirring, hatched) = (world.lake.blade is not none, world.lake.prey.hatched)
+    world.step()
+    if world.lake.prey.hatched - hatched >= handful {
+      @handfuls.extend(world.splashes.filter(splash => splash.age == 0).map(splash => splash.at))
+    }
+
+    blade = world.lake.blade else continue
+    if was_stirring { @strokes[@strokes.size - 1].1 = blade } else { @strokes.push((blade, blade)) }
+  }
+}
+
+test "however presses fall among the steps, each reaches the lake whole and by itself" (
+  presses: [Press; 4],
+) {
+  var world = small_world(), marks = Marks {}, expected = Marks {}
+  for Press { sows, from, to, steps } in presses {
+    tool = if sows { Tool.seed } else { Tool.stir }
+    world.apply(:touch(tool, pixel_at(from)))
+    marks.follow(edit world, steps[0])
+    if to != from { world.apply(:touch(tool, pixel_at(to))) }
+    marks.follow(edit world, steps[1])
+    world.apply(:release)
+    marks.follow(edit world, steps[2])
+
+    (start, end) =
+      (world.camera.place_under(pixel_at(from)), world.camera.place_under(pixel_at(to)))
+    if sows { expected.handfuls.push(start) } else { expected.strokes.push((start, end)) }
+  }
+
+  marks.follow(edit world, 3 * presses.size)
+  expect marks == expected and world.lake.blade is none
+}
