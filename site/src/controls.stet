@@ -5,7 +5,8 @@ import extra/gestures
 import widgets/shortcuts { Command }
 import widgets/tooltips
 import ./guide { Guide }
-import ./world { Input, Tool }
+import ./hand { Tool }
+import ./world { Input }
 
 pub var tool = Tool.stir
 pub var is_paused = Window.matches_media("(prefers-reduced-motion: reduce)")
@@ -42,7 +43,7 @@ pub fn press(event: PointerEvent) {
 
 pub fn move(event: PointerEvent) {
   motion = @pointers.move(event) else return
-  if @is_touching { @inputs.push(:touch(@tool, pixel_of(event))) } else { move_view(motion) }
+  if @is_touching { @inputs.push(:slide(pixel_of(event))) } else { move_view(motion) }
 }
 
 pub fn lift(event: PointerEvent) {

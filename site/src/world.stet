@@ -3,6 +3,7 @@ import shading { Vec2 }
 import ./bird { Bird }
 import ./camera { Camera }
 import ./flock { step_seconds, steps_per_second }
+import ./hand { Hand, Tool }
 import ./lake { Census, Lake }
 import ./prey { Tally }
 import ./shore
@@ -22,19 +23,15 @@ const steps_per_splash = 9
 
 const tap_reach: F32 = 6
 
-pub type Tool = stir | seed | watch
-
 // Places are in the window's pixels.
 pub type Input =
   | touch(Tool, Vec2)
+  | slide(Vec2)
   | release
   | drag(from: Vec2, to: Vec2, scale: F32)
   | zoom(F32)
   | watch(Vec2)
   | stop_watching
-
-// A hand stays until the lake has taken a step with it, so that even the quickest tap counts.
-data Hand { tool: Tool, pixel: Vec2, steps: Int = 0, is_lifting: Bool = false }
 
 pub data Splash { at: Vec2, age: F32 = 0 }
 
@@ -45,7 +42,7 @@ pub type World {
   pub camera: Camera,
   pub readonly splashes: List<Splash> = [],
   pub readonly lag: F32 = 0,
-  hand: Hand? = none,
+  hand: Hand = Hand(),
   watched: Int? = none,
 }
 
@@ -57,11 +54,9 @@ pub fn World.new(seed: u32) -> World {
 
 pub fn World.apply(edit self, input: Input) {
   match input {
-    :touch(tool, pixel) => {
-      steps = if @hand is some(hand) and not hand.is_lifting { hand.steps } else { 0 }
-      @hand = Hand { tool, pixel, steps }
-    }
-    :release => if edit @hand is some(hand) { hand.is_lifting = true }
+    :touch(tool, pixel) => @hand.press(tool, pixel)
+    :slide(pixel) => @hand.slide(pixel)
+    :release => @hand.release()
     :drag(from, to, scale) => {
       if scale == 1 and from != to { @watched = none }
       @camera.drag(from, to, scale)
@@ -104,15 +99,14 @@ fn World.step(edit self) {
   for edit splash in @splashes { splash.age += step_seconds }
   @splashes.retain(splash => splash.age < splash_seconds)
 
-  hand = @hand else return @lake.step()
-  at = @camera.place_under(hand.pixel)
-  if hand.tool == :seed {
-    @lake.seed(at, if hand.steps == 0 { handful } else { pinch })
-    if hand.steps % steps_per_splash == 0 and shore.is_wet(at) { @splashes.push(Splash { at }) }
+  touch = @hand.step() else return @lake.step()
+  at = @camera.place_under(touch.pixel)
+  if touch.tool == :seed {
+    @lake.seed(at, if touch.steps == 0 { handful } else { pinch })
+    if touch.steps % steps_per_splash == 0 and shore.is_wet(at) { @splashes.push(Splash { at }) }
   }
 
-  @lake.step(blade: if hand.tool == :stir { at } else { none })
-  @hand = if hand.is_lifting { none } else { Hand { ..hand, steps: hand.steps + 1 } }
+  @lake.step(blade: if touch.tool == :stir { at } else { none })
 }
 
 pub data Watched { number: Int, bird: Bird }

@@ -71,7 +71,7 @@ test "two taps between one step and the next both sow" {
 test "a flick that's over between two steps still stirs along its path" {
   var world = small_world()
   world.apply(:touch(:stir, vec2(200, 400)))
-  world.apply(:touch(:stir, vec2(900, 400)))
+  world.apply(:slide(vec2(900, 400)))
   world.apply(:release)
   _ = world.advance(0.1)
   halfway = world.camera.place_under(vec2(550, 400))
@@ -87,6 +87,14 @@ test "two dips in quick succession leave the water between them alone" {
   world.apply(:touch(:stir, vec2(1100, 400)))
   _ = world.advance(0.04)
   expect world.lake.swirls().size == 2
+}
+
+test "the paddle keeps up with a mouse that moves many times in a step" {
+  var world = small_world()
+  world.apply(:touch(:stir, vec2(200, 400)))
+  for x in 201..=300 { world.apply(:slide(vec2(F32(x), 400))) }
+  _ = world.advance(0.07)
+  expect world.lake.blade == world.camera.place_under(vec2(300, 400))
 }
 
 // A press goes down at one of a row of places, moves to another, and lifts. The lake takes some
@@ -121,7 +129,7 @@ test "however presses fall among the steps, each reaches the lake whole and by i
     tool = if sows { Tool.seed } else { Tool.stir }
     world.apply(:touch(tool, pixel_at(from)))
     marks.follow(edit world, steps[0])
-    if to != from { world.apply(:touch(tool, pixel_at(to))) }
+    if to != from { world.apply(:slide(pixel_at(to))) }
     marks.follow(edit world, steps[1])
     world.apply(:release)
     marks.follow(edit world, steps[2])
