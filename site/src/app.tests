@@ -384,6 +384,25 @@ test "a stroke leaves a green wake along its path" {
   expect not path.any(at => is_green(color_of(tab, world, at + vec2(0, 8))))
 }
 
+fn flick(tab: BrowserTab, world: World, path: [Vec2]) {
+  press_at(tab, world, path[0])
+  end = world.camera.pixel_of(path[path.size - 1])
+  tab.point_at(css("canvas"), end.x, end.y)
+  tab.pointer_up()
+}
+
+fn path_from(start: Vec2) -> List<Vec2> { List.filled_by(8, k => start + vec2(F32(k) * 3, 0)) }
+
+test "a flick leaves a wake on a slow screen" {
+  set_time_limit(10m)
+  (tab, world) = (open_plain_lake(), twin())
+  path = path_from(vec2(140, 75))
+  flick(tab, world, path)
+  tab.set_gpu_drawing(true)
+  wait(200ms)
+  expect path.count(at => is_green(color_of(tab, world, at))) >= 6
+}
+
 test "keys choose tools, pause, zoom and open the guide" {
   set_time_limit(10m)
   tab = open_lake(is_drawn: false)
