@@ -403,6 +403,23 @@ test "a flick leaves a wake on a slow screen" {
   expect path.count(at => is_green(color_of(tab, world, at))) >= 6
 }
 
+test "however many steps a frame has, the wake is just where the paddle went" {
+  set_time_limit(10m)
+  (tab, world) = (open_plain_lake(), twin())
+  tab.set_frame_rate(30 / each(1, 2, 3))
+  (first, second) = (path_from(vec2(151, 67)), path_from(vec2(151, 80)))
+  flick(tab, world, first)
+  flick(tab, world, second)
+  tab.set_gpu_drawing(true)
+  wait(300ms)
+  for path in [first, second] {
+    expect path.count(at => is_green(color_of(tab, world, at))) >= 6
+  }
+
+  between = List.filled_by(7, k => first[7].mix(second[0], 0.35 + F32(k) * 0.05))
+  expect not between.any(at => is_green(color_of(tab, world, at)))
+}
+
 test "keys choose tools, pause, zoom and open the guide" {
   set_time_limit(10m)
   tab = open_lake(is_drawn: false)
