@@ -35,12 +35,16 @@ pub type Input =
 
 pub data Splash { at: Vec2, age: F32 = 0 }
 
-// `lag` is the time that has passed since the lake's last step, and `watched` is the number of the
-// bird that the camera follows.
+// The paddle's path in one step.
+pub data Stroke { from: Vec2, to: Vec2 }
+
+// `strokes` are those of the last `advance`. `lag` is the time that has passed since the lake's last
+// step, and `watched` is the number of the bird that the camera follows.
 pub type World {
   pub readonly lake: Lake,
   pub camera: Camera,
   pub readonly splashes: List<Splash> = [],
+  pub readonly strokes: List<Stroke> = [],
   pub readonly lag: F32 = 0,
   hand: Hand = Hand(),
   watched: Int? = none,
@@ -85,6 +89,7 @@ pub fn World.watched_place(self) -> Vec2? {
 
 // Lets some time pass, and returns whether the lake took a step.
 pub fn World.advance(edit self, seconds: F32) -> Bool {
+  @strokes.clear()
   @lag = min(@lag + seconds, step_seconds * (most_steps_per_frame + 0.5))
   is_due = @lag >= step_seconds
   while @lag >= step_seconds {
@@ -106,6 +111,7 @@ fn World.step(edit self) {
     if touch.steps % steps_per_splash == 0 and shore.is_wet(at) { @splashes.push(Splash { at }) }
   }
 
+  if touch.tool == :stir { @strokes.push(Stroke { from: @lake.blade else at, to: at }) }
   @lake.step(blade: if touch.tool == :stir { at } else { none })
 }
 

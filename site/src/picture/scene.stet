@@ -2,10 +2,10 @@
 import browser
 import gpu
 import graphics { Frame, RenderPass, Texture }
-import shading { Vec2, black }
+import shading { black }
 import ../lake { Lake }
 import ../prey { Speck }
-import ../world { World }
+import ../world { Stroke, World }
 import ./bed
 import ./daylight { Daylight }
 import ./halo
@@ -25,7 +25,6 @@ pub type Scene {
   specks: gpu.Buffer<Speck>,
   figures: gpu.Buffer<Figure>,
   time: F32,
-  blade: Vec2? = none,
 }
 
 // The water is stirred for a few seconds first, so that the first picture is already marbled.
@@ -39,7 +38,7 @@ pub fn Scene.new(lake: Lake, canvas: HTMLCanvasElement) -> Scene {
     time,
   }
 
-  scene.update(lake)
+  scene.update(lake, [])
   swirls = gpu.Buffer.of(lake.swirls())
   for round in reverse 0..20 {
     scene.streaks.set_flow(scene.bed, swirls, time - F32(round) * 0.16)
@@ -49,8 +48,8 @@ pub fn Scene.new(lake: Lake, canvas: HTMLCanvasElement) -> Scene {
   scene
 }
 
-// Catches up with the lake, after it has taken one or more steps.
-pub fn Scene.update(edit self, lake: Lake) {
+// Catches up with the lake, after it has taken one or more steps with these strokes in them.
+pub fn Scene.update(edit self, lake: Lake, strokes: [Stroke]) {
   seconds = F32(lake.time) - @time
   @time = F32(lake.time)
   @specks = gpu.Buffer.of(lake.prey.surface)
@@ -58,8 +57,7 @@ pub fn Scene.update(edit self, lake: Lake) {
   bed.survey(@bed, lake)
   @streaks.set_flow(@bed, gpu.Buffer.of(lake.swirls()), @time)
   @streaks.carry(seconds, @time)
-  if lake.blade is some(blade) { @streaks.add_wake(@blade else blade, blade) }
-  @blade = lake.blade
+  for stroke in strokes { @streaks.add_wake(stroke.from, stroke.to) }
 }
 
 pub fn Scene.draw(self, canvas: HTMLCanvasElement, world: World) {
