@@ -458,6 +458,27 @@ test "on a phone the tools fit, and a second finger zooms instead of stirring" {
   expect tab.is_disabled("Zoom in")
 }
 
+// Spreads two fingers, of which the second lands a little after the first.
+fn pinch(tab: BrowserTab, gap: Duration) {
+  tab.finger_down(css("canvas"), 470.0, 350.0)
+  wait(gap)
+  tab.finger_down(css("canvas"), 490.0, 350.0, finger: 2)
+  tab.finger_move(css("canvas"), 650.0, 350.0, finger: 2)
+  wait(200ms)
+  tab.finger_up()
+  tab.finger_up(finger: 2)
+  wait(300ms)
+}
+
+test "a pinch sows nothing" {
+  set_time_limit(10m)
+  tab = open_plain_lake()
+  before = figures_in(tab)
+  tab.click("Seed")
+  pinch(tab, 0ms)
+  expect tab.is_disabled("Zoom in") and figures_in(tab) == before
+}
+
 test "the same lake is drawn again after the GPU is lost" {
   set_time_limit(10m)
   (tab, world) = (open_lake(is_drawn: false), twin())
