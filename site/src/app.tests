@@ -479,6 +479,36 @@ test "a pinch sows nothing" {
   expect tab.is_disabled("Zoom in") and figures_in(tab) == before
 }
 
+test "with any tool and whenever its second finger lands, a pinch leaves a paused lake just as it was" {
+  set_time_limit(10m)
+  tab = open_plain_lake()
+  before = figures_in(tab)
+  for tool in ["Stir", "Seed", "Watch"] {
+    tab.click(tool)
+    for gap in [0ms, 40ms, 100ms] {
+      tab.click("Show all")
+      pinch(tab, gap)
+      expect tab.is_enabled("Zoom out") and tab.is_visible("Play") and figures_in(tab) == before
+      expect tab.count(css("aside")) == 0
+    }
+  }
+}
+
+test "one finger sows, whether it taps, holds or drags" {
+  set_time_limit(10m)
+  tab = open_plain_lake()
+  tab.click("Seed")
+  for (hold, x, least) in [(0ms, 470.0, 4000), (1s, 470.0, 9000), (0ms, 600.0, 4000)] {
+    eaten = figures_in(tab)[2]
+    tab.finger_down(css("canvas"), 470.0, 350.0)
+    wait(hold)
+    tab.finger_move(css("canvas"), x, 350.0)
+    tab.finger_up()
+    wait(300ms)
+    expect figures_in(tab)[2] < eaten - least
+  }
+}
+
 test "the same lake is drawn again after the GPU is lost" {
   set_time_limit(10m)
   (tab, world) = (open_lake(is_drawn: false), twin())
