@@ -13,9 +13,15 @@ pub var is_paused = Window.matches_media("(prefers-reduced-motion: reduce)")
 
 var inputs: List<Input> = []
 var pointers = gestures.Pointers()
-var is_touching = false
+var contact = Contact.clear
 var shows_guide = false
 var keys = shortcuts.Listener()
+
+// A finger is `landing` while it may still be the first of a pinch.
+type Contact = clear | landing(Vec2) | pointer
+
+// The two fingers of a pinch land within this time of each other.
+const pinch_gap = 150ms
 
 type Order = pick_up(Tool) | pause | explain
 
@@ -34,20 +40,36 @@ fn pixel_of(event: PointerEvent) -> Vec2 { vec2(F32(event.x), F32(event.y)) }
 // One pointer stirs or seeds. A second finger or another button moves the view instead.
 pub fn press(event: PointerEvent) {
   @pointers.press(event)
-  if @tool == :watch or event.button != 0 or @pointers.count() > 1 { return stop_touching() }
+  stop_touching()
+  if @tool == :watch or event.button != 0 or @pointers.count() > 1 { return }
 
-  // Nothing would come of touching a paused lake, so a touch sets it going.
-  (@is_touching, @is_paused) = (true, false)
-  @inputs.push(:touch(@tool, pixel_of(event)))
+  @contact = :landing(pixel_of(event))
+  if event.touch { wait_for_second_finger() } else { finish_landing() }
+}
+
+action wait_for_second_finger() {
+  restart if running
+
+  await sleep(pinch_gap)
+  finish_landing()
+}
+
+// Nothing would come of touching a paused lake, so a touch sets it going.
+fn finish_landing() {
+  :landing(pixel) = @contact else return
+  @inputs.push(:touch(@tool, pixel))
+  (@contact, @is_paused) = (:pointer, false)
 }
 
 pub fn move(event: PointerEvent) {
   motion = @pointers.move(event) else return
-  if @is_touching { @inputs.push(:slide(pixel_of(event))) } else { move_view(motion) }
+  finish_landing()
+  if @contact == :pointer { @inputs.push(:slide(pixel_of(event))) } else { move_view(motion) }
 }
 
 pub fn lift(event: PointerEvent) {
   if @pointers.lift(event) and @tool == :watch { @inputs.push(:watch(pixel_of(event))) }
+  finish_landing()
   stop_touching()
 }
 
@@ -57,7 +79,7 @@ pub fn cancel(event: PointerEvent) {
 }
 
 fn stop_touching() {
-  if replace(edit @is_touching, false) { @inputs.push(:release) }
+  if replace(edit @contact, :clear) == :pointer { @inputs.push(:release) }
 }
 
 pub fn move_view(motion: gestures.Motion) {
