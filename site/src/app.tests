@@ -437,6 +437,15 @@ test "keys choose tools, pause, zoom and open the guide" {
   expect not tab.is_visible("Cream storms turn clockwise.")
 }
 
+test "the keys still zoom after a tool has been clicked" {
+  set_time_limit(10m)
+  tab = open_plain_lake()
+  tab.click("Seed")
+  tab.press("0")
+  wait(300ms)
+  expect tab.is_disabled("Zoom out")
+}
+
 test "on a phone the tools fit, and a second finger zooms instead of stirring" {
   set_time_limit(10m)
   tab = open_blank_tab()
