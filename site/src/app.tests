@@ -1,7 +1,7 @@
 // These open the page in a browser, and look at its picture. Each also runs a twin of the page's
 // world from the same seed, to know where things should be.
 import shading { Vec2, direction }
-import test_tabs { BrowserTab, TestColor, css, open_blank_tab, open_tab, wait }
+import test_tabs { BrowserTab, TestColor, becomes_true, css, open_blank_tab, open_tab, wait }
 
 import ./picture/daylight { Daylight }
 import ./picture/plumage { Figure }
@@ -444,6 +444,28 @@ test "the keys still zoom after a tool has been clicked" {
   tab.press("0")
   wait(300ms)
   expect tab.is_disabled("Zoom out")
+}
+
+test "the keys work whichever button has the focus" {
+  set_time_limit(10m)
+  tab = open_plain_lake()
+  for button in ["Stir", "Seed", "Watch", "Play", "Guide", "Zoom in", "Zoom out", "Show all"] {
+    tab.press_in(button, "3")
+    expect tab.texts(css("[aria-pressed=true]")) == ["Watch"]
+
+    // An arrow moves the view, which lets go of a bird that's being watched.
+    tab.click(css("canvas"))
+    expect becomes_true(1s, () => tab.is_visible("Stop watching"))
+    tab.press_in(button, "left")
+    expect becomes_true(1s, () => not tab.is_visible("Stop watching"))
+
+    tab.press_in(button, "0")
+    expect becomes_true(1s, () => tab.is_disabled("Zoom out"))
+    tab.press("+")
+    expect becomes_true(1s, () => tab.is_enabled("Zoom out"))
+    tab.press("1")
+    expect tab.texts(css("[aria-pressed=true]")) == ["Stir"]
+  }
 }
 
 test "on a phone the tools fit, and a second finger zooms instead of stirring" {
