@@ -91,10 +91,15 @@ pub fn zoom_by(scale: F64) { @inputs.push(:zoom(F32(scale))) }
 
 pub fn stop_watching() { @inputs.push(:stop_watching) }
 
-// The arrows, + and - move the view.
-pub fn press_key(event: KeyEvent) {
+// The arrows, +, - and 0 move the view. No button has a use for them, so they count as the lake's
+// own wherever the focus is.
+fn motion_for(event: KeyEvent) -> gestures.Motion? {
   (width, height) = Window.size()
-  if gestures.key(event, F64(width), F64(height)) is some(motion) { return move_view(motion) }
+  gestures.key(KeyEvent { ..event, target_is_self: true }, F64(width), F64(height))
+}
+
+pub fn press_key(event: KeyEvent) {
+  if motion_for(event) is some(motion) { return move_view(motion) }
   order = @keys.press(event, commands) else return
   match order {
     :pick_up(choice) => @tool = choice
