@@ -468,6 +468,16 @@ test "the keys work whichever button has the focus" {
   }
 }
 
+test "a key that's held down does its job once" {
+  set_time_limit(10m)
+  tab = open_plain_lake()
+  tab.key_down("p")
+  for _ in 0..3 {
+    tab.key_repeat("p")
+    expect tab.is_visible("Pause")
+  }
+}
+
 test "on a phone the tools fit, and a second finger zooms instead of stirring" {
   set_time_limit(10m)
   tab = open_blank_tab()
