@@ -100,6 +100,7 @@ fn motion_for(event: KeyEvent) -> gestures.Motion? {
 
 pub fn press_key(event: KeyEvent) {
   if motion_for(event) is some(motion) { return move_view(motion) }
+  if event.repeat { return }
   order = @keys.press(event, commands) else return
   match order {
     :pick_up(choice) => @tool = choice
