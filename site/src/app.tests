@@ -478,6 +478,16 @@ test "a key that's held down does its job once" {
   }
 }
 
+test "the lake can be seeded from the keyboard" {
+  set_time_limit(10m)
+  tab = open_plain_lake()
+  eaten = figures_in(tab)[2]
+  tab.press("2")
+  tab.press("t")
+  wait(400ms)
+  expect figures_in(tab)[2] < eaten - 4000
+}
+
 test "on a phone the tools fit, and a second finger zooms instead of stirring" {
   set_time_limit(10m)
   tab = open_blank_tab()
