@@ -3,6 +3,7 @@
 import shading { Vec2, direction }
 import test_tabs { BrowserTab, TestColor, becomes_true, css, open_blank_tab, open_tab, wait }
 
+import ./hand { Tool }
 import ./picture/daylight { Daylight }
 import ./picture/plumage { Figure }
 import ./picture/ripples
@@ -486,6 +487,30 @@ test "the lake can be seeded from the keyboard" {
   tab.press("t")
   wait(400ms)
   expect figures_in(tab)[2] < eaten - 4000
+}
+
+// What the page shows after a tool has been held in the middle of the window for a while.
+fn screen_after(tool: Tool, hold: Duration, is_by_key: Bool) -> Text {
+  tab = open_plain_lake()
+  tab.click(css(".buttons button:nth-child({Int(tool) + 1})"))
+  tab.point_at(css("canvas"), window.x / 2, window.y / 2)
+  if is_by_key { tab.key_down("t") } else { tab.pointer_down() }
+  wait(hold)
+  if is_by_key { tab.key_repeat("t") }
+  wait(hold)
+  if is_by_key { tab.key_up("t") } else { tab.pointer_up() }
+  wait(1s)
+  shown = tab.screen()
+  tab.close()
+  shown
+}
+
+test "with each tool, a key does just what the mouse does in the middle of the window" {
+  set_time_limit(10m)
+  tool = each(Tool.all)
+  for hold in [0ms, 500ms] {
+    expect screen_after(tool, hold, true) == screen_after(tool, hold, false)
+  }
 }
 
 test "on a phone the tools fit, and a second finger zooms instead of stirring" {
