@@ -71,7 +71,7 @@ fn show(edit world: World, canvas: HTMLCanvasElement) {
 }
 
 view Page() {
-  <main class="light" on.keydown={controls.press_key(event)}>
+  <main class="light" on.keydown={controls.press_key(event)} on.keyup={controls.lift_key(event)}>
     <canvas
       role="img"
       aria-label="Thousands of phalaropes on a pink salt lake, spinning to draw up their food."

@@ -15,13 +15,18 @@ with test_tabs
 const window: Vec2 = vec2(960, 600)
 
 // For someone who has asked for less motion the page opens paused, so it matches its twin exactly.
-fn open_lake(is_drawn: Bool = true) -> BrowserTab {
-  tab = open_blank_tab()
+fn start_loading(browser: Str, is_drawn: Bool) -> BrowserTab {
+  tab = open_blank_tab(browser: browser)
   tab.add_gpu()
   tab.set_gpu_drawing(is_drawn)
   tab.resize(960, 600)
   tab.set_reduced_motion(true)
   tab.visit("/?lake=1")
+  tab
+}
+
+fn open_lake(is_drawn: Bool = true) -> BrowserTab {
+  tab = start_loading("tab", is_drawn)
   wait(60ms)
   tab
 }
@@ -489,28 +494,50 @@ test "the lake can be seeded from the keyboard" {
   expect figures_in(tab)[2] < eaten - 4000
 }
 
-// What the page shows after a tool has been held in the middle of the window for a while.
-fn screen_after(tool: Tool, hold: Duration, is_by_key: Bool) -> Text {
-  tab = open_plain_lake()
-  tab.click(css(".buttons button:nth-child({Int(tool) + 1})"))
-  tab.point_at(css("canvas"), window.x / 2, window.y / 2)
-  if is_by_key { tab.key_down("t") } else { tab.pointer_down() }
-  wait(hold)
-  if is_by_key { tab.key_repeat("t") }
-  wait(hold)
-  if is_by_key { tab.key_up("t") } else { tab.pointer_up() }
-  wait(1s)
-  shown = tab.screen()
-  tab.close()
-  shown
-}
-
+// The two tabs open together, so that their frames fall at the same moments.
 test "with each tool, a key does just what the mouse does in the middle of the window" {
   set_time_limit(10m)
-  tool = each(Tool.all)
-  for hold in [0ms, 500ms] {
-    expect screen_after(tool, hold, true) == screen_after(tool, hold, false)
+  (by_key, by_mouse) = (start_loading("keyboard", false), start_loading("mouse", false))
+  wait(60ms)
+  for tab in [by_key, by_mouse] { tab.set_frame_rate(10) }
+  by_mouse.point_at(css("canvas"), window.x / 2, window.y / 2)
+  for tool in Tool.all {
+    for hold in [0ms, 400ms] {
+      for tab in [by_key, by_mouse] { tab.press("{Int(tool) + 1}") }
+      by_key.key_down("t")
+      by_mouse.pointer_down()
+      wait(hold)
+      by_key.key_repeat("t")
+      wait(hold)
+      by_key.key_up("t")
+      by_mouse.pointer_up()
+      wait(500ms)
+      expect by_key.screen() == by_mouse.screen() and by_key.is_visible("Pause")
+    }
   }
+
+  expect by_key.is_visible("Stop watching")
+}
+
+test "the sowing stops when its key is let go in the guide, or in another window" {
+  set_time_limit(10m)
+  tab = open_plain_lake()
+  tab.press("2")
+  tab.key_down("t")
+  if each(true, false) {
+    tab.click("Guide")
+    tab.key_up("t")
+    tab.click("Back to the lake")
+  } else {
+    tab.hide()
+    tab.show()
+  }
+
+  // Holding sows 9,000 a second, and the blooms take half as many.
+  wait(400ms)
+  eaten = figures_in(tab)[2]
+  wait(2s)
+  expect eaten - 8000 < figures_in(tab)[2] < eaten
 }
 
 test "on a phone the tools fit, and a second finger zooms instead of stirring" {

@@ -17,18 +17,19 @@ var contact = Contact.clear
 var shows_guide = false
 var keys = shortcuts.Listener()
 
-// A finger is `landing` while it may still be the first of a pinch.
-type Contact = clear | landing(Vec2) | pointer
+// What is touching the lake. A finger is `landing` while it may still be the first of a pinch.
+type Contact = clear | landing(Vec2) | pointer | key(code: Text)
 
 // The two fingers of a pinch land within this time of each other.
 const pinch_gap = 150ms
 
-type Order = pick_up(Tool) | pause | explain
+type Order = pick_up(Tool) | use_tool | pause | explain
 
 const commands: List<Command<Order>> = [
   Command { id: :pick_up(:stir), label: "Stir", keys: "1" },
   Command { id: :pick_up(:seed), label: "Seed", keys: "2" },
   Command { id: :pick_up(:watch), label: "Watch", keys: "3" },
+  Command { id: :use_tool, label: "Use the tool in the middle of the window", keys: "t" },
   Command { id: :pause, label: "Pause or play", keys: "p" },
   Command { id: :explain, label: "Show this guide", keys: "?" },
 ]
@@ -54,11 +55,14 @@ action wait_for_second_finger() {
   finish_landing()
 }
 
-// Nothing would come of touching a paused lake, so a touch sets it going.
 fn finish_landing() {
-  :landing(pixel) = @contact else return
+  if @contact is :landing(pixel) { start_touching(pixel, :pointer) }
+}
+
+// Nothing would come of touching a paused lake, so a touch sets it going.
+fn start_touching(pixel: Vec2, by: Contact) {
   @inputs.push(:touch(@tool, pixel))
-  (@contact, @is_paused) = (:pointer, false)
+  (@contact, @is_paused) = (by, false)
 }
 
 pub fn move(event: PointerEvent) {
@@ -79,7 +83,7 @@ pub fn cancel(event: PointerEvent) {
 }
 
 fn stop_touching() {
-  if replace(edit @contact, :clear) == :pointer { @inputs.push(:release) }
+  if replace(edit @contact, :clear) is :pointer | :key(_) { @inputs.push(:release) }
 }
 
 pub fn move_view(motion: gestures.Motion) {
@@ -104,9 +108,30 @@ pub fn press_key(event: KeyEvent) {
   order = @keys.press(event, commands) else return
   match order {
     :pick_up(choice) => @tool = choice
+    :use_tool => use_tool_by_key(event.code)
     :pause => @is_paused = not @is_paused
     :explain => @shows_guide = true
   }
+}
+
+// The tool stays in the middle while its key is held, and the arrows move the lake beneath it.
+fn use_tool_by_key(code: Str) {
+  (width, height) = Window.size()
+  middle = vec2(F32(width), F32(height)) / 2
+  stop_touching()
+  if @tool == :watch { @inputs.push(:watch(middle)) } else { start_touching(middle, :key(code)) }
+}
+
+pub fn lift_key(event: KeyEvent) {
+  if @contact == :key(event.code) { stop_touching() }
+}
+
+// A key that's let go in another window is never reported.
+task lift_key_on_blur {
+  run while @contact is :key(_)
+
+  await Window.wait_for(["blur"])
+  stop_touching()
 }
 
 table label_of(choice: Tool) -> Str {
