@@ -443,6 +443,15 @@ test "keys choose tools, pause, zoom and open the guide" {
   expect not tab.is_visible("Cream storms turn clockwise.")
 }
 
+test "in a small window, the guide opens at its top and still gives the keys" {
+  set_time_limit(10m)
+  tab = open_plain_lake()
+  tab.resize(667, 375)
+  tab.press("?")
+  expect tab.bounding_box(css("dialog h2")).y > tab.bounding_box(css("dialog")).y
+  expect tab.is_visible("Pause or play") and tab.has_text(css("dialog"), "arrow keys")
+}
+
 test "the keys still zoom after a tool has been clicked" {
   set_time_limit(10m)
   tab = open_plain_lake()
