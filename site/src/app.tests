@@ -443,13 +443,21 @@ test "keys choose tools, pause, zoom and open the guide" {
   expect not tab.is_visible("Cream storms turn clockwise.")
 }
 
-test "in a small window, the guide opens at its top and still gives the keys" {
+// From a small phone up to a laptop, with each side of the styles' breakpoints.
+const widths: List<Int> = [320, 375, 568, 640, 641, 667, 700, 701, 844, 1280]
+
+test "in any window, the guide opens at its top and still gives the keys" {
   set_time_limit(10m)
   tab = open_plain_lake()
-  tab.resize(667, 375)
-  tab.press("?")
-  expect tab.bounding_box(css("dialog h2")).y > tab.bounding_box(css("dialog")).y
-  expect tab.is_visible("Pause or play") and tab.has_text(css("dialog"), "arrow keys")
+  for width in widths {
+    for height in [320, 560, 800] {
+      tab.resize(width, height)
+      tab.press("?")
+      expect tab.bounding_box(css("dialog h2")).y > tab.bounding_box(css("dialog")).y
+      expect tab.is_visible("Pause or play") and tab.has_text(css("dialog"), "arrow keys")
+      tab.press("escape")
+    }
+  }
 }
 
 test "the keys still zoom after a tool has been clicked" {
