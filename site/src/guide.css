@@ -1,4 +1,4 @@
-h2 { font-family: var(--font-heading); font-size: 1.4rem; font-style: italic; }
+h2 { outline: none; font-family: var(--font-heading); font-size: 1.4rem; font-style: italic; }
 p, ul { margin: 0.7rem 0; }
 ul { display: grid; gap: 0.3rem; padding: 0; list-style: none; }
 li { display: flex; gap: 0.6rem; align-items: baseline; }
@@ -10,3 +10,8 @@ button { margin-top: 0.8rem; }
 .clockwise { background: #ffe2cf; }
 .counter { background: #d9c0f5; }
 .wake { background: #62d2c6; }
+
+/* A phone has no keys. */
+@media (pointer: coarse) and (max-width: 640px) {
+  .keys { display: none; }
+}

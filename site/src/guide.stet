@@ -4,7 +4,8 @@ import widgets/shortcuts
 
 pub view Guide<T: Copy + Equal + Owned>(commands: [shortcuts.Command<T>], on.close) {
   <dialog.Dialog aria-label="About the lake" on.close={on.close()}>
-    <h2>"What you're looking at"</h2>
+    // Otherwise the focus would start at the button, and scroll to the end.
+    <h2 tabindex="-1" autofocus>"What you're looking at"</h2>
     <p>
       "Phalaropes swim in tight circles to lift their prey. Spinning is hard work, so a bird stops "
       "when its catch no longer covers the effort. Others save their strength, and pick at what "
@@ -25,7 +26,10 @@ pub view Guide<T: Copy + Equal + Owned>(commands: [shortcuts.Command<T>], on.clo
     <p>
       "What's eaten feeds the next hatch, and the patches that you sow, so the total never changes."
     </p>
-    <div class="wide-only"><shortcuts.Sheet commands={commands}/></div>
+    <div class="keys">
+      <shortcuts.Sheet commands={commands}/>
+      <p>"The arrow keys move the view, + and - zoom, and 0 shows the whole lake."</p>
+    </div>
     <button class="primary" on.click={on.close()}>"Back to the lake"</button>
   </dialog.Dialog>
 }
