@@ -1,7 +1,9 @@
 // These open the page in a browser, and look at its picture. Each also runs a twin of the page's
 // world from the same seed, to know where things should be.
 import shading { Vec2, direction }
-import test_tabs { BrowserTab, TestColor, becomes_true, css, open_blank_tab, open_tab, wait }
+import test_tabs {
+  BoundingBox, BrowserTab, TestColor, becomes_true, css, open_blank_tab, open_tab, wait,
+}
 
 import ./hand { Tool }
 import ./picture/daylight { Daylight }
@@ -576,6 +578,26 @@ test "on a phone the tools fit, and a second finger zooms instead of stirring" {
   wait(300ms)
   tab.resize(960, 600)
   expect tab.is_disabled("Zoom in")
+}
+
+fn open_watching() -> BrowserTab {
+  tab = open_plain_lake()
+  tab.click("Watch")
+  tab.click(css("canvas"))
+  wait(400ms)
+  tab
+}
+
+// The camera keeps a watched bird in the middle of the window.
+fn watched_bird(width: Int, height: Int) -> BoundingBox {
+  BoundingBox { x: F64(width) / 2.0 - 20.0, y: F64(height) / 2.0 - 20.0, width: 40.0, height: 40.0 }
+}
+
+test "on a phone that's held sideways, the card doesn't hide its bird" {
+  set_time_limit(10m)
+  tab = open_watching()
+  tab.resize(640, 360)
+  expect not tab.bounding_box(css("aside")).overlaps(watched_bird(640, 360))
 }
 
 // Spreads two fingers, of which the second lands a little after the first.
