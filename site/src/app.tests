@@ -600,6 +600,25 @@ test "on a phone that's held sideways, the card doesn't hide its bird" {
   expect not tab.bounding_box(css("aside")).overlaps(watched_bird(640, 360))
 }
 
+test "in any window, no panel covers another or the bird that's being watched" {
+  set_time_limit(10m)
+  tab = open_watching()
+  var crowded = List<Text>()
+  for width in widths {
+    for height in [320, 375, 480, 481, 540, 541, 800] {
+      tab.resize(width, height)
+      expect tab.is_visible("Stop watching")
+      boxes = tab.bounding_boxes(css(".ledger, aside, .hint, .buttons, .zoomable-buttons"))
+        + [watched_bird(width, height)]
+      if boxes.any(box => boxes.count(other => other.overlaps(box)) > 1) {
+        crowded.push("{width} by {height}")
+      }
+    }
+  }
+
+  expect crowded == []
+}
+
 // Spreads two fingers, of which the second lands a little after the first.
 fn pinch(tab: BrowserTab, gap: Duration) {
   tab.finger_down(css("canvas"), 470.0, 350.0)
