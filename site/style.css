@@ -45,3 +45,8 @@ canvas { position: fixed; inset: 0; width: 100%; height: 100%; touch-action: non
   .zoomable-buttons { display: none; }
   .buttons button { padding-inline: 0.55rem; }
 }
+
+/* In a window this small, a bird's card takes the ledger's place. */
+@media (max-width: 700px) and (max-height: 540px) {
+  main:has(.bird) .ledger { display: none; }
+}

@@ -10,3 +10,8 @@ p { margin: 0; }
 @media (max-width: 640px) {
   .bird { inset: auto 0.5rem 7.5rem; width: auto; }
 }
+
+/* With no room for both, the card takes the ledger's place. style.css hides that. */
+@media (max-width: 700px) and (max-height: 540px) {
+  .bird { inset: 0.5rem auto auto 0.5rem; width: 17.5rem; }
+}
