@@ -14,7 +14,9 @@ pub type Hand { touch: Touch? = none, waiting: List<Act> = [] }
 
 pub fn Hand.new() -> Hand { Hand {} }
 
-pub fn Hand.press(edit self, tool: Tool, pixel: Vec2) { @waiting.push(:press(Touch { tool, pixel })) }
+pub fn Hand.press(edit self, tool: Tool, pixel: Vec2) {
+  @waiting.push(:press(Touch { tool, pixel }))
+}
 
 // Only the latest of several slides is kept, so the lake doesn't fall behind a fast mouse.
 pub fn Hand.slide(edit self, pixel: Vec2) {

@@ -38,8 +38,8 @@ pub data Splash { at: Vec2, age: F32 = 0 }
 // The paddle's path in one step.
 pub data Stroke { from: Vec2, to: Vec2 }
 
-// `strokes` are those of the last `advance`. `lag` is the time that has passed since the lake's last
-// step, and `watched` is the number of the bird that the camera follows.
+// `strokes` are those of the last `advance`. `lag` is the time that has passed since the lake's
+// last step, and `watched` is the number of the bird that the camera follows.
 pub type World {
   pub readonly lake: Lake,
   pub camera: Camera,
