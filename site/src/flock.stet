@@ -13,6 +13,9 @@ import ./wind { Wind }
 pub const steps_per_second = 30
 pub const step_seconds: F32 = 1 / F32(steps_per_second)
 
+// A bird's seconds are counted in steps, so they have to agree with the lake's.
+claim step_seconds * F32(steps_per_second) == 1
+
 // The birds take turns to look around and peck, so that each does so five times a second.
 const steps_per_glance = 6
 

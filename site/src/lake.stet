@@ -56,7 +56,7 @@ fn Lake.stocked_by(take nursery: Blooms, seed: u32, birds: Size) -> Lake {
 
 // Moves the lake on by `step_seconds`. `blade` is where the viewer is stirring.
 pub fn Lake.step(edit self, blade: Vec2? = none) {
-  claim @flock.is_one_step_after(old @flock)
+  claim @flock.is_one_step_after(old @flock) and identical(@time, old @time + step_seconds)
 
   // The proof in blindness.stet is about these two halves, so a step may do nothing else.
   claim identical(self, fed(risen(old self, blade)))

@@ -40,7 +40,11 @@ pub type Mind {
     Int(@catches[0]) + @catches[1] + @catches[2] + @catches[3] >= effort
   }
 
-pub fn Mind.new(temper: Temper) -> Mind { Mind { temper } }
+pub fn Mind.new(temper: Temper) -> Mind {
+  claim result.activity == :picking and result.seconds == 0
+
+  Mind { temper }
+}
 
 pub fn Mind.is_spinning(self) -> Bool { @activity is :spinning(_) }
 
@@ -99,6 +103,7 @@ fn Mind.choose_while_picking(self, recent_catch: Int, seconds: Int, senses: Sens
 pub fn Mind.land(edit self) {
   claim @activity == (if old @activity == :flying { Activity.picking } else { old @activity })
   claim @catches == old @catches
+  claim @seconds == (if old @activity == :flying { 0 } else { old @seconds })
 
   if @activity == :flying { @begin(:picking) }
 }
@@ -113,9 +118,11 @@ fn Mind.begin(edit self, activity: Activity) {
 // This is 31 years. The two rules below stop there, so that the count of seconds can't overflow.
 const lifetime = 1_000_000_000
 
-// However well it has done until now, a bird whose water is empty stops within four seconds.
-pub proof fn gives_up_on_empty_water(mind: Mind, senses: [Senses; 4]) {
-  require mind.is_spinning() and senses.all(second => second.caught == 0)
+// However well it has done until now, a bird that catches fewer than eight in four seconds stops.
+// These rules spell out their numbers, so that they'd fail if a constant above were changed.
+pub proof fn gives_up_on_poor_water(mind: Mind, senses: [Senses; 4]) {
+  require mind.is_spinning()
+  require Int(senses[0].caught) + senses[1].caught + senses[2].caught + senses[3].caught < 8
   require mind.seconds < lifetime
   claim not keeps_spinning(mind, senses)
 }
@@ -126,6 +133,18 @@ pub proof fn stays_while_it_is_fed(mind: Mind, senses: [Senses; 4]) {
   require mind.seconds == 0 or mind.catches.all(count => count >= 2)
   require mind.seconds < lifetime
   claim keeps_spinning(mind, senses)
+}
+
+// Whatever it sees, a bird is still picking after its first and second thoughts as a picker.
+pub proof fn rests_first(mind: Mind, senses: Senses) {
+  require mind.activity == :picking and mind.seconds < 2
+  claim after_thinking(mind, senses).activity == :picking
+}
+
+fn after_thinking(start: Mind, senses: Senses) -> Mind {
+  var mind = copy start
+  mind.think(senses)
+  mind
 }
 
 fn keeps_spinning(start: Mind, senses: [Senses; 4]) -> Bool {
