@@ -12,11 +12,11 @@ spec fn look_alike(one: Lake, other: Lake) -> Bool {
     and identical(one.time, other.time)
 }
 
-// Where the birds begin has nothing to do with where the prey is.
-pub fn birds_arrive_blind(one: Blooms, other: Blooms, seed: u32, birds: Size) -> (Lake, Lake) {
+// The birds of a new lake begin just as they would if any other blooms had stocked it.
+pub fn birds_arrive_blind(other: Blooms, seed: u32, birds: Size) -> (Lake, Lake) {
   claim look_alike(result.0, result.1)
 
-  (Lake.stocked_by(one, seed, birds), Lake.stocked_by(other, seed, birds))
+  (Lake.new(seed, birds), Lake.stocked_by(other, seed, birds))
 }
 
 // What the viewer does in one step. The two lakes are stirred alike, but each is seeded in its own
