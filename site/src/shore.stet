@@ -13,12 +13,29 @@ pub type Column = Int where 0 <= it < columns
 pub type Row = Int where 0 <= it < rows
 pub type Cell = Int where 0 <= it < cell_count
 
-pub fn column_at(x: F32) -> Column { (x / cell_width).to_int_clamped(0, columns - 1) }
+pub fn column_at(x: F32) -> Column {
+  claim if 0 <= x < map_size.x { lies_in(x, result) }
 
-pub fn row_at(y: F32) -> Row { (y / cell_width).to_int_clamped(0, rows - 1) }
+  (x / cell_width).to_int_clamped(0, columns - 1)
+}
+
+pub fn row_at(y: F32) -> Row {
+  claim if 0 <= y < map_size.y { lies_in(y, result) }
+
+  (y / cell_width).to_int_clamped(0, rows - 1)
+}
+
+// Whether a distance from the map's edge falls in this column or row, give or take some rounding.
+spec fn lies_in(distance: F32, strip: Int) -> Bool {
+  -0.001 < distance - F32(strip) * cell_width < cell_width + 0.001
+}
 
 // A place that's off the map belongs to the nearest cell on it.
-pub fn cell_at(at: Vec2) -> Cell { row_at(at.y) * columns + column_at(at.x) }
+pub fn cell_at(at: Vec2) -> Cell {
+  claim result % columns == column_at(at.x) and result / columns == row_at(at.y)
+
+  row_at(at.y) * columns + column_at(at.x)
+}
 
 pub fn center_of(cell: Cell) -> Vec2 {
   vec2(F32(cell % columns) + 0.5, F32(cell / columns) + 0.5) * cell_width
