@@ -153,12 +153,31 @@ test "the specks that were caught are eaten, and old ones sink" {
 test "no prey ends up on the salt" {
   var lake = Lake(2, birds: 200)
   run(edit lake, 20)
-  for cell, count in lake.prey.deep {
-    // A cell at the shore is partly wet, though its center may be dry.
-    expect count == 0 or shore.offshore(shore.center_of(cell)) > -2
-  }
+  for cell, count in lake.prey.deep { expect count == 0 or shore.is_wet(shore.center_of(cell)) }
 
   expect lake.prey.surface.all(speck => shore.offshore(speck.at) > 0)
+}
+
+test "a whirlpool brings back the prey that sank beneath it, however near the salt" {
+  var lake = Lake(1, birds: 0), tried = 0
+  for cell in 0..shore.cell_count {
+    corners = [vec2(-0.95, -0.95), vec2(0.95, -0.95), vec2(-0.95, 0.95), vec2(0.95, 0.95)]
+    wet = corners.map(corner => shore.center_of(cell) + corner).filter(shore.is_wet)
+    [at] = wet else continue
+    tried += 1
+
+    // These are lifted in the middle of the lake, and drift to the corner to sink.
+    lake.prey = Prey()
+    lake.prey.hatch(shore.cell_at(shore.middle), 100)
+    for _ in 0..100 { lake.prey.lift(shore.middle) }
+    lake.prey.drift(List.filled(100, at - shore.middle), 1)
+    for _ in 0..100 { lake.prey.sink(0) }
+
+    for _ in 0..3000 { lake.lift(Swirl { at, reach: 3.9, spin: 3, upwelling: 1 }) }
+    expect lake.prey.surface.size > 50
+  }
+
+  expect tried > 50
 }
 
 fn count_near(lake: Lake, at: Vec2) -> Int {
