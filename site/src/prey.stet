@@ -18,6 +18,8 @@ pub type Prey {
   claim @deep.sum() + @surface.size + @eaten == total
   // No speck is ever on the salt.
   claim every speck in @surface { shore.is_wet(speck.at) }
+  // Nor does any prey lie under it, where no swirl could reach.
+  claim every cell in 0..cell_count { @deep[cell] == 0 or shore.is_wet(shore.center_of(cell)) }
 
 // How much prey is in each of the three places.
 pub data Tally { deep: Int, surface: Int, eaten: Int }
