@@ -11,6 +11,7 @@ import ./picture/plumage { Figure }
 import ./picture/ripples
 import ./picture/shot { Shot }
 import ./shore
+import ./lake { Lake }
 
 with test_tabs
 
@@ -274,6 +275,27 @@ fn open_water(world: World) -> List<Vec2> {
   )
 }
 
+// The twin's lake, once it has reached the step at which the page's ledger has these figures.
+fn caught_up(start: Lake, figures: [Int]) -> Lake {
+  var lake = copy start
+  while (lake.prey.surface.size, lake.prey.eaten) != (figures[1], figures[2]) {
+    expect lake.time < 150.0
+    lake.step()
+  }
+
+  lake
+}
+
+// Specks are drawn a little ahead of their last step, so these are ones that hardly move.
+fn slow_specks(world: World, lake: Lake) -> List<Vec2> {
+  swirls = lake.swirls()
+  lake.prey.surface
+    .filter(speck => 1 < speck.age < 4 and is_in_view(world, speck.at))
+    .map(speck => speck.at)
+    .filter(at => swirls.all(swirl => swirl.velocity_at(at).length() < 0.4))[..24]
+    .list()
+}
+
 // The lake has to run until nightfall, which makes this the slowest test.
 test "the day turns to a golden evening, and then to a blue night in which the prey still glitters" {
   set_time_limit(20m)
@@ -290,12 +312,14 @@ test "the day turns to a golden evening, and then to a blue night in which the p
   expect evening_water.r > evening_water.b + 70 and evening_salt.r > evening_salt.b + 40
 
   wait(35s)
+  tab.click("Pause")
   draw_a_frame(tab)
   (night_water, night_salt) = (mean_color(tab, world, water), mean_color(tab, world, salt))
   expect night_water.r < 130 and night_water.b > night_water.r - 20
   expect night_salt.b > night_salt.r + 30 and night_salt.g > 150
-  across = List.filled_by(600, k => world.camera.place_under(vec2(180 + F32(k), 400)))
-  expect across.count(at => is_gold(color_of(tab, world, at))) >= 15
+  wait(300ms)
+  specks = slow_specks(world, caught_up(world.lake, figures_in(tab)))
+  expect specks.count(at => is_gold(color_of(tab, world, at))) >= 18
 }
 
 test "the view zooms out to the whole lake, and can be dragged" {

@@ -68,6 +68,6 @@ pub fn Blooms.hatch(edit self, edit prey: Prey, broods: Int, brood_size: Size) {
       bloom.at + @dice.in_patch(bloom.radius)
     }
 
-    if shore.is_wet(at) { prey.hatch(shore.cell_at(at), brood_size) }
+    if shore.is_wet(at) { prey.hatch(shore.bed_under(at), brood_size) }
   }
 }

@@ -107,14 +107,20 @@ pub fn Lake.seed(edit self, center: Vec2, count: Size) {
   claim identical(self, Lake { ..old self, prey: @prey, dice: @dice })
 
   // Each one that lands on water goes into the cell below, until there's none left to sow.
-  spec cells = landings(old @dice, center, count).filter(shore.is_wet).map(shore.cell_at)
+  spec cells = landings(old @dice, center, count).filter_map(bed_if_wet)
   spec sown = cells[..min(cells.size, old @prey.eaten)]
   claim @prey.eaten == old @prey.eaten - sown.size
   claim every cell in 0..shore.cell_count {
     @prey.deep[cell] == old @prey.deep[cell] + sown.count(it => it == cell)
   }
 
-  @prey.sow(@dice.scatter(center, patch_radius, count).filter(shore.is_wet).map(shore.cell_at))
+  @prey.sow(@dice.scatter(center, patch_radius, count).filter_map(bed_if_wet))
+}
+
+fn bed_if_wet(at: Vec2) -> shore.Bed? {
+  claim if shore.is_wet(at) { result == shore.bed_under(at) } else { result is none }
+
+  if shore.is_wet(at) { shore.bed_under(at) } else { none }
 }
 
 // Where a handful will land. A claim can't roll the lake's own dice, so this rolls a copy.
@@ -134,8 +140,8 @@ fn Lake.lift(edit self, from: Swirl) {
   draws = from.upwelling * from.reach * from.reach * draws_per_second * step_seconds
   for _ in 0..@dice.round(draws) {
     at = from.at + @dice.in_patch(from.reach * swirl.core)
-    is_found = @dice.chance(F32(@prey.deep[shore.cell_at(at)]) / plenty)
-    if is_found and shore.is_wet(at) { @prey.lift(at) }
+    bed = bed_if_wet(at) else continue
+    if @dice.chance(F32(@prey.deep[bed]) / plenty) { @prey.lift(at) }
   }
 }
 

@@ -1,5 +1,10 @@
 import shading { vec2 }
 import ./mind { Activity }
+import ./shore { Bed }
+
+fn all_beds() -> List<Bed> {
+  List.filled_by(shore.cell_count, cell => cell).filter_map(Bed.of)
+}
 
 fn run(edit lake: Lake, seconds: Int) {
   for _ in 0..seconds * flock.steps_per_second { lake.step() }
@@ -27,7 +32,7 @@ test "birds can't tell rich water from poor until something has been lifted" {
   seed = each(u32(1), 2, 3)
   var poor = Lake(seed, birds: 12)
   var rich = copy poor
-  for cell in 0..shore.cell_count / 2 { rich.prey.hatch(cell, 50) }
+  for bed in all_beds() { rich.prey.hatch(bed, 40) }
   for _ in 0..600 {
     poor.step()
     rich.step()
@@ -41,8 +46,8 @@ test "birds can't tell rich water from poor until something has been lifted" {
 // The same lake with more in its deep, by a different amount in each cell that isn't to be `kept`.
 fn restocked(lake: Lake, edit dice: Dice, kept: Set<Int> = Set()) -> Lake {
   var richer = copy lake
-  for cell in 0..shore.cell_count {
-    if not kept.has(cell) { richer.prey.hatch(cell, dice.below(50)) }
+  for bed in all_beds() {
+    if not kept.has(bed) { richer.prey.hatch(bed, dice.below(70)) }
   }
 
   richer
@@ -55,7 +60,7 @@ fn cells_under(swirls: [Swirl]) -> Set<Int> {
     radius = reach * swirl.core
     for row in shore.row_at(at.y - radius)..=shore.row_at(at.y + radius) {
       for column in shore.column_at(at.x - radius)..=shore.column_at(at.x + radius) {
-        cells.add(row * shore.columns + column)
+        cells.add(shore.bed_under(shore.center_of(row * shore.columns + column)))
       }
     }
   }
@@ -203,7 +208,7 @@ test "seeding the salt does nothing" {
 
 test "seeding stops when all that was eaten has been sown" {
   var lake = Lake(1, birds: 0)
-  lake.prey.hatch(0, lake.prey.eaten - 10)
+  lake.prey.hatch(shore.bed_under(shore.middle), lake.prey.eaten - 10)
   lake.seed(vec2(100, 60), 5000)
   expect lake.prey.tally() == prey.Tally { deep: 600_000, surface: 0, eaten: 0 }
 }

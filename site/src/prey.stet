@@ -1,7 +1,7 @@
 // Where all of the prey is. Other modules can only move it by these methods, so the total is exact
 // whatever the birds, the water and the viewer do.
 import shading { Vec2 }
-import ./shore { Cell, cell_at, cell_count }
+import ./shore { Bed, bed_under, cell_count }
 
 pub const total = 600_000
 
@@ -40,7 +40,7 @@ pub fn Prey.tally(self) -> Tally {
 }
 
 // What the birds have eaten feeds the next generation, so new prey comes out of that and no more.
-pub fn Prey.hatch(edit self, cell: Cell, wanted: Size) {
+pub fn Prey.hatch(edit self, cell: Bed, wanted: Size) {
   claim @deep == (old @deep).with_item_at(cell, old @deep[cell] + min(wanted, old @eaten))
   claim identical(@surface, old @surface)
   claim @hatched == old @hatched + min(wanted, old @eaten) and @losses() == old @losses()
@@ -52,7 +52,7 @@ pub fn Prey.hatch(edit self, cell: Cell, wanted: Size) {
 }
 
 // Hatches one in each of these cells, until there's none left to hatch.
-pub fn Prey.sow(edit self, cells: [Cell]) {
+pub fn Prey.sow(edit self, cells: [Bed]) {
   spec sown = cells[..min(cells.size, old @eaten)]
   claim @eaten == old @eaten - sown.size and @losses() == old @losses()
   claim every cell in 0..cell_count {
@@ -74,14 +74,14 @@ pub fn Prey.sow(edit self, cells: [Cell]) {
 // Brings one up from straight below this place, if there's one there.
 pub fn Prey.lift(edit self, at: Vec2) {
   proved require shore.is_wet(at)
-  spec cell = cell_at(at)
+  spec cell = bed_under(at)
   claim if old @deep[cell] == 0 { identical(self, old self) }
   claim if old @deep[cell] > 0 {
     @deep == (old @deep).with_item_at(cell, old @deep[cell] - 1)
       and identical(@surface, old @surface + [Speck { at }])
   }
 
-  below = cell_at(at)
+  below = bed_under(at)
   if @deep[below] == 0 { return }
   @deep[below] -= 1
   @surface.push(Speck { at })
@@ -100,11 +100,11 @@ pub fn Prey.eat(edit self, speck: Size) {
 // A speck swims straight back down. The last speck takes this one's number.
 pub fn Prey.sink(edit self, speck: Size) {
   require speck < @surface.size
-  spec cell = cell_at(old @surface[speck].at)
+  spec cell = bed_under(old @surface[speck].at)
   claim @deep == (old @deep).with_item_at(cell, old @deep[cell] + 1)
   claim identical(@surface, (old @surface).swap_removed(speck))
 
-  @deep[cell_at(@surface.swap_remove(speck).at)] += 1
+  @deep[bed_under(@surface.swap_remove(speck).at)] += 1
 }
 
 // Each speck goes with the water that it's in, unless that would strand it on the salt.

@@ -1,4 +1,5 @@
 import shading { vec2 }
+import ./shore { cell_at }
 
 const spot: Vec2 = vec2(101, 81)
 
@@ -37,6 +38,6 @@ test "a speck doesn't drift onto the salt" {
 
 test "no more hatches than was eaten" {
   var prey = with_one_lifted()
-  prey.hatch(0, 2 * total)
+  prey.hatch(bed_under(spot), 2 * total)
   expect prey.tally() == Tally { deep: 599_999, surface: 1, eaten: 0 }
 }

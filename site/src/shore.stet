@@ -74,3 +74,24 @@ const is_open_water: List<Bool> = List.filled_by(cell_count, cell => offshore(ce
 
 // Most places are far from any salt, which is much quicker to look up than to work out.
 pub fn is_wet(at: Vec2) -> Bool { is_open_water[cell_at(at)] or offshore(at) > margin }
+
+// Deep prey is only kept in cells whose middle is under water. A swirl could hardly draw on a cell
+// that's mostly salt, so whatever sank there would be lost to the lake.
+pub type Bed = Cell where is_wet(center_of(it))
+
+// This looks two cells each way.
+fn nearest_bed(cell: Cell) -> Bed? {
+  center = center_of(cell)
+  List
+    .filled_by(25, k => cell_at(center + vec2(F32(k % 5 - 2), F32(k / 5 - 2)) * cell_width))
+    .filter_map(other => Bed.of(other))
+    .min_by(bed => (center_of(bed) - center).length())
+}
+
+// The deep that's below a place on the water. At the very edge, that's the nearest bed.
+pub fn bed_under(at: Vec2) -> Bed {
+  claim if is_wet(center_of(cell_at(at))) { result == cell_at(at) }
+
+  cell = cell_at(at)
+  Bed.of(cell) else nearest_bed(cell) else panic("this place is far from any water")
+}

@@ -31,3 +31,17 @@ test "no corner of a cell of open water is near the salt" {
 test "seaward leads down from the top shore, and up from the bottom one" {
   expect seaward(vec2(128, 8)).y > 0.5 and seaward(vec2(128, 152)).y < -0.5
 }
+
+test "all of the water has a bed beneath it or right beside it" {
+  for cell in 0..cell_count {
+    for k in 0..81 {
+      at = center_of(cell) + vec2(F32(k % 9 - 4), F32(k / 9 - 4)) * 0.249
+      if is_wet(at) {
+        expect (center_of(bed_under(at)) - center_of(cell)).length() < 3
+      }
+    }
+
+    // A cell with no bed is too far inland to have water between those places.
+    expect nearest_bed(cell) is not none or offshore(center_of(cell)) < -1.5
+  }
+}
