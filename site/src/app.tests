@@ -230,6 +230,35 @@ test "there are ripples round pickers, and round spinners of both kinds" {
   expect ripple_contrast(tab, world, afloat.filter(it => it.whirl < -0.8)) > 28
 }
 
+test "flying birds and clouds cast shadows on the water" {
+  set_time_limit(10m)
+  tab = open_plain_lake()
+  var world = twin()
+  draw_a_frame(tab)
+  time = F32(world.lake.time)
+
+  // A bird in full flight is about three units up. The water on its sunny side has no shadow.
+  fliers = world.lake.flock.birds.filter(bird => bird.height > 0.9 and is_in_view(world, bird.at))
+  fall = Daylight.at(time).shadow * 3.25
+  shaded = mean_color(tab, world, fliers.map(bird => bird.at + fall))
+  expect shaded.r < mean_color(tab, world, fliers.map(bird => bird.at - fall)).r - 15
+
+  // The first view is all in the sun.
+  tab.click("Show all")
+  wait(2s)
+  draw_a_frame(tab)
+  world.camera.zoom_by(0)
+  world.camera.glide(10)
+  places = List.filled_by(shore.cell_count, shore.center_of)
+    .filter(at => shore.offshore(at) > 12)
+    .sorted_by(at => (daylight.through_clouds(at, time).g * 1000).to_int_clamped())
+
+  // From this far out there's a bird in every few pixels, so this goes by the median.
+  cloudy = places[..25].map(at => color_of(tab, world, at).g).sorted()[12]
+  clear = places[places.size - 25..].map(at => color_of(tab, world, at).g).sorted()[12]
+  expect cloudy < clear - 10
+}
+
 // The radius of the outermost ring round a place that's paler than the water on both sides of it.
 fn outer_ring(tab: BrowserTab, world: World, center: Vec2) -> F32? {
   radii = List.filled_by(54, k => 2.5 + F32(k) * 0.15)
