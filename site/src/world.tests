@@ -142,3 +142,17 @@ test "however presses fall among the steps, each reaches the lake whole and by i
   marks.follow(edit world, 3 * presses.size)
   expect marks == expected and world.lake.blade is none
 }
+
+fn run(edit world: World, seconds: Int) {
+  for _ in 0..seconds * steps_per_second { world.step() }
+}
+
+test "the lake keeps its gold through five minutes of seeding in one place" {
+  set_time_limit(10m)
+  var world = World(7)
+  world.apply(:touch(:seed, world.camera.pixel_of(vec2(120, 90))))
+  for _ in 0..10 {
+    run(edit world, 30)
+    expect world.lake.prey.surface.size >= 22_000
+  }
+}
