@@ -106,6 +106,11 @@ pub fn Lake.seed(edit self, center: Vec2, count: Size) {
   claim identical(@flock, old @flock) and identical(@prey.surface, old @prey.surface)
   claim identical(self, Lake { ..old self, prey: @prey, dice: @dice })
 
+  // It can't heap prey up in one place, or take what the blooms need. These spell out their
+  // numbers, so that they'd fail if a constant were changed.
+  claim every cell in 0..shore.cell_count { @prey.deep[cell] <= max(old @prey.deep[cell], 500) }
+  claim @prey.eaten >= min(old @prey.eaten, 150_000)
+
   // Each one that lands on water goes into the cell below, until there's none left to sow.
   spec cells = landings(old @dice, center, count).filter_map(bed_if_wet)
   spec sown = cells[..min(cells.size, old @prey.eaten)]
