@@ -111,13 +111,10 @@ pub fn Lake.seed(edit self, center: Vec2, count: Size) {
   claim every cell in 0..shore.cell_count { @prey.deep[cell] <= max(old @prey.deep[cell], 500) }
   claim @prey.eaten >= min(old @prey.eaten, 150_000)
 
-  // Each one that lands on water goes into the cell below, until there's none left to sow.
+  // Within those limits, each one that lands on water goes into the cell below.
   spec cells = landings(old @dice, center, count).filter_map(bed_if_wet)
-  spec sown = cells[..min(cells.size, old @prey.eaten)]
-  claim @prey.eaten == old @prey.eaten - sown.size
-  claim every cell in 0..shore.cell_count {
-    @prey.deep[cell] == old @prey.deep[cell] + sown.count(it => it == cell)
-  }
+  claim prey.is_sown(old @prey, @prey, cells)
+  claim old @prey.eaten - @prey.eaten == @prey.deep.sum() - old @prey.deep.sum()
 
   @prey.sow(@dice.scatter(center, patch_radius, count).filter_map(bed_if_wet))
 }

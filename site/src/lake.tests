@@ -206,11 +206,29 @@ test "seeding the salt does nothing" {
   expect lake.prey.tally() == before
 }
 
-test "seeding stops when all that was eaten has been sown" {
+// A lake with no birds, and all but `eaten` of its prey in one cell that's far from the seeding.
+fn empty_lake(eaten: Int) -> Lake {
   var lake = Lake(1, birds: 0)
-  lake.prey.hatch(shore.bed_under(shore.middle), lake.prey.eaten - 10)
-  lake.seed(vec2(100, 60), 5000)
-  expect lake.prey.tally() == prey.Tally { deep: 600_000, surface: 0, eaten: 0 }
+  lake.prey = Prey()
+  lake.prey.hatch(shore.bed_under(vec2(200, 110)), prey.total - eaten)
+  lake
+}
+
+test "seeding stops exactly at the blooms' share" {
+  var lake = empty_lake(150_010)
+  for _ in 0..2 {
+    lake.seed(vec2(100, 60), 6000)
+    expect lake.prey.tally() == prey.Tally { deep: 450_000, surface: 0, eaten: 150_000 }
+  }
+}
+
+test "below the blooms' share nothing is sown, and the blooms go on hatching" {
+  var lake = empty_lake(149_000)
+  before = copy lake.prey
+  lake.seed(vec2(100, 60), 6000)
+  expect lake.prey == before and lake.prey.eaten == 149_000
+  run(edit lake, 1)
+  expect lake.prey.eaten < 147_500
 }
 
 // One empty cell may be right beside a bloom, so this goes by the water all around.

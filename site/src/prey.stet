@@ -5,6 +5,10 @@ import ./shore { Bed, bed_under, cell_count }
 
 pub const total = 600_000
 
+// Nothing is sown into a cell that holds this many, or while no more than this has been eaten.
+const full_cell = 500
+const kept_for_blooms = 150_000
+
 // One prey animal at the surface. `age` is the seconds since it was lifted.
 pub data Speck { at: Vec2, age: F32 = 0 }
 
@@ -51,23 +55,25 @@ pub fn Prey.hatch(edit self, cell: Bed, wanted: Size) {
   @deep[cell] += count
 }
 
-// Hatches one in each of these cells, until there's none left to hatch.
+// Hatches one in each of these cells that isn't full, until only the blooms' share is left.
 pub fn Prey.sow(edit self, cells: [Bed]) {
-  spec sown = cells[..min(cells.size, old @eaten)]
-  claim @eaten == old @eaten - sown.size and @losses() == old @losses()
-  claim every cell in 0..cell_count {
-    @deep[cell] == old @deep[cell] + sown.count(it => it == cell)
-  }
-
+  claim is_sown(old self, self, cells) and @losses() == old @losses()
   claim identical(@surface, old @surface)
 
-  for done, cell in cells.first_items(@eaten) {
-    invariant @eaten == old @eaten - done and @losses() == old @losses()
-    invariant every other in 0..cell_count {
-      @deep[other] == old @deep[other] + sown[..done].count(it => it == other)
-    }
+  for done, cell in cells {
+    invariant is_sown(old self, self, cells[..done]) and @losses() == old @losses()
 
-    @hatch(cell, 1)
+    if @eaten > kept_for_blooms and @deep[cell] < full_cell { @hatch(cell, 1) }
+  }
+}
+
+// Each cell has gained as many of those that landed on it as it had room for. It has only gained
+// fewer if there's none left to spare.
+pub spec fn is_sown(was: Prey, now: Prey, cells: [Bed]) -> Bool {
+  now.eaten >= min(was.eaten, kept_for_blooms) and every cell in 0..cell_count {
+    share = min(cells.count(it => it == cell), max(full_cell - was.deep[cell], 0))
+    gain = now.deep[cell] - was.deep[cell]
+    0 <= gain <= share and (gain == share or now.eaten <= kept_for_blooms)
   }
 }
 

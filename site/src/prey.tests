@@ -41,3 +41,38 @@ test "no more hatches than was eaten" {
   prey.hatch(bed_under(spot), 2 * total)
   expect prey.tally() == Tally { deep: 599_999, surface: 1, eaten: 0 }
 }
+
+fn row_of_beds() -> List<Bed> {
+  List.filled_by(3, k => bed_under(spot + vec2(F32(k) * 2, 0)))
+}
+
+// The cells in the row hold these counts. The rest of what isn't eaten lies far away.
+fn stocked(counts: [Size], eaten: Size) -> Prey {
+  var prey = Prey()
+  for k, bed in row_of_beds() { prey.hatch(bed, counts[k]) }
+  prey.hatch(bed_under(vec2(200, 110)), prey.eaten - eaten)
+  prey
+}
+
+fn counts_in(prey: Prey) -> List<Size> { row_of_beds().map(bed => prey.deep[bed]) }
+
+test "sowing fills a cell to 500, and what's turned away stays eaten" {
+  var prey = stocked([499, 500, 620], 300_000)
+  prey.sow(row_of_beds().flat_map(bed => List.filled(5, bed)))
+  expect counts_in(prey) == [500, 500, 620]
+  expect prey.tally() == Tally { deep: 300_001, surface: 0, eaten: 299_999 }
+}
+
+test "what a full cell turns away is still there for the rest of the handful" {
+  var prey = stocked([500, 0, 0], 150_007)
+  prey.sow(row_of_beds().flat_map(bed => List.filled(5, bed)))
+  expect counts_in(prey) == [500, 5, 2] and prey.eaten == 150_000
+}
+
+test "hatching and sinking still take a cell past 500" {
+  var prey = stocked([500, 0, 0], 300_000)
+  prey.lift(spot)
+  prey.hatch(cell_at(spot), 2)
+  prey.sink(0)
+  expect counts_in(prey) == [502, 0, 0]
+}

@@ -108,11 +108,13 @@ fn pixel_at(stop: Stop) -> Vec2 { vec2(200 + F32(stop) * 90, 500) }
 // What has reached the lake: where each handful fell, and where each stroke began and ended.
 data Marks { handfuls: List<Vec2> = [], strokes: List<(Vec2, Vec2)> = [] }
 
-fn Marks.follow(edit self, edit world: World, steps: Int) {
+// Each step is taken on a `fresh` lake, since a few handfuls in one place would fill it.
+fn Marks.follow(edit self, edit world: World, fresh: Lake, steps: Int) {
   for _ in 0..steps {
-    (was_stirring, hatched) = (world.lake.blade is not none, world.lake.prey.hatched)
+    was_stirring = world.lake.blade is not none
+    world.lake = fresh
     world.step()
-    if world.lake.prey.hatched - hatched >= handful {
+    if world.lake.prey.hatched - fresh.prey.hatched >= handful {
       @handfuls.extend(world.splashes.filter(splash => splash.age == 0).map(splash => splash.at))
     }
 
@@ -125,21 +127,22 @@ test "however presses fall among the steps, each reaches the lake whole and by i
   presses: [Press; 4],
 ) {
   var world = small_world(), marks = Marks {}, expected = Marks {}
+  fresh = copy world.lake
   for Press { sows, from, to, steps } in presses {
     tool = if sows { Tool.seed } else { Tool.stir }
     world.apply(:touch(tool, pixel_at(from)))
-    marks.follow(edit world, steps[0])
+    marks.follow(edit world, fresh, steps[0])
     if to != from { world.apply(:slide(pixel_at(to))) }
-    marks.follow(edit world, steps[1])
+    marks.follow(edit world, fresh, steps[1])
     world.apply(:release)
-    marks.follow(edit world, steps[2])
+    marks.follow(edit world, fresh, steps[2])
 
     (start, end) =
       (world.camera.place_under(pixel_at(from)), world.camera.place_under(pixel_at(to)))
     if sows { expected.handfuls.push(start) } else { expected.strokes.push((start, end)) }
   }
 
-  marks.follow(edit world, 3 * presses.size)
+  marks.follow(edit world, fresh, 3 * presses.size)
   expect marks == expected and world.lake.blade is none
 }
 
