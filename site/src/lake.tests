@@ -280,3 +280,30 @@ test "left alone for three minutes, the lake is still lively" {
   expect census.spinning > 500 and census.picking > 500 and 20 < census.flying < 500
   expect 10_000 < tally.surface < 60_000 and tally.eaten > 100_000 and tally.deep > 100_000
 }
+
+// The birds on the water that hardly move in any of the next five seconds.
+fn count_stuck(edit lake: Lake) -> Int {
+  var stuck = List.filled_by(lake.flock.birds.size, number => number)
+  for _ in 0..5 {
+    before = lake.flock.birds.map(bird => bird.at)
+    run(edit lake, 1)
+    stuck.retain(number => {
+      bird = lake.flock.birds[number]
+      bird.is_afloat() and (bird.at - before[number]).length() < 0.01
+    })
+  }
+
+  stuck.size
+}
+
+test "left alone for five minutes, hardly any bird is stuck" {
+  set_time_limit(10m)
+  var lake = Lake(7)
+
+  // The page opens nine seconds in.
+  run(edit lake, 9)
+  for _ in 0..10 {
+    run(edit lake, 25)
+    expect count_stuck(edit lake) < 10
+  }
+}
