@@ -123,6 +123,8 @@ pub fn Bird.move(edit self, seconds: F32) {
   moved = @at + @velocity * seconds
   if @mind.activity is :flying or shore.is_wet(moved) {
     @at = moved
+  } else if shore.slide(@at, @velocity, seconds) is some(slid) {
+    (@at, @velocity) = (@at + slid * seconds, slid)
   } else {
     @velocity = Vec2.zero()
   }

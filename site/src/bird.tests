@@ -72,3 +72,17 @@ test "on any shore, a bird that's pushed toward the salt keeps just the motion t
     }
   }
 }
+
+test "however long it's pushed at the shore, a bird never jumps, gains speed or leaves the water" {
+  spins = each(false, true)
+  for Edge { at, along, inland } in all_edges() {
+    current = inland * 3 + along
+    var bird = adrift(at, current, spins)
+    for _ in 0..3 * steps_per_second {
+      before = bird.at
+      bird.move(step_seconds)
+      expect shore.is_wet(bird.at)
+      expect (bird.at - before).length() < current.length() * step_seconds + 0.0001
+    }
+  }
+}

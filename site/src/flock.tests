@@ -178,3 +178,28 @@ test "in a crowd, the specks that are taken are those under the bills of the bir
 
   expect meals > 200
 }
+
+test "a spinner in a current that meets the shore at 45 degrees slides along it, and spins on" {
+  var edge = vec2(128, 30)
+  while shore.is_wet(edge - vec2(0, 0.001)) { edge.y -= 0.001 }
+  out = shore.seaward(edge)
+  along = out.perpendicular() * each(F32(1), -1)
+
+  // An eddy that's this wide and far away is a nearly even current.
+  current = (along - out).normalize_or_zero()
+  eddy = Swirl { at: edge + current.perpendicular() * 100, reach: 9000, spin: 0.01, upwelling: 0 }
+  expect (eddy.velocity_at(edge) - current).length() < 0.01
+
+  var flock = Flock([edge], 1)
+  start_spinning(edit flock.birds[0], :clockwise)
+  for _ in 0..6 {
+    before = flock.birds[0].at
+    for _ in 0..steps_per_second {
+      run(edit flock, 1, [Speck { at: flock.birds[0].at }], eddies: [eddy])
+    }
+
+    bird = flock.birds[0]
+    expect 0.3 < (bird.at - before).dot(along) < 1
+    expect shore.is_wet(bird.at) and bird.mind.is_spinning()
+  }
+}

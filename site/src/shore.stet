@@ -1,6 +1,6 @@
 // The shape of the lake, and the grid of cells that covers it. Places are measured from the top
 // left corner of the map, with y running down, and a bird is a little more than one unit long.
-import shading { Vec2, sin, vec2 }
+import shading { Vec2, sign, sin, vec2 }
 
 pub const columns = 128
 pub const rows = 80
@@ -61,10 +61,29 @@ fn outside_islands(at: Vec2) -> F32 {
   min(large, small)
 }
 
-// The direction that leads away from the nearest salt.
-pub fn seaward(at: Vec2) -> Vec2 {
+// The direction that leads away from the nearest salt, judged over a distance of `span`.
+pub fn seaward(at: Vec2, span: F32 = 0.5) -> Vec2 {
   here = offshore(at)
-  vec2(offshore(at + vec2(0.5, 0)) - here, offshore(at + vec2(0, 0.5)) - here).normalize_or_zero()
+  vec2(offshore(at + vec2(span, 0)) - here, offshore(at + vec2(0, span)) - here).normalize_or_zero()
+}
+
+// The part of a velocity that runs along the shore, for something at the water's edge that's to go
+// on for `seconds`. It's none if that leads nowhere, as at the end of a cove.
+pub fn slide(at: Vec2, velocity: Vec2, seconds: F32) -> Vec2? {
+  claim if result is some(slid) { is_wet(at + slid * seconds) }
+
+  out = seaward(at, span: 0.02)
+  along = out.perpendicular() * sign(out.cross(velocity))
+
+  // In a bay, a straight line along the shore runs into the salt, so this bends out until it's
+  // clear.
+  for bend in [F32(0), 0.02, 0.05, 0.1, 0.2, 0.4] {
+    way = (along + out * bend).normalize_or_zero()
+    slid = way * max(velocity.dot(way), 0)
+    if is_wet(at + slid * seconds) { return slid }
+  }
+
+  none
 }
 
 // Birds and prey keep this far from the salt.
