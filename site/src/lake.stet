@@ -5,7 +5,7 @@ import ./dice { Dice }
 import ./flock { Flock, Surface, step_seconds }
 import ./nearby { Nearby }
 import ./paddle { Paddle }
-import ./prey { Prey, Speck }
+import ./prey { Prey, Refusal, Speck }
 import ./shore
 import ./swirl { Swirl }
 import ./wind { Wind }
@@ -101,8 +101,9 @@ fn Lake.feed(edit self, swirls: [Swirl]) {
   clear_surface(edit @prey, is_caught)
 }
 
-// Sows a patch in the deep. Like any new prey, it comes out of what has been eaten.
-pub fn Lake.seed(edit self, center: Vec2, count: Size) {
+// Sows a patch in the deep. Like any new prey, it comes out of what has been eaten. If most of
+// what lands on water is turned away, this returns why.
+pub fn Lake.seed(edit self, center: Vec2, count: Size) -> ignorable Refusal? {
   claim identical(@flock, old @flock) and identical(@prey.surface, old @prey.surface)
   claim identical(self, Lake { ..old self, prey: @prey, dice: @dice })
 
@@ -114,6 +115,7 @@ pub fn Lake.seed(edit self, center: Vec2, count: Size) {
   // Within those limits, each one that lands on water goes into the cell below.
   spec cells = landings(old @dice, center, count).filter_map(bed_if_wet)
   claim prey.is_sown(old @prey, @prey, cells)
+  claim prey.is_explained(old @prey, @prey, cells, result)
   claim old @prey.eaten - @prey.eaten == @prey.deep.sum() - old @prey.deep.sum()
 
   @prey.sow(@dice.scatter(center, patch_radius, count).filter_map(bed_if_wet))

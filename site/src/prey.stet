@@ -1,7 +1,7 @@
 // Where all of the prey is. Other modules can only move it by these methods, so the total is exact
 // whatever the birds, the water and the viewer do.
 import shading { Vec2 }
-import ./shore { Bed, bed_under, cell_count }
+import ./shore { Bed, Cell, bed_under, cell_count }
 
 pub const total = 600_000
 
@@ -55,26 +55,66 @@ pub fn Prey.hatch(edit self, cell: Bed, wanted: Size) {
   @deep[cell] += count
 }
 
+// Why most of a sowing was turned away.
+pub type Refusal = patch_full | none_to_spare
+
 // Hatches one in each of these cells that isn't full, until only the blooms' share is left.
-pub fn Prey.sow(edit self, cells: [Bed]) {
+pub fn Prey.sow(edit self, cells: [Bed]) -> ignorable Refusal? {
   claim is_sown(old self, self, cells) and @losses() == old @losses()
   claim identical(@surface, old @surface)
+  claim is_explained(old self, self, cells, result)
 
+  var sown = 0, is_short = false
   for done, cell in cells {
     invariant is_sown(old self, self, cells[..done]) and @losses() == old @losses()
+    invariant sown == old @eaten - @eaten
+    invariant if is_short {
+      @eaten <= kept_for_blooms
+    } else {
+      has_every_share(old self, self, cells[..done])
+    }
 
-    if @eaten > kept_for_blooms and @deep[cell] < full_cell { @hatch(cell, 1) }
+    invariant if done > 0 and old @eaten <= kept_for_blooms { is_short }
+
+    if @eaten <= kept_for_blooms {
+      is_short = true
+    } else if @deep[cell] < full_cell {
+      @hatch(cell, 1)
+      sown += 1
+    }
+  }
+
+  if sown * 2 >= cells.size { none } else if is_short { :none_to_spare } else { :patch_full }
+}
+
+// Each cell has gained its share, or fewer if there's none left to spare. These rules spell out
+// their numbers, so that they'd fail if a constant above were changed.
+pub spec fn is_sown(was: Prey, now: Prey, cells: [Bed]) -> Bool {
+  now.eaten >= min(was.eaten, 150_000)
+    and (now.eaten <= 150_000 or has_every_share(was, now, cells))
+    and every cell in 0..cell_count {
+      0 <= now.deep[cell] - was.deep[cell] <= share_of(cell, was, cells)
+    }
+}
+
+// As many of those that land on a cell as it has room for.
+spec fn share_of(cell: Cell, was: Prey, cells: [Bed]) -> Int {
+  min(cells.count(it => it == cell), max(500 - was.deep[cell], 0))
+}
+
+spec fn has_every_share(was: Prey, now: Prey, cells: [Bed]) -> Bool {
+  every cell in 0..cell_count {
+    now.deep[cell] == was.deep[cell] + share_of(cell, was, cells)
   }
 }
 
-// Each cell has gained as many of those that landed on it as it had room for. It has only gained
-// fewer if there's none left to spare.
-pub spec fn is_sown(was: Prey, now: Prey, cells: [Bed]) -> Bool {
-  now.eaten >= min(was.eaten, kept_for_blooms) and every cell in 0..cell_count {
-    share = min(cells.count(it => it == cell), max(full_cell - was.deep[cell], 0))
-    gain = now.deep[cell] - was.deep[cell]
-    0 <= gain <= share and (gain == share or now.eaten <= kept_for_blooms)
-  }
+// There's a reason just when more than half was turned away, and it's a true one. Full cells only
+// get the blame if they alone turned prey away.
+pub spec fn is_explained(was: Prey, now: Prey, cells: [Bed], refusal: Refusal?) -> Bool {
+  turned_away = cells.size - (was.eaten - now.eaten)
+  (refusal is not none) == (turned_away * 2 > cells.size)
+    and (refusal != :none_to_spare or now.eaten <= 150_000)
+    and (refusal != :patch_full or (was.eaten > 150_000 and has_every_share(was, now, cells)))
 }
 
 // Brings one up from straight below this place, if there's one there.

@@ -76,3 +76,20 @@ test "hatching and sinking still take a cell past 500" {
   prey.sink(0)
   expect counts_in(prey) == [502, 0, 0]
 }
+
+// Ten land on the first cell of the row, and then ten on the second.
+fn refusal_for(first: Size, second: Size, eaten: Size) -> Refusal? {
+  var prey = stocked([first, second, 0], eaten)
+  prey.sow(row_of_beds()[..2].flat_map(bed => List.filled(10, bed)))
+}
+
+test refusal_for {
+  0, 0, 300_000     => none
+  500, 0, 300_000   => none
+  500, 491, 300_000 => some(:patch_full)
+  0, 0, 150_010     => none
+  0, 0, 150_009     => some(:none_to_spare)
+  500, 0, 150_009   => some(:none_to_spare)
+  500, 500, 150_001 => some(:patch_full)
+  500, 500, 150_000 => some(:none_to_spare)
+}

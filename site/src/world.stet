@@ -5,7 +5,7 @@ import ./camera { Camera }
 import ./flock { step_seconds, steps_per_second }
 import ./hand { Hand, Tool }
 import ./lake { Census, Lake }
-import ./prey { Tally }
+import ./prey { Refusal, Tally }
 import ./shore
 
 // The lake has been running this long when the viewer arrives, so the birds are already at work.
@@ -20,6 +20,9 @@ const pinch = 300
 
 pub const splash_seconds: F32 = 1.6
 const steps_per_splash = 9
+
+// The reason that seeding is refused stays up this long after it last applied.
+pub const reason_seconds = 3
 
 const tap_reach: F32 = 6
 
@@ -38,15 +41,18 @@ pub data Splash { at: Vec2, age: F32 = 0 }
 // The paddle's path in one step.
 pub data Stroke { from: Vec2, to: Vec2 }
 
-// `strokes` are those of the last `advance`. `lag` is the time that has passed since the lake's
-// last step, and `watched` is the number of the bird that the camera follows.
+// `strokes` and `refusal` are those of the last `advance`. `lag` is the time that has passed since
+// the lake's last step, and `watched` is the number of the bird that the camera follows.
+// `short_until` is the step of this press until which a refusal is put down to a lack of prey.
 pub type World {
   pub readonly lake: Lake,
   pub camera: Camera,
   pub readonly splashes: List<Splash> = [],
   pub readonly strokes: List<Stroke> = [],
+  pub readonly refusal: Refusal? = none,
   pub readonly lag: F32 = 0,
   hand: Hand = Hand(),
+  short_until: Int = 0,
   watched: Int? = none,
 }
 
@@ -90,6 +96,7 @@ pub fn World.watched_place(self) -> Vec2? {
 // Lets some time pass, and returns whether the lake took a step.
 pub fn World.advance(edit self, seconds: F32) -> Bool {
   @strokes.clear()
+  @refusal = none
   @lag = min(@lag + seconds, step_seconds * (most_steps_per_frame + 0.5))
   is_due = @lag >= step_seconds
   while @lag >= step_seconds {
@@ -106,13 +113,24 @@ fn World.step(edit self) {
 
   touch = @hand.step() else return @lake.step()
   at = @camera.place_under(touch.pixel)
-  if touch.tool == :seed {
-    @lake.seed(at, if touch.steps == 0 { handful } else { pinch })
-    if touch.steps % steps_per_splash == 0 and shore.is_wet(at) { @splashes.push(Splash { at }) }
-  }
-
+  if touch.tool == :seed { @seed(at, touch.steps) }
   if touch.tool == :stir { @strokes.push(Stroke { from: @lake.blade else at, to: at }) }
   @lake.step(blade: if touch.tool == :stir { at } else { none })
+}
+
+// `steps` is how many the lake has taken since this press began.
+fn World.seed(edit self, at: Vec2, steps: Int) {
+  if steps == 0 { @short_until = 0 }
+  refusal = @lake.seed(at, if steps == 0 { handful } else { pinch })
+  if not shore.is_wet(at) { return }
+
+  // Both limits can bite by turns, so in one press a lack of prey outlasts a full patch.
+  if refusal == :none_to_spare { @short_until = steps + reason_seconds * steps_per_second }
+  if refusal is some(reason) {
+    @refusal = if steps < @short_until { :none_to_spare } else { reason }
+  } else if steps % steps_per_splash == 0 {
+    @splashes.push(Splash { at })
+  }
 }
 
 pub data Watched { number: Int, bird: Bird }

@@ -1,6 +1,8 @@
-import shading { vec2 }
+import shading { direction, vec2 }
 
 const middle_pixel: Vec2 = vec2(640, 400)
+const open_water: Vec2 = vec2(120, 90)
+const island: Vec2 = vec2(181, 56)
 
 fn small_world() -> World { World { lake: Lake(1, birds: 0), camera: Camera() } }
 
@@ -153,9 +155,91 @@ fn run(edit world: World, seconds: Int) {
 test "the lake keeps its gold through five minutes of seeding in one place" {
   set_time_limit(10m)
   var world = World(7)
-  world.apply(:touch(:seed, world.camera.pixel_of(vec2(120, 90))))
+  world.apply(:touch(:seed, world.camera.pixel_of(open_water)))
   for _ in 0..10 {
     run(edit world, 30)
     expect world.lake.prey.surface.size >= 22_000
   }
+}
+
+// Sows far from the open water and the island, until Eaten is down to this figure.
+fn spend_down_to(edit world: World, eaten: Int) {
+  for k in 0..100 {
+    at = vec2(50 + F32(k % 10) * 10, 40 + F32(k / 10) * 2)
+    world.lake.seed(at, min(world.lake.prey.eaten - eaten, handful))
+  }
+
+  expect world.lake.prey.eaten == eaten
+}
+
+fn fill(edit world: World, at: Vec2) {
+  for _ in 0..15 { world.lake.seed(at, handful) }
+}
+
+// Sows as the first step of a press does, but leaves the blooms out of it. Returns how many it
+// sowed.
+fn sow_handful(edit world: World, at: Vec2) -> Int {
+  eaten = world.lake.prey.eaten
+  world.refusal = none
+  world.seed(at, 0)
+  eaten - world.lake.prey.eaten
+}
+
+test "a tap on open water sows 6,000, with a splash and no complaint" {
+  var world = small_world()
+  expect sow_handful(edit world, open_water) == 6000
+  expect world.splashes.size == 1 and world.refusal is none
+}
+
+test "a handful that reaches the blooms' share makes no splash, and nor does the next" {
+  var world = small_world()
+  spend_down_to(edit world, 150_010)
+  for sown in [10, 0] {
+    expect sow_handful(edit world, open_water) == sown and world.lake.prey.eaten == 150_000
+    expect world.splashes.is_empty() and world.refusal == :none_to_spare
+  }
+}
+
+test "a full patch makes no splash, but other water still does" {
+  var world = small_world()
+  fill(edit world, open_water)
+  expect 0 < sow_handful(edit world, open_water) < 3000
+  expect world.splashes.is_empty() and world.refusal == :patch_full
+  expect sow_handful(edit world, open_water + vec2(30, 0)) == 6000
+  expect world.splashes.size == 1 and world.refusal is none
+}
+
+test "only what lands on water counts as turned away" {
+  var world = small_world()
+
+  // This is the end of a cove, so most of a handful falls on the salt.
+  cove = List.filled_by(shore.cell_count, shore.center_of).filter(shore.is_wet).min_by(at => {
+    List.filled_by(24, k => at + direction(F32(k) * 0.26) * 4).count(shore.is_wet)
+  }) else panic("there's no water")
+
+  expect 0 < sow_handful(edit world, cove) < 3000
+  expect world.splashes.size == 1 and world.refusal is none
+}
+
+test "a press on the salt gets no reason, even where some of its handful reaches water" {
+  var world = small_world()
+  spend_down_to(edit world, 150_000)
+  expect sow_handful(edit world, each(island, vec2(4, 4))) == 0
+  expect world.splashes.is_empty() and world.refusal is none
+}
+
+test "in one press a lack of prey outlasts a full patch by three seconds, but a new press is told afresh" {
+  var world = small_world()
+  fill(edit world, open_water)
+  spend_down_to(edit world, 160_000)
+  spare = copy world.lake
+  spend_down_to(edit world, 150_000)
+  world.seed(open_water, 10)
+
+  world.lake = spare
+  (steps, reason) =
+    each((11, Refusal.none_to_spare), (99, :none_to_spare), (100, :patch_full), (0, :patch_full))
+  world.refusal = none
+  world.seed(open_water, steps)
+  expect world.refusal == reason
 }
