@@ -63,7 +63,11 @@ fn show(edit world: World, canvas: HTMLCanvasElement) {
     for input in controls.take_inputs() { world.apply(input) }
 
     seconds = F32(now - replace(edit last_frame, now)) / 1000
-    if not controls.is_paused and world.advance(seconds) { scene.update(world.lake, world.strokes) }
+    if not controls.is_paused and world.advance(seconds) {
+      scene.update(world.lake, world.strokes)
+      if world.refusal is some(reason) { controls.show_refusal(reason) }
+    }
+
     world.camera.glide(seconds, target: world.watched_place())
     scene.draw(canvas, world)
     if now >= next_report { (@report, next_report) = (world.report(), now + report_ms) }

@@ -6,7 +6,8 @@ import widgets/shortcuts { Command }
 import widgets/tooltips
 import ./guide { Guide }
 import ./hand { Tool }
-import ./world { Input }
+import ./prey { Refusal }
+import ./world { Input, reason_seconds }
 
 pub var tool = Tool.stir
 pub var is_paused = Window.matches_media("(prefers-reduced-motion: reduce)")
@@ -14,6 +15,7 @@ pub var is_paused = Window.matches_media("(prefers-reduced-motion: reduce)")
 var inputs: List<Input> = []
 var pointers = gestures.Pointers()
 var contact = Contact.clear
+var refusal: Refusal? = none
 var shows_guide = false
 var keys = shortcuts.Listener()
 
@@ -35,6 +37,19 @@ const commands: List<Command<Order>> = [
 ]
 
 pub fn take_inputs() -> List<Input> { replace(edit @inputs, []) }
+
+fn pick_up(choice: Tool) {
+  if choice != @tool { (@tool, @refusal) = (choice, none) }
+}
+
+// A press keeps the tool that it began with, so it may still be sowing after another is picked up.
+pub action show_refusal(reason: Refusal) {
+  restart if running
+
+  if @tool == :seed { @refusal = reason }
+  await sleep(1s * reason_seconds)
+  @refusal = none
+}
 
 fn pixel_of(event: PointerEvent) -> Vec2 { vec2(F32(event.x), F32(event.y)) }
 
@@ -107,7 +122,7 @@ pub fn press_key(event: KeyEvent) {
   if event.repeat { return }
   order = @keys.press(event, commands) else return
   match order {
-    :pick_up(choice) => @tool = choice
+    :pick_up(choice) => pick_up(choice)
     :use_tool => use_tool_by_key(event.code)
     :pause => @is_paused = not @is_paused
     :explain => @shows_guide = true
@@ -152,12 +167,23 @@ table hint_for(choice: Tool) -> Str {
   :watch => "Tap a bird to follow it. Drag to look around, and scroll or pinch to zoom."
 }
 
+table words_for(reason: Refusal) -> Str {
+  :patch_full    => "This patch is full. Try other water."
+  :none_to_spare => "There's no prey to spare. Wait for the birds to eat."
+}
+
 pub view Toolbar() {
   <footer class="toolbar">
-    <p class="hint">{hint_for(@tool)}</p>
+    <p class="hint">
+      if @refusal is none { {hint_for(@tool)} }
+      // This is there even while it's empty, or a screen reader might miss its first words.
+      <span role="status">
+        if @refusal is some(reason) { {words_for(reason)} }
+      </span>
+    </p>
     <div class="glass buttons">
       for choice in Tool.all {
-        <button class="ghost" aria-pressed={@tool == choice} on.click={@tool = choice}>
+        <button class="ghost" aria-pressed={@tool == choice} on.click={pick_up(choice)}>
           <Icon name={icon_of(choice)}/>{label_of(choice)}
         </button>
       }
