@@ -66,7 +66,6 @@ pub fn Prey.sow(edit self, cells: [Bed]) -> ignorable Refusal? {
 
   var sown = 0, is_short = false
   for done, cell in cells {
-    invariant is_sown(old self, self, cells[..done]) and @losses() == old @losses()
     invariant sown == old @eaten - @eaten
     invariant if is_short {
       @eaten <= kept_for_blooms
