@@ -49,6 +49,12 @@ fn is_in_view(world: World, at: Vec2) -> Bool {
   ((world.camera.pixel_of(at) - window / 2) / window).max_abs_component() < 0.3
 }
 
+// For things that are scarce, this takes in all of the window that's clear of the ledger and tools.
+fn is_uncovered(world: World, at: Vec2) -> Bool {
+  Vec2 { x, y } = world.camera.pixel_of(at)
+  10 < x < 950 and 10 < y < 495 and (x > 310 or y > 220)
+}
+
 fn is_gold(color: TestColor) -> Bool { color.r > 200 and color.g > color.b + 50 }
 
 // Salt is pale and nearly gray, in the sun or under a cloud.
@@ -238,8 +244,13 @@ test "flying birds and clouds cast shadows on the water" {
   time = F32(world.lake.time)
 
   // A bird in full flight is about three units up. The water on its sunny side has no shadow.
-  fliers = world.lake.flock.birds.filter(bird => bird.height > 0.9 and is_in_view(world, bird.at))
   fall = Daylight.at(time).shadow * 3.25
+  fliers = world.lake.flock.birds.filter(bird => {
+    bird.height > 0.9
+      and is_uncovered(world, bird.at + fall)
+      and is_uncovered(world, bird.at - fall)
+  })
+
   shaded = mean_color(tab, world, fliers.map(bird => bird.at + fall))
   expect shaded.r < mean_color(tab, world, fliers.map(bird => bird.at - fall)).r - 15
 
@@ -319,7 +330,7 @@ fn caught_up(start: Lake, figures: [Int]) -> Lake {
 fn slow_specks(world: World, lake: Lake) -> List<Vec2> {
   swirls = lake.swirls()
   lake.prey.surface
-    .filter(speck => 1 < speck.age < 4 and is_in_view(world, speck.at))
+    .filter(speck => 1 < speck.age < 4 and is_uncovered(world, speck.at))
     .map(speck => speck.at)
     .filter(at => swirls.all(swirl => swirl.velocity_at(at).length() < 0.4))[..24]
     .list()
@@ -578,11 +589,14 @@ test "with each tool, a key does just what the mouse does in the middle of the w
       for tab in [by_key, by_mouse] { tab.press("{Int(tool) + 1}") }
       by_key.key_down("t")
       by_mouse.pointer_down()
+
+      // The key picks a bird as it goes down, and the mouse as it comes up, since it might drag.
+      if tool == :watch { by_mouse.pointer_up() }
       wait(hold)
       by_key.key_repeat("t")
       wait(hold)
       by_key.key_up("t")
-      by_mouse.pointer_up()
+      if tool != :watch { by_mouse.pointer_up() }
       wait(500ms)
       expect by_key.screen() == by_mouse.screen() and by_key.is_visible("Pause")
     }
@@ -712,11 +726,17 @@ test "one finger sows, whether it taps, holds or drags" {
   set_time_limit(10m)
   tab = open_plain_lake()
   tab.click("Seed")
-  for (hold, x, least) in [(0ms, 470.0, 4000), (1s, 470.0, 9000), (0ms, 600.0, 4000)] {
+
+  // Each has its own water, or the first two would leave a full patch for the third.
+  for (x, hold, drag, least) in [
+    (250.0, 0ms, 0.0, 4000),
+    (470.0, 1s, 0.0, 9000),
+    (690.0, 0ms, 130.0, 4000),
+  ] {
     eaten = figures_in(tab)[2]
-    tab.finger_down(css("canvas"), 470.0, 350.0)
+    tab.finger_down(css("canvas"), x, 350.0)
     wait(hold)
-    tab.finger_move(css("canvas"), x, 350.0)
+    tab.finger_move(css("canvas"), x + drag, 350.0)
     tab.finger_up()
     wait(300ms)
     expect figures_in(tab)[2] < eaten - least
@@ -751,7 +771,7 @@ fn gives_hint(tab: BrowserTab) -> Bool {
 type Means = mouse | finger | keyboard
 
 // This is in the middle of the window, which is open water.
-fn hold(tab: BrowserTab, means: Means) {
+fn hold_down(tab: BrowserTab, means: Means) {
   match means {
     :mouse => {
       tab.point_at(css("canvas"), 480.0, 300.0)
@@ -773,7 +793,7 @@ fn let_go(tab: BrowserTab, means: Means) {
 test "the page says that a patch is full for as long as Seed is held there, and three seconds more" {
   set_time_limit(10m)
   (tab, means) = (open_seeding(), each(Means.mouse, :finger, :keyboard))
-  hold(tab, means)
+  hold_down(tab, means)
   always(() => gives_hint(tab), () => wait(500ms))
   expect becomes_true(14s, () => gives_reason(tab, patch_full))
   always(
@@ -789,7 +809,7 @@ test "the page says that a patch is full for as long as Seed is held there, and 
   expect gives_hint(tab)
 
   // A tap's reason can be read too, and goes even if the lake is paused.
-  hold(tab, means)
+  hold_down(tab, means)
   let_go(tab, means)
   wait(200ms)
   tab.press("p")
@@ -801,7 +821,7 @@ test "the page says that a patch is full for as long as Seed is held there, and 
 test "choosing another tool clears the reason, even in the middle of a hold" {
   set_time_limit(10m)
   tab = open_seeding()
-  hold(tab, :keyboard)
+  hold_down(tab, :keyboard)
   expect becomes_true(15s, () => gives_reason(tab, patch_full))
   tab.press("1")
   always(
@@ -824,7 +844,7 @@ test "choosing another tool clears the reason, even in the middle of a hold" {
 test "the page says when there's no prey to spare, even on a full patch" {
   set_time_limit(10m)
   tab = open_seeding()
-  hold(tab, :mouse)
+  hold_down(tab, :mouse)
   expect becomes_true(15s, () => gives_reason(tab, patch_full))
   let_go(tab, :mouse)
 
