@@ -1,6 +1,7 @@
 // A bird's body, which does whatever its mind has decided.
 import math { pi, tau }
 import shading { Vec2, abs, clamp, direction, mix, modulo, sign, smoothstep }
+import ./account { Account }
 import ./dice { Dice }
 import ./mind { Mind, Temper, Turn }
 import ./shore
@@ -47,10 +48,13 @@ pub data Bird {
   around: Surroundings = Surroundings {},
 }
 
-pub fn Bird.new(at: Vec2, edit dice: Dice) -> Bird {
+pub fn Bird.new(at: Vec2, fat: Size, edit dice: Dice) -> Bird {
   temper = Temper { boldness: i8(dice.below(9) - 3), patience: u8(3 + dice.below(12)) }
-  Bird { mind: Mind(temper), at, heading: dice.fraction() * tau, goal: at }
+  Bird { mind: Mind(temper, fat), at, heading: dice.fraction() * tau, goal: at }
 }
+
+// A catch counts at once, though the mind only hears of it at its next thought.
+pub fn Bird.account(self) -> Account { @mind.account_with(@caught) }
 
 // A bird is in the air from when it decides to leave until it has come right down again.
 pub fn Bird.is_afloat(self) -> Bool {
@@ -103,6 +107,7 @@ pub fn Bird.think(edit self) {
 
 pub fn Bird.move(edit self, seconds: F32) {
   claim @caught == old @caught and @meals == old @meals and @mind.catches == old @mind.catches
+  claim @account() == old @account()
   claim if old @mind.activity is not :flying { identical(@mind, old @mind) }
   claim if old @keeps_off_the_salt() { @keeps_off_the_salt() }
 

@@ -6,6 +6,7 @@ p { margin: 0; }
 .meter { position: relative; height: 8px; margin: 0.6rem 0 0.4rem; border-radius: 4px; background: #f3bcc4; }
 .catch { display: block; height: 100%; border-radius: 4px; background: #f7bd1e; transition: width 0.4s; }
 .effort { position: absolute; top: -3px; width: 2px; height: 14px; background: #4c1238; }
+.fat { margin-top: 0.4rem; }
 
 @media (max-width: 640px) {
   .bird { inset: auto 0.5rem 7.5rem; width: auto; }

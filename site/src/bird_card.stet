@@ -1,5 +1,6 @@
 // The card that tells what the bird being watched is doing, and why.
 import icons { Icon }
+import ./account { Account, ready_fat }
 import ./bird { Bird }
 import ./mind { effort, memory_seconds }
 
@@ -25,6 +26,16 @@ fn outlook(bird: Bird) -> Str {
   "Its catch covers the effort."
 }
 
+fn fat_line(books: Account) -> Text {
+  fat = books.fat().with_commas()
+  if books.is_ready() { "Fat {fat}, ready to leave" } else { "Fat {fat} of {ready_fat}" }
+}
+
+fn account_line(books: Account) -> Text {
+  (caught, cost) = (books.spinning_caught.with_commas(), books.spinning_cost.with_commas())
+  "Spinning caught {caught} and cost {cost}. Picking caught {books.picking_caught.with_commas()}."
+}
+
 fn percent(count: Int) -> F64 { min(F64(count) / full_meter, 1.0) * 100.0 }
 
 pub view BirdCard(number: Int, bird: Bird, on.close) {
@@ -42,5 +53,7 @@ pub view BirdCard(number: Int, bird: Bird, on.close) {
       <span class="effort" style.left="{percent(effort)}%"></span>
     </div>
     <p>"Caught {bird.mind.recent_catch()} in {memory_seconds} seconds. A spin costs {effort}."</p>
+    <p class="fat"><strong>{fat_line(bird.account())}</strong></p>
+    <p>{account_line(bird.account())}</p>
   </aside>
 }

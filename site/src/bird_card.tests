@@ -3,7 +3,7 @@ import ./dice { Dice }
 
 fn after(seconds: Int) -> Bird {
   var dice = Dice(1)
-  var bird = Bird.new(vec2(100, 80), edit dice)
+  var bird = Bird.new(vec2(100, 80), 100, edit dice)
   bird.around.best_neighbor = 40
   for _ in 0..seconds {
     bird.caught = 3
@@ -30,3 +30,28 @@ test "a spinner's card says how the spin is going" {
   bird.around.twist = 1
   expect outlook(bird) == "The swirls nearby are spoiling its own."
 }
+
+test "a first spin that catches 3, 2, 2, 1 and 0 leaves a bird two thinner" {
+  var dice = Dice(1)
+  var bird = Bird.new(vec2(100, 80), 100, edit dice)
+  while not bird.mind.is_spinning() { bird.think() }
+  for (caught, fat) in [(u8(3), 101), (2, 101), (2, 101), (1, 100)] {
+    // The catch counts at once, and the second's cost when it ends.
+    bird.caught = caught
+    expect bird.account().fat() == fat + 2
+    bird.think()
+    expect bird.account().fat() == fat and bird.mind.is_spinning()
+  }
+
+  bird.think()
+  expect not bird.mind.is_spinning() and fat_line(bird.account()) == "Fat 98 of 600"
+  expect account_line(bird.account()) == "Spinning caught 8 and cost 10. Picking caught 0."
+}
+
+test "the card keeps a bird's picking apart from its spinning" {
+  expect account_line(after(7).account()) == "Spinning caught 12 and cost 8. Picking caught 9."
+  expect fat_line(after(7).account()) == "Fat 113 of 600"
+}
+
+expect fat_line(Account { came_with: 599 }) == "Fat 599 of 600"
+expect fat_line(Account { came_with: 599, picking_caught: 1 }) == "Fat 600, ready to leave"

@@ -1,6 +1,7 @@
 // All of the birds, and what each notices of the others. The flock is shown the specks at the
 // surface, and is never given the Prey, so no bird can see what's in the deep.
 import shading { Vec2, abs, direction, smoothstep }
+import ./account { ready_fat }
 import ./bird { Bird, Surroundings }
 import ./dice { Dice }
 import ./mind
@@ -35,9 +36,11 @@ pub data Surface { specks: [Speck], specks_nearby: read Nearby, eddies: [Swirl],
 pub fn Flock.new(places: [Vec2], seed: u32) -> Flock {
   claim result.birds.size == places.size and result.meals() == 0
   claim every number, at in places { identical(result.birds[number].at, at) }
+  claim every bird in result.birds { bird.account().fat() < 600 and is_accounted_for(bird) }
 
-  var dice = Dice(seed)
-  birds = places.map(at => Bird.new(at, edit dice))
+  // Fat has dice of its own, so that a seed gives the tempers and headings that it always has.
+  var dice = Dice(seed), fat_dice = Dice(seed +% 1)
+  birds = places.map(at => Bird.new(at, fat_dice.below(ready_fat), edit dice))
   Flock { birds, dice }
 }
 
@@ -256,6 +259,23 @@ spec fn knows_its_catch(was: Bird, now: Bird, thinks: Bool) -> Bool {
   }
 }
 
+// Each catch is put down to what the bird was doing, and a second of spinning costs two at the
+// thought that ends it. Nothing else changes its account.
+spec fn pays_its_way(was: Bird, now: Bird, thinks: Bool) -> Bool {
+  (before, after, caught) = (was.account(), now.account(), now.meals - was.meals)
+  spun = was.mind.is_spinning()
+  after.came_with == before.came_with
+    and after.spinning_caught == before.spinning_caught + (if spun { caught } else { 0 })
+    and after.picking_caught == before.picking_caught + (if spun { 0 } else { caught })
+    and after.spinning_cost == before.spinning_cost + (if spun and thinks { 2 } else { 0 })
+}
+
+// Its fat is what it came with, plus its catches, less what spinning has cost.
+pub spec fn is_accounted_for(bird: Bird) -> Bool {
+  books = bird.account()
+  books.fat() == books.came_with + bird.meals - books.spinning_cost and books.fat() >= 0
+}
+
 // Nothing ends a spin but a thought that finds it running at a loss.
 spec fn spins_while_it_pays(was: Bird, now: Bird, thinks: Bool) -> Bool {
   if not was.mind.is_spinning() { return true }
@@ -271,6 +291,7 @@ spec fn spins_while_it_pays(was: Bird, now: Bird, thinks: Bool) -> Bool {
 spec fn keeps_the_rules(was: Bird, now: Bird, thinks: Bool) -> Bool {
   eats_fairly(was, now)
     and knows_its_catch(was, now, thinks)
+    and pays_its_way(was, now, thinks)
     and spins_while_it_pays(was, now, thinks)
     and (now.keeps_off_the_salt() or not was.keeps_off_the_salt())
 }

@@ -203,3 +203,9 @@ test "a spinner in a current that meets the shore at 45 degrees slides along it,
     expect shore.is_wet(bird.at) and bird.mind.is_spinning()
   }
 }
+
+test "the first birds' fat is drawn evenly from 0 to 599" {
+  fats = Flock(List.filled(12_000, spot), 1).birds.map(bird => bird.account().fat())
+  expect fats.min() == 0 and fats.max() == 599
+  for sixth in 0..6 { expect 1850 < fats.count(fat => fat / 100 == sixth) < 2150 }
+}

@@ -42,6 +42,7 @@ pub type Lake {
   claim @prey.eaten == prey.total + @flock.meals() - @prey.hatched
   // A bird is only ever over the salt while it's flying.
   claim every bird in @flock.birds { bird.keeps_off_the_salt() }
+  claim every bird in @flock.birds { flock.is_accounted_for(bird) }
 
 pub fn Lake.new(seed: u32, birds: Size = bird_count) -> Lake {
   Lake.stocked_by(Blooms(seed +% 1), seed, birds)

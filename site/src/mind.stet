@@ -1,11 +1,15 @@
 // What one bird decides, once a second. It has only its own memory and its Senses to go on, and
 // those hold nothing from below the surface.
+import ./account { Account }
 
 // A bird's recent catch is what it caught in this many seconds.
 pub const memory_seconds = 4
 
-// Spinning for that long costs this much prey. Picking costs nothing.
-pub const effort = 8
+// Each second of spinning takes this much fat. Picking and flying cost nothing.
+const cost_per_second = 2
+
+// It takes a bird that long to learn whether a spin pays, so it needs this much fat to start one.
+pub const effort = cost_per_second * memory_seconds
 
 // A bird that has stopped spinning gets its breath back before it does anything else.
 pub const rest_seconds = 3
@@ -28,10 +32,12 @@ pub data Temper { boldness: i8 = 0, patience: u8 = 8 }
 pub data Senses { caught: u8, best_neighbor: u16, has_room: Bool, easier_turn: Turn }
 
 // `seconds` counts from the start of the activity, and `catches` has the latest second first.
+// `account` goes up to its last thought.
 pub type Mind {
   pub readonly activity: Activity = :picking,
   pub readonly seconds: Size = 0,
   pub readonly catches: [u8; memory_seconds] = [0; memory_seconds],
+  pub readonly account: Account,
   spins_here: Size = 0,
   temper: Temper,
 }
@@ -39,11 +45,27 @@ pub type Mind {
   claim if @activity is :spinning(_) and @seconds >= memory_seconds {
     Int(@catches[0]) + @catches[1] + @catches[2] + @catches[3] >= effort
   }
+  claim @account.fat() >= 0
+  // This is why a spin can't overdraw. A bird starts with enough for four seconds. After that it
+  // only goes on if it's as fat as it was four thoughts ago, when it could pay for another second.
+  claim if @activity is :spinning(_) {
+    @account.fat() >= effort - cost_per_second * @seconds
+      and could_pay(@account.fat(), @catches, @seconds)
+  }
 
-pub fn Mind.new(temper: Temper) -> Mind {
+// Whether it had enough for another second at each of the last four thoughts of this spin.
+spec fn could_pay(fat: Int, catches: [u8; memory_seconds], seconds: Int) -> Bool {
+  fat >= 2
+    and (seconds < 1 or fat - catches[0] + 2 >= 2)
+    and (seconds < 2 or fat - catches[0] - catches[1] + 4 >= 2)
+    and (seconds < 3 or fat - catches[0] - catches[1] - catches[2] + 6 >= 2)
+}
+
+pub fn Mind.new(temper: Temper, fat: Size) -> Mind {
   claim result.activity == :picking and result.seconds == 0
+  claim result.account == Account { came_with: fat }
 
-  Mind { temper }
+  Mind { temper, account: Account { came_with: fat } }
 }
 
 pub fn Mind.is_spinning(self) -> Bool { @activity is :spinning(_) }
@@ -55,6 +77,15 @@ pub fn Mind.recent_catch(self) -> Int {
 }
 
 fn sum_of(catches: [u8; memory_seconds]) -> Int { catches.sum(count => Int(count)) }
+
+// Its account, with what it has caught since its last thought.
+pub fn Mind.account_with(self, caught: u8) -> Account {
+  if @is_spinning() {
+    Account { ..@account, spinning_caught: @account.spinning_caught + caught }
+  } else {
+    Account { ..@account, picking_caught: @account.picking_caught + caught }
+  }
+}
 
 pub fn Mind.think(edit self, senses: Senses) {
   spec can_tell = old @seconds + 1 >= memory_seconds
@@ -68,62 +99,78 @@ pub fn Mind.think(edit self, senses: Senses) {
       == (if can_tell and @recent_catch() < effort { Activity.picking } else { old @activity })
   }
 
-  // A bird only starts when it's rested and has room, and then turns the easier way.
+  // A bird only starts when it's rested and has room and fat, and then turns the easier way.
   claim if @is_spinning() and not old @is_spinning() {
     old @activity == :picking
       and old @seconds + 1 >= rest_seconds
       and senses.has_room
+      and @account.fat() >= 8
       and @activity == :spinning(senses.easier_turn)
   }
 
   catches = [senses.caught, @catches[0], @catches[1], @catches[2]]
-  next = @choose(sum_of(catches), @seconds + 1, senses)
-  if next != @activity { @begin(next) } else { @seconds += 1 }
-  @catches = catches
+  var settled = @account_with(senses.caught)
+  if @is_spinning() { settled.spinning_cost += cost_per_second }
+  next = @choose(sum_of(catches), settled, senses)
+  if next == @activity {
+    @seconds += 1
+  } else {
+    (@activity, @seconds) = (next, 0)
+    if next == :flying { @spins_here = 0 }
+    if next is :spinning(_) { @spins_here += 1 }
+  }
+
+  (@catches, @account) = (catches, settled)
 }
 
-fn Mind.choose(self, recent_catch: Int, seconds: Int, senses: Senses) -> Activity {
+fn Mind.choose(self, recent_catch: Int, settled: Account, senses: Senses) -> Activity {
+  seconds = @seconds + 1
   match @activity {
     :spinning(_) if seconds >= memory_seconds and recent_catch < effort => :picking
-    :picking if seconds >= rest_seconds => @choose_while_picking(recent_catch, seconds, senses)
+    :picking if seconds >= rest_seconds => @choose_while_picking(recent_catch, settled, senses)
     else => @activity
   }
 }
 
 // A picker spins if the neighbors do better than it does, even after their effort. If nobody has
 // anything, the only way to learn what's below is to spin and see.
-fn Mind.choose_while_picking(self, recent_catch: Int, seconds: Int, senses: Senses) -> Activity {
+fn Mind.choose_while_picking(
+  self,
+  recent_catch: Int,
+  settled: Account,
+  senses: Senses,
+) -> Activity {
   is_envious = Int(senses.best_neighbor) - effort + @temper.boldness > recent_catch + snack
-  is_fed_up = recent_catch < snack and seconds >= @temper.patience
+  is_fed_up = recent_catch < snack and @seconds + 1 >= @temper.patience
   would_gamble = is_fed_up and @spins_here < spins_per_visit
-  if senses.has_room and (is_envious or would_gamble) { return :spinning(senses.easier_turn) }
+  can_spin = senses.has_room and settled.fat() >= effort
+  if can_spin and (is_envious or would_gamble) { return :spinning(senses.easier_turn) }
   if is_fed_up { :flying } else { :picking }
 }
 
 pub fn Mind.land(edit self) {
   claim @activity == (if old @activity == :flying { Activity.picking } else { old @activity })
-  claim @catches == old @catches
+  claim @catches == old @catches and @account == old @account
   claim @seconds == (if old @activity == :flying { 0 } else { old @seconds })
 
-  if @activity == :flying { @begin(:picking) }
+  if @activity == :flying { (@activity, @seconds) = (:picking, 0) }
 }
 
-fn Mind.begin(edit self, activity: Activity) {
-  @seconds = 0
-  @activity = activity
-  if activity == :flying { @spins_here = 0 }
-  if activity is :spinning(_) { @spins_here += 1 }
-}
-
-// This is 31 years. The two rules below stop there, so that the count of seconds can't overflow.
+// This is 31 years. The rules below stop there, so that no count can overflow.
 const lifetime = 1_000_000_000
+
+spec fn is_within_a_lifetime(mind: Mind) -> Bool {
+  books = mind.account
+  mind.seconds < lifetime
+    and books.spinning_caught + books.picking_caught + books.spinning_cost < lifetime * 1000
+}
 
 // However well it has done until now, a bird that catches fewer than eight in four seconds stops.
 // These rules spell out their numbers, so that they'd fail if a constant above were changed.
 pub proof fn gives_up_on_poor_water(mind: Mind, senses: [Senses; 4]) {
   require mind.is_spinning()
   require Int(senses[0].caught) + senses[1].caught + senses[2].caught + senses[3].caught < 8
-  require mind.seconds < lifetime
+  require is_within_a_lifetime(mind)
   claim not keeps_spinning(mind, senses)
 }
 
@@ -131,13 +178,13 @@ pub proof fn gives_up_on_poor_water(mind: Mind, senses: [Senses; 4]) {
 pub proof fn stays_while_it_is_fed(mind: Mind, senses: [Senses; 4]) {
   require mind.is_spinning() and senses.all(second => second.caught >= 2)
   require mind.seconds == 0 or mind.catches.all(count => count >= 2)
-  require mind.seconds < lifetime
+  require is_within_a_lifetime(mind)
   claim keeps_spinning(mind, senses)
 }
 
 // Whatever it sees, a bird is still picking after its first and second thoughts as a picker.
 pub proof fn rests_first(mind: Mind, senses: Senses) {
-  require mind.activity == :picking and mind.seconds < 2
+  require mind.activity == :picking and mind.seconds < 2 and is_within_a_lifetime(mind)
   claim after_thinking(mind, senses).activity == :picking
 }
 

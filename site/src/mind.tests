@@ -7,8 +7,8 @@ const nothing: Senses = Senses {
 
 const beside_a_feast: Senses = Senses { ..nothing, best_neighbor: 18 }
 
-fn after(seconds: Int, senses: Senses, temper: Temper = Temper {}) -> Mind {
-  var mind = Mind(temper)
+fn after(seconds: Int, senses: Senses, temper: Temper = Temper {}, fat: Size = 100) -> Mind {
+  var mind = Mind(temper, fat)
   for _ in 0..seconds { mind.think(senses) }
   mind
 }
@@ -51,4 +51,23 @@ test "a hungry bird tries the water twice, and then flies off" {
 
 test "a hungry bird with no room to spin flies off" {
   expect after(8, Senses { ..nothing, has_room: false }).activity == :flying
+}
+
+test "with nothing to lift, a bird with 8 spins for four seconds, and stops with none" {
+  expect after(8, nothing, fat: 8).is_spinning() and after(11, nothing, fat: 8).is_spinning()
+  stopped = after(12, nothing, fat: 8)
+  expect stopped.activity == :picking and stopped.account.fat() == 0
+}
+
+test "a bird with 7 never starts, and flies off when its patience runs out" {
+  senses = each(nothing, beside_a_feast)
+  for seconds in 0..8 { expect after(seconds, senses, fat: 7).activity == :picking }
+  expect after(8, senses, fat: 7).activity == :flying
+  expect after(20, senses, fat: 7).account.fat() == 7
+}
+
+test "a thin bird can start as soon as it has picked up enough" {
+  var mind = after(5, beside_a_feast, fat: 7)
+  mind.think(Senses { ..beside_a_feast, caught: 1 })
+  expect mind.is_spinning()
 }
