@@ -3,13 +3,15 @@ import browser
 import gpu
 import graphics
 import shading { vec2 }
+import url
 import extra/gestures
 import extra/zoomable/buttons
 import ./bird_card { BirdCard }
 import ./controls
+import ./day { Second }
 import ./ledger { Ledger }
 import ./picture/scene { Scene }
-import ./world { Report, World }
+import ./world { Report, World, usual_opening }
 
 // Figures that changed on every frame couldn't be read.
 const report_ms = 250.0
@@ -36,16 +38,25 @@ task find_gpu {
 task play {
   run while @screen is some(canvas)
 
-  var world = World(seed_in(Window.address()) else u32(Random.below(1_000_000)))
+  address = Window.address()
+  seed = seed_in(address) else u32(Random.below(1_000_000))
+  var world = World(seed, opens_at: opening_in(address) else usual_opening)
   loop {
     if @has_gpu == true { await show(edit world, canvas) } else { await sleep(20ms) }
   }
 }
 
 // An address that ends in "?lake=7" always opens on the same lake.
-fn seed_in(address: Str) -> u32? {
-  (_, number) = address.cut_text("?lake=")
-  u32.of(try (try number).to_int())
+fn seed_in(address: Str) -> u32? { u32.of(try (try setting_in(address, "lake")).to_int()) }
+
+// One that has "at=95" opens with the day's clock at 95.
+fn opening_in(address: Str) -> Second? {
+  Second.of(try (try setting_in(address, "at")).parse_digits(10))
+}
+
+fn setting_in(address: Str, name: Str) -> Text? {
+  (_, query) = address.cut('#').0.cut('?')
+  url.find_param(try query, name)
 }
 
 // Runs until the GPU is lost. In a hidden tab, a new one may have been found by the next frame.

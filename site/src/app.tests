@@ -98,6 +98,11 @@ test "without WebGPU, the page says so" {
 
 expect seed_in("/?lake=7") == 7
 expect seed_in("/") is none and seed_in("/?lake=-1") is none
+expect seed_in("/?lake=7&at=95") == 7 and seed_in("/?at=95&lake=7") == 7
+expect opening_in("/?lake=7&at=95") == 95 and opening_in("/?at=95") == 95
+expect opening_in("/?at=0") == 0 and opening_in("/?at=239#lake") == 239
+expect opening_in("/?lake=7") is none and opening_in("/?cat=95") is none
+expect opening_in("/?lake=7&at={each("240", "-1", "x", "", "9.5", "-0", "95s")}") is none
 
 // The average color at some places.
 fn mean_color(tab: BrowserTab, world: World, places: [Vec2]) -> TestColor {

@@ -3,6 +3,7 @@
 import shading { Vec2, abs, direction, smoothstep }
 import ./account { ready_fat }
 import ./bird { Bird, Surroundings }
+import ./day { DayClock }
 import ./dice { Dice }
 import ./mind
 import ./nearby { Nearby }
@@ -28,12 +29,17 @@ const flock_sight: F32 = 70
 // A bird needs this much space from the nearest spinner to start a whirlpool.
 const elbow_room: F32 = 3.2
 
-pub type Flock { pub readonly birds: List<Bird>, dice: Dice, steps: Size = 0 }
+pub type Flock {
+  pub readonly birds: List<Bird>,
+  pub readonly clock: DayClock,
+  dice: Dice,
+  steps: Size = 0,
+}
 
 // What the birds can see and feel of the lake. `eddies` are the swirls that no bird made.
 pub data Surface { specks: [Speck], specks_nearby: read Nearby, eddies: [Swirl], wind: read Wind }
 
-pub fn Flock.new(places: [Vec2], seed: u32) -> Flock {
+pub fn Flock.new(places: [Vec2], seed: u32, starts_at: day.Second = 0) -> Flock {
   claim result.birds.size == places.size and result.meals() == 0
   claim every number, at in places { identical(result.birds[number].at, at) }
   claim every bird in result.birds { bird.account().fat() < 600 and is_accounted_for(bird) }
@@ -41,7 +47,7 @@ pub fn Flock.new(places: [Vec2], seed: u32) -> Flock {
   // Fat has dice of its own, so that a seed gives the tempers and headings that it always has.
   var dice = Dice(seed), fat_dice = Dice(seed +% 1)
   birds = places.map(at => Bird.new(at, fat_dice.below(ready_fat), edit dice))
-  Flock { birds, dice }
+  Flock { birds, clock: DayClock(starts_at), dice }
 }
 
 // Returns whether each speck was caught.
@@ -53,6 +59,7 @@ pub fn Flock.step(edit self, surface: Surface) -> List<Bool> {
   claim @meals() == old @meals() + result.count(it => it)
 
   @steps += 1
+  @clock.tick()
   neighbors = Nearby.of(@birds, bird => bird.at)
   var is_caught = List.filled(surface.specks.size, false)
   for number in 0..@birds.size {
@@ -237,9 +244,12 @@ pub spec fn Flock.meals(self) -> Int { @birds.sum(bird => Int(bird.meals)) }
 
 // Every bird has kept the rules, and each thinks once a second.
 pub spec fn Flock.is_one_step_after(self, was: Flock) -> Bool {
-  @steps == was.steps + 1 and @birds.size == was.birds.size and every number, bird in was.birds {
-    keeps_the_rules(bird, @birds[number], (@steps + number) % steps_per_second == 0)
-  }
+  @steps == was.steps + 1
+    and @clock.step == (was.clock.step + 1) % (240 * 30)
+    and @birds.size == was.birds.size
+    and every number, bird in was.birds {
+      keeps_the_rules(bird, @birds[number], (@steps + number) % steps_per_second == 0)
+    }
 }
 
 // A bird catches one at a time, and none while it's in the air.
@@ -300,5 +310,5 @@ spec fn Flock.changes_only(self, number: Int, was: Flock) -> Bool {
   0 <= number < @birds.size
     and @birds.size == was.birds.size
     and identical(@birds, was.birds.with_item_at(number, @birds[number]))
-    and @steps == was.steps
+    and identical(self, Flock { ..was, birds: @birds, dice: @dice })
 }

@@ -1,6 +1,7 @@
 // The whole simulation: prey hatches in the deep, swirls lift it, and birds eat it or it sinks.
 import shading { Vec2 }
 import ./blooms { Blooms }
+import ./day { Second }
 import ./dice { Dice }
 import ./flock { Flock, Surface, step_seconds }
 import ./nearby { Nearby }
@@ -44,15 +45,16 @@ pub type Lake {
   claim every bird in @flock.birds { bird.keeps_off_the_salt() }
   claim every bird in @flock.birds { flock.is_accounted_for(bird) }
 
-pub fn Lake.new(seed: u32, birds: Size = bird_count) -> Lake {
-  Lake.stocked_by(Blooms(seed +% 1), seed, birds)
+// `starts_at` sets the day's clock, and `time` counts from 0.0 whatever that is.
+pub fn Lake.new(seed: u32, birds: Size = bird_count, starts_at: Second = 0) -> Lake {
+  Lake.stocked_by(Blooms(seed +% 1), seed, birds, starts_at)
 }
 
-fn Lake.stocked_by(take nursery: Blooms, seed: u32, birds: Size) -> Lake {
+fn Lake.stocked_by(take nursery: Blooms, seed: u32, birds: Size, starts_at: Second) -> Lake {
   var dice = Dice(seed), prey = Prey()
   nursery.hatch(edit prey, 48_000, 6)
   places = List.filled_by(birds, _ => blooms.somewhere_wet(edit dice))
-  Lake { prey, flock: Flock(places, seed +% 2), wind: Wind(0), blooms: nursery, dice }
+  Lake { prey, flock: Flock(places, seed +% 2, starts_at: starts_at), wind: Wind(0), blooms: nursery, dice }
 }
 
 // Moves the lake on by `step_seconds`. `blade` is where the viewer is stirring.

@@ -2,6 +2,7 @@
 import shading { Vec2 }
 import ./bird { Bird }
 import ./camera { Camera }
+import ./day { Second, day_seconds }
 import ./flock { step_seconds, steps_per_second }
 import ./hand { Hand, Tool }
 import ./lake { Census, Lake }
@@ -10,6 +11,9 @@ import ./shore
 
 // The lake has been running this long when the viewer arrives, so the birds are already at work.
 const head_start_seconds = 9
+
+// What the day's clock says then, unless the address asks for another time.
+pub const usual_opening: Second = 9
 
 // A slow computer shows a slow lake, and a hidden tab doesn't have to make up for lost time.
 const most_steps_per_frame: F32 = 3
@@ -56,8 +60,8 @@ pub type World {
   watched: Int? = none,
 }
 
-pub fn World.new(seed: u32) -> World {
-  var lake = Lake(seed)
+pub fn World.new(seed: u32, opens_at: Second = usual_opening) -> World {
+  var lake = Lake(seed, starts_at: (opens_at - head_start_seconds).floor_mod(day_seconds))
   for _ in 0..head_start_seconds * steps_per_second { lake.step() }
   World { lake, camera: Camera() }
 }

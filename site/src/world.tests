@@ -243,3 +243,9 @@ test "in one press a lack of prey outlasts a full patch by three seconds, but a 
   world.seed(open_water, steps)
   expect world.refusal == reason
 }
+
+test "the world opens at the time that's asked for, after its usual head start" {
+  second = each(0, 8, 9, 95, 239)
+  lake = World(7, opens_at: second).lake
+  expect lake.flock.clock.seconds() == F32(second) and 8.99 < lake.time < 9.01
+}

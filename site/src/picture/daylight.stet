@@ -2,8 +2,7 @@
 // night, and round again.
 import math { tau }
 import shading { Rgb, Vec2, cos, mix, noise, rgb, sin, smoothstep, vec2, white }
-
-const day_seconds: F32 = 240
+import ../day { day_seconds }
 
 // Pale things, such as foam and salt, take a different light from dark ones. That keeps the lake
 // from going flat and gray when the sun is low.
@@ -21,8 +20,9 @@ fn Tint.mix(self, other: Tint, amount: F32) -> Tint {
 // `shadow` leads from a thing at a height of one to its shadow.
 pub data Daylight { tint: Tint, shadow: Vec2 }
 
+// `time` is on the day's clock.
 pub fn Daylight.at(time: F32) -> Daylight {
-  hour_angle = time / day_seconds * tau - 1
+  hour_angle = time / F32(day_seconds) * tau - 1
   (height, westward) = (cos(hour_angle), sin(hour_angle))
   twilight = sunrise.mix(sunset, smoothstep(-0.3, 0.3, westward))
   Daylight {

@@ -66,7 +66,7 @@ pub fn Scene.draw(self, canvas: HTMLCanvasElement, world: World) {
     pixel: view.size.y / F32(frame.height),
     time,
     lag: world.lag,
-    light: Daylight.at(time),
+    light: Daylight.at(world.lake.flock.clock.seconds() + world.lag),
   }
 
   frame.render_to_screen(black, (edit pass) => {
