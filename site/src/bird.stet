@@ -3,6 +3,7 @@ import math { pi, tau }
 import shading { Vec2, abs, clamp, direction, mix, modulo, sign, smoothstep }
 import ./account { Account }
 import ./dice { Dice }
+import ./flyway
 import ./mind { Mind, Temper, Turn }
 import ./shore
 import ./swirl { Swirl }
@@ -16,8 +17,15 @@ const spinning_speed: F32 = 6
 // A bird can fly this many seconds before it settles for any water at all.
 const stamina = 12
 
+const migrating_speed: F32 = 10.5
+const migrating_height: F32 = 2.6
+
+// A leaver spends this long finding company, before the south has all of its attention.
+const gathering_seconds: F32 = 5
+
 // What a bird last noticed. `twist` is how the water would turn it, with clockwise positive,
-// `shove` leads away from those that crowd it, and `lure` leads toward prey that it can see.
+// `shove` leads away from those that crowd it, and `lure` leads toward prey that it can see, or
+// for a leaver toward the others.
 pub data Surroundings {
   current: Vec2 = Vec2.zero(),
   twist: F32 = 0,
@@ -31,8 +39,8 @@ pub data Surroundings {
 
 // `whirl` is the strength of its whirlpool, which is 1.0 for a lone bird turning clockwise and -1.0
 // for one turning the other way. `height` runs from 0.0 on the water to 1.0 in full flight, and
-// `gulp` fades from 1.0 after each catch. `caught` counts since its last thought, and `meals`
-// counts for its whole life.
+// higher on the way south. `gulp` fades from 1.0 after each catch. `caught` counts since its last
+// thought, and `meals` counts for its whole life.
 pub data Bird {
   mind: Mind,
   at: Vec2,
@@ -58,13 +66,15 @@ pub fn Bird.account(self) -> Account { @mind.account_with(@caught) }
 
 // A bird is in the air from when it decides to leave until it has come right down again.
 pub fn Bird.is_afloat(self) -> Bool {
-  claim if @mind.activity is :flying or @height >= 0.3 { not result }
-  claim if @mind.activity is not :flying and @height == 0 { result }
+  claim if @mind.is_on_the_wing() or @height >= 0.3 { not result }
+  claim if not @mind.is_on_the_wing() and @height == 0 { result }
 
-  @mind.activity is not :flying and @height < 0.3
+  not @mind.is_on_the_wing() and @height < 0.3
 }
 
-pub spec fn Bird.keeps_off_the_salt(self) -> Bool { @mind.activity is :flying or shore.is_wet(@at) }
+pub spec fn Bird.keeps_off_the_salt(self) -> Bool { @mind.is_on_the_wing() or shore.is_wet(@at) }
+
+pub fn Bird.is_here(self) -> Bool { @mind.activity is not :gone }
 
 // A whirlpool takes a moment to build, and lingers after the bird has stopped.
 pub fn Bird.swirl(self) -> Swirl? {
@@ -85,7 +95,7 @@ pub fn Bird.vigor(self) -> F32 {
   1 + clamp(@around.twist * sign_of(turn) * 0.26, -0.6, 0.6)
 }
 
-pub fn Bird.think(edit self) {
+pub fn Bird.think(edit self, is_dusk: Bool = false) {
   // The mind is told of each catch once.
   claim @mind.catches[0] == old @caught
   claim identical(self, Bird { ..old self, mind: @mind, caught: 0 })
@@ -102,19 +112,22 @@ pub fn Bird.think(edit self) {
     best_neighbor: u16(@around.best_neighbor),
     has_room: @around.has_room and @is_afloat(),
     easier_turn: if @around.twist > 0 { :clockwise } else { :counterclockwise },
+    may_leave: is_dusk and @is_afloat(),
   })
 }
 
 pub fn Bird.move(edit self, seconds: F32) {
   claim @caught == old @caught and @meals == old @meals and @mind.catches == old @mind.catches
   claim @account() == old @account()
-  claim if old @mind.activity is not :flying { identical(@mind, old @mind) }
+  claim if not old @mind.is_on_the_wing() { identical(@mind, old @mind) }
+  claim @mind.has_left() == old @mind.has_left() and (old @is_here() or not @is_here())
   claim if old @keeps_off_the_salt() { @keeps_off_the_salt() }
 
   var wanted_whirl: F32 = 0
   match @mind.activity {
     :picking => @swim(seconds)
     :flying => @fly(seconds)
+    :leaving | :gone => @migrate(seconds)
     :spinning(turn) => {
       wanted_whirl = @vigor() * sign_of(turn)
       @spin(turn, seconds)
@@ -126,13 +139,15 @@ pub fn Bird.move(edit self, seconds: F32) {
   @gulp = max(@gulp - seconds * 5, 0)
 
   moved = @at + @velocity * seconds
-  if @mind.activity is :flying or shore.is_wet(moved) {
+  if @mind.is_on_the_wing() or shore.is_wet(moved) {
     @at = moved
   } else if shore.slide(@at, @velocity, seconds) is some(slid) {
     (@at, @velocity) = (@at + slid * seconds, slid)
   } else {
     @velocity = Vec2.zero()
   }
+
+  if @at.y > shore.map_size.y { @mind.pass_out_of_sight() }
 }
 
 fn Bird.swim(edit self, seconds: F32) {
@@ -158,6 +173,17 @@ fn Bird.fly(edit self, seconds: F32) {
     @velocity.mix(direction(@heading) * (flying_speed * mix(0.3, 1, openness)), seconds * 4)
   @height = mix(@height, mix(0.3, 1, openness), seconds * 3)
   if (to_goal.length() < 2 or @mind.seconds > stamina) and shore.is_wet(@at) { @mind.land() }
+}
+
+// It climbs toward the other leavers, and then keeps up with them on the way south.
+fn Bird.migrate(edit self, seconds: F32) {
+  urge = smoothstep(0, gathering_seconds, F32(@mind.seconds))
+  @steer(flyway.way_south(@at) * mix(0.35, 1, urge) + @around.lure * 0.6 + @around.shove * 0.3, 2.5)
+  ahead = direction(@heading)
+  haste = (@around.lure + @around.shove * 0.5).dot(ahead)
+  speed = migrating_speed * mix(0.5, 1, urge) + clamp(haste * 4, -2.5, 2.5)
+  @velocity = @velocity.mix(ahead * speed, seconds * 3)
+  @height = mix(@height, migrating_height, seconds * 0.5)
 }
 
 // Turns toward a direction, at no more than `agility` radians a second.

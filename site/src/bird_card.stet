@@ -14,11 +14,14 @@ fn doing(bird: Bird) -> Text {
       "Picking at the edge of a whirlpool"
     :picking => "Looking for scraps"
     :flying => "Flying to other water"
+    :leaving => "Flying south"
+    :gone => "Flew south"
   }
 }
 
 fn outlook(bird: Bird) -> Str {
-  if bird.mind.activity is :flying { return "It can only guess what's below." }
+  if bird.mind.has_left() { return "It's fat enough for the journey." }
+  if bird.mind.is_on_the_wing() { return "It can only guess what's below." }
   if not bird.mind.is_spinning() { return "Picking costs it nothing." }
   if bird.mind.seconds < memory_seconds { return "It's too soon to tell if this will pay." }
   if bird.vigor() > 1.1 { return "The swirls nearby are helping." }

@@ -13,7 +13,12 @@ spec fn look_alike(one: Lake, other: Lake) -> Bool {
 }
 
 // The birds of a new lake begin just as they would if any other blooms had stocked it.
-pub fn birds_arrive_blind(other: Blooms, seed: u32, birds: Size, starts_at: Second) -> (Lake, Lake) {
+pub fn birds_arrive_blind(
+  other: Blooms,
+  seed: u32,
+  birds: Size,
+  starts_at: Second,
+) -> (Lake, Lake) {
   claim look_alike(result.0, result.1)
 
   (Lake.new(seed, birds, starts_at), Lake.stocked_by(other, seed, birds, starts_at))

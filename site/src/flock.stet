@@ -25,13 +25,16 @@ const bill_reach: F32 = 0.95
 const prey_sight: F32 = 2.6
 const neighbor_sight: F32 = 6
 const flock_sight: F32 = 70
+const leaver_sight: F32 = 16
 
 // A bird needs this much space from the nearest spinner to start a whirlpool.
 const elbow_room: F32 = 3.2
 
+// A bird that has gone keeps its place in `birds`, and `gone_south` counts all that ever have.
 pub type Flock {
   pub readonly birds: List<Bird>,
   pub readonly clock: DayClock,
+  pub readonly gone_south: Size = 0,
   dice: Dice,
   steps: Size = 0,
 }
@@ -77,7 +80,9 @@ pub fn Flock.step(edit self, surface: Surface) -> List<Bool> {
     }
 
     if turn % steps_per_second == 0 { @think(number, neighbors) }
+    was_here = @birds[number].is_here()
     @birds[number].move(step_seconds)
+    if was_here and not @birds[number].is_here() { @gone_south += 1 }
   }
 
   is_caught
@@ -87,6 +92,7 @@ pub fn Flock.step(edit self, surface: Surface) -> List<Bool> {
 
 fn Flock.surroundings_of(self, number: Int, neighbors: Nearby, surface: Surface) -> Surroundings {
   bird = @birds[number]
+  if bird.mind.has_left() { return @company_of(number, neighbors) }
 
   // In still water, each bird turns the way that it always has.
   habit: F32 = if number % 2 == 0 { 0.01 } else { -0.01 }
@@ -101,6 +107,26 @@ fn Flock.surroundings_of(self, number: Int, neighbors: Nearby, surface: Surface)
   })
 
   around
+}
+
+// A leaver has eyes only for the others. It's drawn to their middle, but keeps a wing's room.
+fn Flock.company_of(self, number: Int, neighbors: Nearby) -> Surroundings {
+  bird = @birds[number]
+  var around = Surroundings {}, offsets = Vec2.zero()
+  if not bird.is_here() { return around }
+
+  neighbors.each(bird.at, leaver_sight, (other, at) => {
+    if other != number and @birds[other].mind.has_left() {
+      offset = at - bird.at
+      distance = offset.length()
+      around.crowd += 1
+      around.shove -= offset * (smoothstep(3.6, 1.2, distance) / (distance + 0.01))
+      offsets += offset
+    }
+  })
+
+  to_middle = offsets / F32(max(around.crowd, 1))
+  Surroundings { ..around, lure: to_middle / (to_middle.length() + 3) }
 }
 
 fn notice(edit around: Surroundings, bird: Bird, neighbor: Bird) {
@@ -180,7 +206,7 @@ fn Flock.forage(edit self, number: Int, surface: Surface, edit is_caught: List<B
   bird.gulp = 1
 }
 
-// ## Leaving
+// ## Flying to other water
 
 fn Flock.think(edit self, number: Int, neighbors: Nearby) {
   require 0 <= number < @birds.size
@@ -188,7 +214,7 @@ fn Flock.think(edit self, number: Int, neighbors: Nearby) {
   claim keeps_the_rules(old @birds[number], @birds[number], true)
 
   was_flying = @birds[number].mind.activity is :flying
-  @birds[number].think()
+  @birds[number].think(is_dusk: @clock.phase() == :dusk)
   if not was_flying and @birds[number].mind.activity is :flying {
     @birds[number].goal = @choose_goal(number, neighbors)
   }
@@ -208,7 +234,8 @@ fn Flock.choose_goal(edit self, number: Int, neighbors: Nearby) -> Vec2 {
   from
 }
 
-// A bird tags along with one that's flying past, which gathers the hungry into parties.
+// A bird tags along with one that's flying past, which gathers the hungry into parties. It never
+// follows a leaver.
 fn Flock.goal_of_passerby(self, number: Int, neighbors: Nearby) -> Vec2? {
   from = @birds[number].at
   var goal: Vec2? = none

@@ -54,7 +54,13 @@ fn Lake.stocked_by(take nursery: Blooms, seed: u32, birds: Size, starts_at: Seco
   var dice = Dice(seed), prey = Prey()
   nursery.hatch(edit prey, 48_000, 6)
   places = List.filled_by(birds, _ => blooms.somewhere_wet(edit dice))
-  Lake { prey, flock: Flock(places, seed +% 2, starts_at: starts_at), wind: Wind(0), blooms: nursery, dice }
+  Lake {
+    prey,
+    flock: Flock(places, seed +% 2, starts_at: starts_at),
+    wind: Wind(0),
+    blooms: nursery,
+    dice,
+  }
 }
 
 // Moves the lake on by `step_seconds`. `blade` is where the viewer is stirring.
@@ -228,6 +234,6 @@ pub fn Lake.census(self) -> Census {
   Census {
     spinning: @flock.birds.count(bird => bird.mind.is_spinning()),
     picking: @flock.birds.count(bird => bird.mind.activity is :picking),
-    flying: @flock.birds.count(bird => bird.mind.activity is :flying),
+    flying: @flock.birds.count(bird => bird.mind.is_on_the_wing() and bird.is_here()),
   }
 }

@@ -72,6 +72,8 @@ table name_of(activity: Activity) -> Str {
   :picking     => "picking"
   :spinning(_) => "spinning"
   :flying      => "flying"
+  :leaving     => "leaving"
+  :gone        => "gone"
 }
 
 test "all through a run, no choice that a bird makes depends on the deep" {

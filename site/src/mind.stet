@@ -21,15 +21,25 @@ const snack = 3
 const spins_per_visit = 2
 
 pub type Turn = clockwise | counterclockwise
-pub type Activity = picking | spinning(Turn) | flying
+
+// A bird that's `flying` is bound for other water. One that's `leaving` is bound for the south, and
+// it's `gone` once it has crossed the map's bottom edge.
+pub type Activity = picking | spinning(Turn) | flying | leaving | gone
 
 // `boldness` is added to what a bird expects from spinning, and `patience` is how many seconds it
 // waits for scraps.
 pub data Temper { boldness: i8 = 0, patience: u8 = 8 }
 
 // `caught` is its own catch in the last second, and `best_neighbor` is the best recent catch of the
-// birds that it can see spinning. `easier_turn` goes with the water around it.
-pub data Senses { caught: u8, best_neighbor: u16, has_room: Bool, easier_turn: Turn }
+// birds that it can see spinning. `easier_turn` goes with the water around it. `may_leave` means
+// that it's dusk, and the bird is on the water.
+pub data Senses {
+  caught: u8,
+  best_neighbor: u16,
+  has_room: Bool,
+  easier_turn: Turn,
+  may_leave: Bool = false,
+}
 
 // `seconds` counts from the start of the activity, and `catches` has the latest second first.
 // `account` goes up to its last thought.
@@ -70,6 +80,10 @@ pub fn Mind.new(temper: Temper, fat: Size) -> Mind {
 
 pub fn Mind.is_spinning(self) -> Bool { @activity is :spinning(_) }
 
+pub fn Mind.is_on_the_wing(self) -> Bool { @activity is not (:picking | :spinning(_)) }
+
+pub fn Mind.has_left(self) -> Bool { @activity is :leaving | :gone }
+
 pub fn Mind.recent_catch(self) -> Int {
   claim result == Int(@catches[0]) + @catches[1] + @catches[2] + @catches[3]
 
@@ -108,6 +122,14 @@ pub fn Mind.think(edit self, senses: Senses) {
       and @activity == :spinning(senses.easier_turn)
   }
 
+  // A ready picker that's rested leaves when it may, whatever else it senses. No other bird does.
+  claim (@has_left() and not old @has_left())
+    == (old @activity == :picking
+      and old @seconds + 1 >= 3
+      and senses.may_leave
+      and @account.fat() >= 600)
+  claim if old @is_on_the_wing() { @activity == old @activity }
+
   catches = [senses.caught, @catches[0], @catches[1], @catches[2]]
   var settled = @account_with(senses.caught)
   if @is_spinning() { settled.spinning_cost += cost_per_second }
@@ -140,6 +162,8 @@ fn Mind.choose_while_picking(
   settled: Account,
   senses: Senses,
 ) -> Activity {
+  if senses.may_leave and settled.is_ready() { return :leaving }
+
   is_envious = Int(senses.best_neighbor) - effort + @temper.boldness > recent_catch + snack
   is_fed_up = recent_catch < snack and @seconds + 1 >= @temper.patience
   would_gamble = is_fed_up and @spins_here < spins_per_visit
@@ -154,6 +178,10 @@ pub fn Mind.land(edit self) {
   claim @seconds == (if old @activity == :flying { 0 } else { old @seconds })
 
   if @activity == :flying { (@activity, @seconds) = (:picking, 0) }
+}
+
+pub fn Mind.pass_out_of_sight(edit self) {
+  if @activity == :leaving { @activity = :gone }
 }
 
 // This is 31 years. The rules below stop there, so that no count can overflow.
