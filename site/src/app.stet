@@ -103,7 +103,7 @@ view Page() {
     } else if @report is some(report) {
       <Ledger tally={report.tally} census={report.census}/>
       if report.watched is some(watched) {
-        <BirdCard number={watched.number} bird={watched.bird} on.close={controls.stop_watching()}/>
+        <BirdCard bird={watched} on.close={controls.stop_watching()}/>
       }
       <controls.Toolbar/>
       <buttons.Buttons

@@ -1,6 +1,6 @@
 // A bird's body, which does whatever its mind has decided.
 import math { pi, tau }
-import shading { Vec2, abs, clamp, direction, mix, modulo, sign, smoothstep }
+import shading { Vec2, abs, clamp, direction, mix, modulo, sign, smoothstep, vec2 }
 import ./account { Account }
 import ./dice { Dice }
 import ./flyway
@@ -16,6 +16,8 @@ const spinning_speed: F32 = 6
 
 // A bird can fly this many seconds before it settles for any water at all.
 const stamina = 12
+
+const newcomer_fat = 50
 
 const migrating_speed: F32 = 10.5
 const migrating_height: F32 = 2.6
@@ -37,11 +39,13 @@ pub data Surroundings {
   crowd: Int = 0,
 }
 
+// `band` is the number that it's known by, which no other bird ever has.
 // `whirl` is the strength of its whirlpool, which is 1.0 for a lone bird turning clockwise and -1.0
 // for one turning the other way. `height` runs from 0.0 on the water to 1.0 in full flight, and
 // higher on the way south. `gulp` fades from 1.0 after each catch. `caught` counts since its last
 // thought, and `meals` counts for its whole life.
 pub data Bird {
+  band: Size,
   mind: Mind,
   at: Vec2,
   heading: F32,
@@ -56,9 +60,31 @@ pub data Bird {
   around: Surroundings = Surroundings {},
 }
 
-pub fn Bird.new(at: Vec2, fat: Size, edit dice: Dice) -> Bird {
-  temper = Temper { boldness: i8(dice.below(9) - 3), patience: u8(3 + dice.below(12)) }
-  Bird { mind: Mind(temper, fat), at, heading: dice.fraction() * tau, goal: at }
+pub fn Bird.new(band: Size, at: Vec2, fat: Size, edit dice: Dice) -> Bird {
+  Bird {
+    band,
+    mind: Mind(any_temper(edit dice), fat),
+    at,
+    heading: dice.fraction() * tau,
+    goal: at,
+  }
+}
+
+// It's already in full flight, due north of its goal and `y` down the map.
+pub fn Bird.newcomer(band: Size, y: F32, goal: Vec2, edit dice: Dice) -> Bird {
+  Bird {
+    band,
+    mind: Mind.arriving(any_temper(edit dice), newcomer_fat),
+    at: vec2(goal.x, y),
+    heading: pi / 2,
+    goal,
+    velocity: vec2(0, flying_speed),
+    height: 1,
+  }
+}
+
+fn any_temper(edit dice: Dice) -> Temper {
+  Temper { boldness: i8(dice.below(9) - 3), patience: u8(3 + dice.below(12)) }
 }
 
 // A catch counts at once, though the mind only hears of it at its next thought.
@@ -75,6 +101,11 @@ pub fn Bird.is_afloat(self) -> Bool {
 pub spec fn Bird.keeps_off_the_salt(self) -> Bool { @mind.is_on_the_wing() or shore.is_wet(@at) }
 
 pub fn Bird.is_here(self) -> Bool { @mind.activity is not :gone }
+
+// A newcomer starts a little beyond the top edge, so that it can be seen to fly in.
+pub fn Bird.is_off_the_map(self) -> Bool {
+  not @is_here() or (@mind.activity is :arriving and @at.y < 0)
+}
 
 // A whirlpool takes a moment to build, and lingers after the bird has stopped.
 pub fn Bird.swirl(self) -> Swirl? {
@@ -126,7 +157,7 @@ pub fn Bird.move(edit self, seconds: F32) {
   var wanted_whirl: F32 = 0
   match @mind.activity {
     :picking => @swim(seconds)
-    :flying => @fly(seconds)
+    :flying | :arriving => @fly(seconds)
     :leaving | :gone => @migrate(seconds)
     :spinning(turn) => {
       wanted_whirl = @vigor() * sign_of(turn)
@@ -172,7 +203,8 @@ fn Bird.fly(edit self, seconds: F32) {
   @velocity =
     @velocity.mix(direction(@heading) * (flying_speed * mix(0.3, 1, openness)), seconds * 4)
   @height = mix(@height, mix(0.3, 1, openness), seconds * 3)
-  if (to_goal.length() < 2 or @mind.seconds > stamina) and shore.is_wet(@at) { @mind.land() }
+  is_spent = @mind.activity is :flying and @mind.seconds > stamina
+  if (to_goal.length() < 2 or is_spent) and shore.is_wet(@at) { @mind.land() }
 }
 
 // It climbs toward the other leavers, and then keeps up with them on the way south.

@@ -43,7 +43,7 @@ fn all_edges() -> List<Edge> {
 // A bird that's already going with the current.
 fn adrift(at: Vec2, current: Vec2, spins: Bool) -> Bird {
   var dice = Dice(1)
-  var bird = Bird { ..Bird.new(at, 100, edit dice), velocity: current }
+  var bird = Bird { ..Bird.new(1, at, 100, edit dice), velocity: current }
   bird.around = Surroundings { current, best_neighbor: 99 }
   while spins and not bird.mind.is_spinning() { bird.think() }
   bird

@@ -16,6 +16,7 @@ fn doing(bird: Bird) -> Text {
     :flying => "Flying to other water"
     :leaving => "Flying south"
     :gone => "Flew south"
+    :arriving => "Flying in from the north"
   }
 }
 
@@ -41,10 +42,10 @@ fn account_line(books: Account) -> Text {
 
 fn percent(count: Int) -> F64 { min(F64(count) / full_meter, 1.0) * 100.0 }
 
-pub view BirdCard(number: Int, bird: Bird, on.close) {
+pub view BirdCard(bird: Bird, on.close) {
   <aside class="glass bird" aria-label="The bird you're watching">
     <header>
-      <h2>"Phalarope {(number + 1).with_commas()}"</h2>
+      <h2>"Phalarope {bird.band.with_commas()}"</h2>
       <button class="ghost icon small" aria-label="Stop watching" on.click={on.close()}>
         <Icon name={icons.x}/>
       </button>

@@ -3,7 +3,7 @@ import ./dice { Dice }
 
 fn after(seconds: Int) -> Bird {
   var dice = Dice(1)
-  var bird = Bird.new(vec2(100, 80), 100, edit dice)
+  var bird = Bird.new(1, vec2(100, 80), 100, edit dice)
   bird.around.best_neighbor = 40
   for _ in 0..seconds {
     bird.caught = 3
@@ -33,7 +33,7 @@ test "a spinner's card says how the spin is going" {
 
 test "a first spin that catches 3, 2, 2, 1 and 0 leaves a bird two thinner" {
   var dice = Dice(1)
-  var bird = Bird.new(vec2(100, 80), 100, edit dice)
+  var bird = Bird.new(1, vec2(100, 80), 100, edit dice)
   while not bird.mind.is_spinning() { bird.think() }
   for (caught, fat) in [(u8(3), 101), (2, 101), (2, 101), (1, 100)] {
     // The catch counts at once, and the second's cost when it ends.

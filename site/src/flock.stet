@@ -3,6 +3,7 @@
 import shading { Vec2, abs, direction, smoothstep }
 import ./account { ready_fat }
 import ./bird { Bird, Surroundings }
+import ./blooms { somewhere_wet }
 import ./day { DayClock }
 import ./dice { Dice }
 import ./mind
@@ -30,11 +31,20 @@ const leaver_sight: F32 = 16
 // A bird needs this much space from the nearest spinner to start a whirlpool.
 const elbow_room: F32 = 3.2
 
-// A bird that has gone keeps its place in `birds`, and `gone_south` counts all that ever have.
+// Newcomers set off in waves from dawn, and the last is over the map's edge within 15 seconds.
+const waves = 36
+const steps_per_wave = 10
+const most_in_party = 20
+
+// A bird that has gone keeps its place in `birds` until a newcomer takes it. `gone_south` and
+// `newcomers` count all that there have ever been, and `meals_gone_south` is what was caught by the
+// birds whose places have been taken.
 pub type Flock {
   pub readonly birds: List<Bird>,
   pub readonly clock: DayClock,
   pub readonly gone_south: Size = 0,
+  pub readonly newcomers: Size = 0,
+  meals_gone_south: Size = 0,
   dice: Dice,
   steps: Size = 0,
 }
@@ -49,7 +59,11 @@ pub fn Flock.new(places: [Vec2], seed: u32, starts_at: day.Second = 0) -> Flock 
 
   // Fat has dice of its own, so that a seed gives the tempers and headings that it always has.
   var dice = Dice(seed), fat_dice = Dice(seed +% 1)
-  birds = places.map(at => Bird.new(at, fat_dice.below(ready_fat), edit dice))
+  var birds = List<Bird>()
+  for number, at in places {
+    birds.push(Bird.new(number + 1, at, fat_dice.below(ready_fat), edit dice))
+  }
+
   Flock { birds, clock: DayClock(starts_at), dice }
 }
 
@@ -85,6 +99,7 @@ pub fn Flock.step(edit self, surface: Surface) -> List<Bool> {
     if was_here and not @birds[number].is_here() { @gone_south += 1 }
   }
 
+  @welcome_newcomers()
   is_caught
 }
 
@@ -226,12 +241,16 @@ fn Flock.choose_goal(edit self, number: Int, neighbors: Nearby) -> Vec2 {
   aim = @goal_of_passerby(number, neighbors)
     else @best_spinner_in_sight(from)
     else from + @dice.heading() * 30
+  water_near(aim, 9, edit @dice) else from
+}
+
+fn water_near(aim: Vec2, spread: F32, edit dice: Dice) -> Vec2? {
   for _ in 0..8 {
-    goal = aim + @dice.in_disc(9)
+    goal = aim + dice.in_disc(spread)
     if shore.is_wet(goal) { return goal }
   }
 
-  from
+  none
 }
 
 // A bird tags along with one that's flying past, which gathers the hungry into parties. It never
@@ -264,10 +283,32 @@ fn Flock.best_spinner_in_sight(edit self, from: Vec2) -> Vec2? {
   best
 }
 
+// ## Arriving
+
+// Each wave fills the empty places in a further share of the flock, so the last fills them all.
+fn Flock.welcome_newcomers(edit self) {
+  since_dawn = @clock.step - day.dawn * steps_per_second
+  wave = since_dawn / steps_per_wave
+  if since_dawn < 0 or since_dawn % steps_per_wave != 0 or wave >= waves { return }
+
+  var aim = Vec2.zero(), in_wave = 0
+  for number in 0..@birds.size * (wave + 1) / waves {
+    if @birds[number].is_here() { continue }
+    if in_wave % most_in_party == 0 { aim = somewhere_wet(edit @dice) }
+    in_wave += 1
+
+    // A party flies in the shape that it will land in.
+    goal = water_near(aim, 5, edit @dice) else aim
+    @meals_gone_south += @birds[number].meals
+    @newcomers += 1
+    @birds[number] = Bird.newcomer(@birds.size + @newcomers, goal.y - aim.y - 10, goal, edit @dice)
+  }
+}
+
 // ## What the claims mean
 
 // All that the birds have ever caught.
-pub spec fn Flock.meals(self) -> Int { @birds.sum(bird => Int(bird.meals)) }
+pub spec fn Flock.meals(self) -> Int { @meals_gone_south + @birds.sum(bird => Int(bird.meals)) }
 
 // Every bird has kept the rules, and each thinks once a second.
 pub spec fn Flock.is_one_step_after(self, was: Flock) -> Bool {

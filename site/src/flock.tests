@@ -1,5 +1,4 @@
 import shading { vec2 }
-import ./blooms
 
 const spot: Vec2 = vec2(120, 80)
 
@@ -274,7 +273,7 @@ test "a ready bird whose spin ends at dusk rests, and then leaves even beside a 
 // Ready birds all over the lake, which will have rested just as dusk begins.
 fn eve_of_dusk(birds: Int) -> Flock {
   var dice = Dice(1)
-  var flock = Flock(List.filled_by(birds, _ => blooms.somewhere_wet(edit dice)), 1, starts_at: 97)
+  var flock = Flock(List.filled_by(birds, _ => somewhere_wet(edit dice)), 1, starts_at: 97)
   for edit bird in flock.birds { bird.mind = mind.Mind(mind.Temper {}, 600) }
   flock
 }
@@ -318,4 +317,58 @@ test "a hungry bird follows one that's bound for other water, but not a leaver" 
   expect flock.goal_of_passerby(1, Nearby.of(flock.birds, bird => bird.at)) is none
   flock.birds[0].mind = one_taking_off().birds[0].mind
   expect flock.goal_of_passerby(1, Nearby.of(flock.birds, bird => bird.at)) == at + vec2(0, 40)
+}
+
+// ## Dawn
+
+// A full flock that's a second from dawn, and from which this many have flown south.
+fn eve_of_dawn(leavers: Int) -> Flock {
+  var flock = eve_of_dusk(2400), dice = Dice(2)
+  staying =
+    List.filled_by(2400, number => number).sorted_by(_ => dice.below(1_000_000))[leavers..].list()
+  for number in staying { flock.birds[number].mind = mind.Mind(mind.Temper {}, 0) }
+  run(edit flock, 30 * steps_per_second)
+  expect flock.gone_south == leavers
+  flock.clock = DayClock(219)
+  flock
+}
+
+test "each leaver is replaced by 235, and by 20 the newcomers have landed all over the lake" {
+  set_time_limit(3m)
+  leavers = each(0, 1, 400, 2400)
+  var flock = eve_of_dawn(leavers), landings = Map<Int, Vec2>()
+  run(edit flock, steps_per_second - 1)
+  expect flock.newcomers == 0
+  for _ in 0..=40 * steps_per_second {
+    run(edit flock, 1)
+    for bird in flock.birds {
+      if bird.band > 2400 and bird.mind.activity != :arriving and not landings.has(bird.band) {
+        expect bird.mind.activity == :picking
+          and bird.account() == account.Account { came_with: 50 }
+        landings[bird.band] = bird.at
+      }
+    }
+
+    if flock.clock == DayClock(235) { expect not flock.birds.any(bird => bird.is_off_the_map()) }
+  }
+
+  expect flock.clock == DayClock(20) and flock.newcomers == leavers
+  expect landings.keys().sorted() == List.filled_by(leavers, k => 2401 + k)
+  expect landings.all((_, at) => shore.is_wet(at))
+  in_top_half = landings.count((_, at) => at.y < shore.middle.y)
+  expect leavers / 4 <= in_top_half <= leavers - leavers / 4
+}
+
+test "newcomers come from beyond the top edge, in parties of up to 20, each with its own temper" {
+  set_time_limit(2m)
+  var flock = eve_of_dawn(2400)
+  run(edit flock, steps_per_second)
+  wave = flock.birds.filter(bird => bird.is_here())
+  expect wave.size > 60 and wave.all(bird => bird.at.y < -4 and bird.is_off_the_map())
+  for party in wave.chunks(20) {
+    expect party.all(bird => (bird.goal - party[0].goal).length() < 10)
+  }
+
+  expect (wave[20].goal - wave[0].goal).length() > 10
+  expect wave.count(bird => bird.mind == wave[0].mind) < 5
 }

@@ -234,6 +234,6 @@ pub fn Lake.census(self) -> Census {
   Census {
     spinning: @flock.birds.count(bird => bird.mind.is_spinning()),
     picking: @flock.birds.count(bird => bird.mind.activity is :picking),
-    flying: @flock.birds.count(bird => bird.mind.is_on_the_wing() and bird.is_here()),
+    flying: @flock.birds.count(bird => bird.mind.is_on_the_wing() and not bird.is_off_the_map()),
   }
 }

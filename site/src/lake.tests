@@ -74,6 +74,7 @@ table name_of(activity: Activity) -> Str {
   :flying      => "flying"
   :leaving     => "leaving"
   :gone        => "gone"
+  :arriving    => "arriving"
 }
 
 test "all through a run, no choice that a bird makes depends on the deep" {
@@ -307,5 +308,28 @@ test "left alone for five minutes, hardly any bird is stuck" {
   for _ in 0..10 {
     run(edit lake, 25)
     expect count_stuck(edit lake) < 10
+  }
+}
+
+test "left alone, hundreds fly south at the first dusk, and more at the second" {
+  set_time_limit(10m)
+  var lake = Lake(7)
+  for (seconds, least, most) in [(160, 250, 550), (165, 700, 1100)] {
+    before = lake.flock.gone_south
+    for _ in 0..seconds {
+      run(edit lake, 1)
+      tally = lake.prey.tally()
+      expect tally.deep + tally.surface + tally.eaten == 600_000
+    }
+
+    (census, flown) = (lake.census(), lake.flock.gone_south - before)
+    expect lake.flock.clock.seconds() == 160 and least <= flown <= most
+    expect census.spinning + census.picking + census.flying == 2400 - flown
+    expect not lake.flock.birds.any(bird => bird.mind.activity == :leaving)
+
+    run(edit lake, 75)
+    refilled = lake.census()
+    expect refilled.spinning + refilled.picking + refilled.flying == 2400
+    expect lake.flock.birds.map(bird => bird.band).max() == 2400 + lake.flock.gone_south
   }
 }

@@ -23,8 +23,8 @@ const spins_per_visit = 2
 pub type Turn = clockwise | counterclockwise
 
 // A bird that's `flying` is bound for other water. One that's `leaving` is bound for the south, and
-// it's `gone` once it has crossed the map's bottom edge.
-pub type Activity = picking | spinning(Turn) | flying | leaving | gone
+// it's `gone` once it has crossed the map's bottom edge. A newcomer is `arriving` until it lands.
+pub type Activity = picking | spinning(Turn) | flying | leaving | gone | arriving
 
 // `boldness` is added to what a bird expects from spinning, and `patience` is how many seconds it
 // waits for scraps.
@@ -76,6 +76,10 @@ pub fn Mind.new(temper: Temper, fat: Size) -> Mind {
   claim result.account == Account { came_with: fat }
 
   Mind { temper, account: Account { came_with: fat } }
+}
+
+pub fn Mind.arriving(temper: Temper, fat: Size) -> Mind {
+  Mind { activity: :arriving, temper, account: Account { came_with: fat } }
 }
 
 pub fn Mind.is_spinning(self) -> Bool { @activity is :spinning(_) }
@@ -173,11 +177,12 @@ fn Mind.choose_while_picking(
 }
 
 pub fn Mind.land(edit self) {
-  claim @activity == (if old @activity == :flying { Activity.picking } else { old @activity })
+  spec lands = old @activity is :flying | :arriving
+  claim @activity == (if lands { Activity.picking } else { old @activity })
   claim @catches == old @catches and @account == old @account
-  claim @seconds == (if old @activity == :flying { 0 } else { old @seconds })
+  claim @seconds == (if lands { 0 } else { old @seconds })
 
-  if @activity == :flying { (@activity, @seconds) = (:picking, 0) }
+  if @activity is :flying | :arriving { (@activity, @seconds) = (:picking, 0) }
 }
 
 pub fn Mind.pass_out_of_sight(edit self) {

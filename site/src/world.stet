@@ -137,13 +137,11 @@ fn World.seed(edit self, at: Vec2, steps: Int) {
   }
 }
 
-pub data Watched { number: Int, bird: Bird }
-
 // What the page shows beside the picture.
 pub data Report {
   tally: Tally,
   census: Census,
-  watched: Watched?,
+  watched: Bird?,
   can_zoom_in: Bool,
   can_zoom_out: Bool,
 }
@@ -152,7 +150,7 @@ pub fn World.report(self) -> Report {
   Report {
     tally: @lake.prey.tally(),
     census: @lake.census(),
-    watched: @watched.map(number => Watched { number, bird: @lake.flock.birds[number] }),
+    watched: @watched.map(number => @lake.flock.birds[number]),
     can_zoom_in: @camera.can_zoom_in(),
     can_zoom_out: @camera.can_zoom_out(),
   }

@@ -50,7 +50,7 @@ test "a tap follows the nearest bird, until the view is dragged" {
   var world = World { lake: Lake(1, birds: 50), camera: Camera() }
   bird = world.lake.flock.birds[7]
   world.apply(:watch(world.camera.pixel_of(bird.at + vec2(0.3, 0))))
-  expect world.report().watched?.number == 7
+  expect world.report().watched?.band == 8
   world.apply(:drag(middle_pixel, middle_pixel, 1.2))
   expect world.watched_place() == bird.at
   world.apply(:drag(middle_pixel, vec2(600, 400), 1))

@@ -31,7 +31,7 @@ pub data Figure {
 // Those in the air come last, so they're drawn over the rest.
 pub fn figures_of(birds: [Bird]) -> List<Figure> {
   var afloat = List<Figure>(), aloft = List<Figure>()
-  for number, bird in birds {
+  for bird in birds {
     edit layer = if bird.height > 0.1 { aloft } else { afloat }
     layer.push(Figure {
       at: bird.at,
@@ -41,7 +41,7 @@ pub fn figures_of(birds: [Bird]) -> List<Figure> {
       whirl: bird.whirl,
       height: bird.height,
       gulp: bird.gulp,
-      quirk: random(number),
+      quirk: random(bird.band - 1),
     })
   }
 
