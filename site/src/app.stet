@@ -101,7 +101,7 @@ view Page() {
     if @has_gpu == false {
       <p class="glass notice">"This page needs a browser that has WebGPU."</p>
     } else if @report is some(report) {
-      <Ledger tally={report.tally} census={report.census}/>
+      <Ledger tally={report.tally} census={report.census} passage={report.passage}/>
       if report.watched is some(watched) {
         <BirdCard bird={watched} on.close={controls.stop_watching()}/>
       }

@@ -18,13 +18,13 @@ with test_tabs
 const window: Vec2 = vec2(960, 600)
 
 // For someone who has asked for less motion the page opens paused, so it matches its twin exactly.
-fn start_loading(browser: Str, is_drawn: Bool) -> BrowserTab {
+fn start_loading(browser: Str, is_drawn: Bool, address: Str = "/?lake=1") -> BrowserTab {
   tab = open_blank_tab(browser: browser)
   tab.add_gpu()
   tab.set_gpu_drawing(is_drawn)
   tab.resize(960, 600)
   tab.set_reduced_motion(true)
-  tab.visit("/?lake=1")
+  tab.visit(address)
   tab
 }
 
@@ -883,4 +883,61 @@ test "the same lake is drawn again after the GPU is lost" {
   expect is_salt(color_of(tab, world, vec2(185, 56)))
   expect mean_color(tab, world, calm_water(world, 110, 9999)).r < 190
   expect figures_in(tab)[0] == world.lake.prey.tally().deep
+}
+
+// Like `open_plain_lake`, at any address.
+fn open_at(address: Str) -> BrowserTab {
+  tab = start_loading(address, false, address: address)
+  wait(60ms)
+  tab.set_frame_rate(10)
+  tab
+}
+
+fn twin_at(second: Second) -> World {
+  var world = World(7, opens_at: second)
+  world.camera.resize(window)
+  world
+}
+
+fn passage_in(tab: BrowserTab) -> Text { tab.texts(css(".passage")).join("|") }
+
+fn announced(tab: BrowserTab) -> Text { tab.texts(css("p[aria-live]")).join("|") }
+
+test "the address can set the clock, and the light goes with it" {
+  set_time_limit(10m)
+  (tab, world) = (open_at("/?lake=7&at=95"), twin_at(95))
+  ready = world.lake.flock.birds.count(bird => bird.account().fat() >= 600)
+  expect ready > 0 and passage_in(tab) == "Dusk in 0:05 · {ready} ready"
+  draw_a_frame(tab)
+  salt = mean_color(tab, world, ring_around(vec2(181, 56), 3.5))
+  expect salt.r > salt.b + 40
+
+  expect passage_in(open_at("/?lake=7&at=160")) == "0 flew south · dawn in 1:00"
+  expect passage_in(open_at("/?at=95")).starts_with("Dusk in 0:05 · ")
+}
+
+test "a time that isn't on the clock is ignored" {
+  set_time_limit(10m)
+  usual = open_at("/?lake=7")
+  expect passage_in(usual).starts_with("Dusk in 1:31 · ")
+  for at in ["240", "-1", "x"] {
+    tab = open_at("/?lake=7&at={at}")
+    expect tab.texts(css("header")) == usual.texts(css("header"))
+  }
+}
+
+test "the ledger counts takeoffs through dusk, and a screen reader is then told the count once" {
+  set_time_limit(10m)
+  tab = open_at("/?lake=7&at=125")
+  var lake = twin_at(125).lake
+  so_far = lake.flock.birds.count(bird => bird.mind.activity is :leaving | :gone)
+  expect so_far > 0 and passage_in(tab) == "Flying south · {so_far} so far"
+  for _ in 0..20 * 30 { lake.step() }
+  count = "{lake.flock.birds.count(bird => bird.mind.activity is :leaving | :gone)} flew south"
+
+  tab.click("Play")
+  always(() => announced(tab) == "", () => wait(4.5s))
+  expect becomes_true(1.5s, () => passage_in(tab) == "{count} · dawn in 1:30")
+  always(() => announced(tab) == count, () => wait(3.2s))
+  expect passage_in(tab) == "{count} · dawn in 1:27"
 }

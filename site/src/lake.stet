@@ -237,3 +237,23 @@ pub fn Lake.census(self) -> Census {
     flying: @flock.birds.count(bird => bird.mind.is_on_the_wing() and not bird.is_off_the_map()),
   }
 }
+
+// How the day's migration stands. The seconds are those left until dusk or dawn.
+pub type Passage =
+  | before_dusk(seconds: Int, ready: Int)
+  | during_dusk(takeoffs: Int)
+  | after_dusk(seconds: Int, takeoffs: Int)
+
+// Leavers keep their places in the flock until dawn, so those that are there are this evening's.
+pub fn Lake.passage(self) -> Passage {
+  (clock, birds) = (@flock.clock, @flock.birds)
+  takeoffs = birds.count(bird => bird.mind.has_left())
+  match clock.phase() {
+    :day => :before_dusk(
+      clock.seconds_until(day.dusk),
+      birds.count(bird => bird.is_here() and bird.account().is_ready()),
+    )
+    :dusk => :during_dusk(takeoffs)
+    :night => :after_dusk(clock.seconds_until(day.dawn), takeoffs)
+  }
+}

@@ -325,9 +325,17 @@ test "left alone, hundreds fly south at the first dusk, and more at the second" 
     (census, flown) = (lake.census(), lake.flock.gone_south - before)
     expect lake.flock.clock.seconds() == 160 and least <= flown <= most
     expect census.spinning + census.picking + census.flying == 2400 - flown
+    expect lake.passage() == :after_dusk(60, flown)
     expect not lake.flock.birds.any(bird => bird.mind.activity == :leaving)
 
-    run(edit lake, 75)
+    // Those that have gone aren't counted as ready, and the first newcomers aren't yet in sight.
+    run(edit lake, 60)
+    stayers = lake.flock.birds.filter(bird => bird.at.y < 160)
+    expect lake.passage() == :before_dusk(120, stayers.count(bird => bird.account().fat() >= 600))
+    at_dawn = lake.census()
+    expect at_dawn.spinning + at_dawn.picking + at_dawn.flying == 2400 - flown < stayers.size
+
+    run(edit lake, 15)
     refilled = lake.census()
     expect refilled.spinning + refilled.picking + refilled.flying == 2400
     expect lake.flock.birds.map(bird => bird.band).max() == 2400 + lake.flock.gone_south

@@ -26,6 +26,7 @@ dl div:nth-child(3) { --dot: #f3bcc4; }
 dl div:nth-child(4) { margin-top: 2px; padding-top: 2px; border-top: 1px solid #e8c6cd; font-weight: 600; }
 
 .census { margin: 0.4rem 0 0; font-size: 0.72rem; color: #86486c; }
+.passage { margin: 0; font-weight: 600; }
 
 @media (max-width: 640px), (max-height: 480px) {
   .ledger { top: 0.5rem; left: 0.5rem; width: min(100% - 1rem, 23.5rem); padding: 0.5rem 0.8rem; font-size: 0.72rem; }

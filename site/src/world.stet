@@ -5,7 +5,7 @@ import ./camera { Camera }
 import ./day { Second, day_seconds }
 import ./flock { step_seconds, steps_per_second }
 import ./hand { Hand, Tool }
-import ./lake { Census, Lake }
+import ./lake { Census, Lake, Passage }
 import ./prey { Refusal, Tally }
 import ./shore
 
@@ -141,6 +141,7 @@ fn World.seed(edit self, at: Vec2, steps: Int) {
 pub data Report {
   tally: Tally,
   census: Census,
+  passage: Passage,
   watched: Bird?,
   can_zoom_in: Bool,
   can_zoom_out: Bool,
@@ -150,6 +151,7 @@ pub fn World.report(self) -> Report {
   Report {
     tally: @lake.prey.tally(),
     census: @lake.census(),
+    passage: @lake.passage(),
     watched: @watched.map(number => @lake.flock.birds[number]),
     can_zoom_in: @camera.can_zoom_in(),
     can_zoom_out: @camera.can_zoom_out(),
