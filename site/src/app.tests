@@ -436,6 +436,7 @@ test "a tapped bird is ringed in the middle of the window, and has a card" {
   expect tab.texts(css("aside h2")) == ["Phalarope {(number + 1).with_commas()}"]
   expect tab.is_visible("Spinning clockwise")
   expect tab.is_visible("Caught {bird.mind.recent_catch()} in 4 seconds. A spin costs 8.")
+  expect tab.is_visible("Fat {bird.account().fat()} of 600")
 
   world.camera.close_in()
   world.camera.glide(10, target: bird.at)
@@ -940,4 +941,40 @@ test "the ledger counts takeoffs through dusk, and a screen reader is then told 
   expect becomes_true(1.5s, () => passage_in(tab) == "{count} · dawn in 1:30")
   always(() => announced(tab) == count, () => wait(3.2s))
   expect passage_in(tab) == "{count} · dawn in 1:27"
+}
+
+// The lake has to run from dusk until the newcomers have landed, so this is a slow test.
+test "a watched bird's card says that it's flying south, and then keeps saying that it flew" {
+  set_time_limit(20m)
+  (tab, world) = (open_at("/?lake=7&at=99"), twin_at(99))
+  var ahead = copy world.lake
+  for _ in 0..30 * 30 { ahead.step() }
+  leaver = ahead.flock.birds.first_where(
+    it => it.mind.has_left() and is_uncovered(world, world.lake.flock.birds[it.band - 1].at)
+  ) else panic("nobody in view leaves")
+  tab.click("Watch")
+  press_at(tab, world, world.lake.flock.birds[leaver.band - 1].at)
+  tab.pointer_up()
+  tab.click("Play")
+  expect becomes_true(31s, () => tab.is_visible("Flying south"))
+  books = leaver.account()
+  card = [
+    "Phalarope {leaver.band.with_commas()}",
+    "It put on enough fat for the journey.",
+    "Fat {books.fat()}, ready to leave",
+    "Spinning caught {books.spinning_caught} and cost {books.spinning_cost}. "
+      + "Picking caught {books.picking_caught}.",
+  ]
+  expect card.all(line => tab.is_visible(line))
+
+  expect becomes_true(30s, () => tab.is_visible("Flew south"))
+  expect becomes_true(3m, () => passage_in(tab).starts_with("Dusk in 1:20"))
+  expect tab.is_visible("Flew south") and card.all(line => tab.is_visible(line))
+  expect announced(tab) == ""
+
+  // The view is still at the bottom edge, where there's only salt.
+  draw_a_frame(tab)
+  expect [100.0, 250.0, 700.0].all(x => is_salt(tab.color_at(css("canvas"), x, 595.0)))
+  tab.click("Stop watching")
+  expect becomes_true(1s, () => not tab.is_visible("Flew south"))
 }

@@ -21,7 +21,7 @@ fn doing(bird: Bird) -> Text {
 }
 
 fn outlook(bird: Bird) -> Str {
-  if bird.mind.has_left() { return "It's fat enough for the journey." }
+  if bird.mind.has_left() { return "It put on enough fat for the journey." }
   if bird.mind.is_on_the_wing() { return "It can only guess what's below." }
   if not bird.mind.is_spinning() { return "Picking costs it nothing." }
   if bird.mind.seconds < memory_seconds { return "It's too soon to tell if this will pay." }
@@ -52,11 +52,15 @@ pub view BirdCard(bird: Bird, on.close) {
     </header>
     <p><strong>{doing(bird)}</strong></p>
     <p>{outlook(bird)}</p>
-    <div class="meter" aria-hidden="true">
-      <span class="catch" style.width="{percent(bird.mind.recent_catch())}%"></span>
-      <span class="effort" style.left="{percent(effort)}%"></span>
-    </div>
-    <p>"Caught {bird.mind.recent_catch()} in {memory_seconds} seconds. A spin costs {effort}."</p>
+    if not bird.mind.has_left() {
+      <div class="lately">
+        <div class="meter" aria-hidden="true">
+          <span class="catch" style.width="{percent(bird.mind.recent_catch())}%"></span>
+          <span class="effort" style.left="{percent(effort)}%"></span>
+        </div>
+        <p>"Caught {bird.mind.recent_catch()} in {memory_seconds} seconds. A spin costs {effort}."</p>
+      </div>
+    }
     <p class="fat"><strong>{fat_line(bird.account())}</strong></p>
     <p>{account_line(bird.account())}</p>
   </aside>

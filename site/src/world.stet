@@ -45,9 +45,12 @@ pub data Splash { at: Vec2, age: F32 = 0 }
 // The paddle's path in one step.
 pub data Stroke { from: Vec2, to: Vec2 }
 
+// `number` is its place in the flock. Once a newcomer has that, `bird` stays as it was last seen.
+data Watched { number: Int, bird: Bird }
+
 // `strokes` and `refusal` are those of the last `advance`. `lag` is the time that has passed since
-// the lake's last step, and `watched` is the number of the bird that the camera follows.
-// `short_until` is the step of this press until which a refusal is put down to a lack of prey.
+// the lake's last step, and `watched` is the bird that has the card. `short_until` is the step of
+// this press until which a refusal is put down to a lack of prey.
 pub type World {
   pub readonly lake: Lake,
   pub camera: Camera,
@@ -57,7 +60,7 @@ pub type World {
   pub readonly lag: F32 = 0,
   hand: Hand = Hand(),
   short_until: Int = 0,
-  watched: Int? = none,
+  watched: Watched? = none,
 }
 
 pub fn World.new(seed: u32, opens_at: Second = usual_opening) -> World {
@@ -72,7 +75,8 @@ pub fn World.apply(edit self, input: Input) {
     :slide(pixel) => @hand.slide(pixel)
     :release => @hand.release()
     :drag(from, to, scale) => {
-      if scale == 1 and from != to { @watched = none }
+      // A bird that has gone no longer holds the view, so there's no need to let go of it.
+      if scale == 1 and from != to and @watched_place() is not none { @watched = none }
       @camera.drag(from, to, scale)
     }
     :watch(pixel) => @watch(@camera.place_under(pixel))
@@ -85,30 +89,42 @@ pub fn World.apply(edit self, input: Input) {
 fn World.watch(edit self, at: Vec2) {
   birds = @lake.flock.birds
   @watched = none
-  nearest = birds.find_min_by(bird => (bird.at - at).length()) else return
-  if (birds[nearest].at - at).length() > tap_reach { return }
-  @watched = nearest
+  number = birds.find_min_by(bird => (bird.is_off_the_map(), (bird.at - at).length())) else return
+  bird = birds[number]
+  if bird.is_off_the_map() or (bird.at - at).length() > tap_reach { return }
+  @watched = Watched { number, bird }
   @camera.close_in()
 }
 
-// Where the bird being watched is at this instant.
+// Where the bird being watched is at this instant, unless it has gone south.
 pub fn World.watched_place(self) -> Vec2? {
-  bird = @lake.flock.birds[try @watched]
-  bird.at + bird.velocity * @lag
+  bird = (try @watched).bird
+  if bird.is_here() { bird.at + bird.velocity * @lag } else { none }
 }
 
 // Lets some time pass, and returns whether the lake took a step.
 pub fn World.advance(edit self, seconds: F32) -> Bool {
+  // However long it runs, the card stays with the same bird.
+  claim @watched?.bird.band == old @watched?.bird.band
+
   @strokes.clear()
   @refusal = none
   @lag = min(@lag + seconds, step_seconds * (most_steps_per_frame + 0.5))
   is_due = @lag >= step_seconds
   while @lag >= step_seconds {
     @step()
+    @keep_watching()
     @lag -= step_seconds
   }
 
   is_due
+}
+
+fn World.keep_watching(edit self) {
+  if edit @watched is some(watched) {
+    now = @lake.flock.birds[watched.number]
+    if now.band == watched.bird.band { watched.bird = now }
+  }
 }
 
 fn World.step(edit self) {
@@ -152,7 +168,7 @@ pub fn World.report(self) -> Report {
     tally: @lake.prey.tally(),
     census: @lake.census(),
     passage: @lake.passage(),
-    watched: @watched.map(number => @lake.flock.birds[number]),
+    watched: @watched?.bird,
     can_zoom_in: @camera.can_zoom_in(),
     can_zoom_out: @camera.can_zoom_out(),
   }

@@ -249,3 +249,49 @@ test "the world opens at the time that's asked for, after its usual head start" 
   lake = World(7, opens_at: second).lake
   expect lake.flock.clock.seconds() == F32(second) and 8.99 < lake.time < 9.01
 }
+
+// Lets time pass as the page does, with the camera following the watched bird.
+fn play_while(edit world: World, goes_on: fn(World) -> Bool) {
+  while goes_on(world) {
+    _ = world.advance(step_seconds)
+    world.camera.glide(step_seconds, target: world.watched_place())
+  }
+}
+
+// A world in which the bird being watched has just taken off for the south.
+fn watching_a_leaver() -> World {
+  var world = World { lake: Lake(7, birds: 600, starts_at: 80), camera: Camera() }
+  play_while(edit world, it => not it.lake.flock.birds.any(bird => bird.mind.has_left()))
+  leaver = world.lake.flock.birds.first_where(bird => bird.mind.has_left()) else panic("none left")
+  world.apply(:watch(world.camera.pixel_of(leaver.at)))
+  expect world.report().watched == leaver
+  world
+}
+
+test "a watched leaver is followed to the edge, and its card never passes to a newcomer" {
+  set_time_limit(2m)
+  var world = watching_a_leaver()
+  Watched { number, bird } = copy world.watched else panic("nobody is watched")
+  play_while(edit world, it => it.watched_place() is not none)
+  last_seen = world.lake.flock.birds[number].at
+  view = world.camera.shown()
+  expect view.top_left.y + view.size.y > 159.99 and 160 < last_seen.y < 161
+  expect (world.camera.pixel_of(last_seen).x - middle_pixel.x).abs() < 100
+
+  play_while(edit world, it => it.lake.flock.clock.seconds() != 20)
+  expect world.lake.flock.birds[number].band > 600
+    and world.camera.shown().top_left == view.top_left
+  card = world.report().watched else panic("the card went")
+  expect card.band == bird.band and card.account() == bird.account()
+  expect card.mind.activity == :gone
+}
+
+test "a gone bird's card outlasts a drag, but not a tap, and the bird can't be picked again" {
+  var world = watching_a_leaver()
+  play_while(edit world, it => it.watched_place() is not none)
+  gone = world.report().watched else panic("the card went")
+  world.apply(:drag(middle_pixel, vec2(600, 500), 1))
+  expect world.report().watched == gone
+  world.apply(each(Input.watch(world.camera.pixel_of(gone.at)), :stop_watching))
+  expect world.report().watched?.band != gone.band
+}
