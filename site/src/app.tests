@@ -978,3 +978,37 @@ test "a watched bird's card says that it's flying south, and then keeps saying t
   tab.click("Stop watching")
   expect becomes_true(1s, () => not tab.is_visible("Flew south"))
 }
+
+test "a leaver shines over dimmed water, and is out of the picture once it has gone" {
+  set_time_limit(10m)
+  tab = open_at("/?lake=7&at=110")
+  var world = twin_at(110)
+  leaver = world.lake.flock.birds.first_where(bird => bird.height > 1.8) else panic("none has left")
+  tab.click("Show all")
+  wait(2s)
+  world.camera.zoom_by(0)
+  world.camera.glide(10)
+  tab.click("Watch")
+  press_at(tab, world, leaver.at)
+  tab.pointer_up()
+  wait(4s)
+  draw_a_frame(tab)
+  world.camera.close_in()
+  world.camera.glide(10, target: leaver.at)
+  expect tab.is_visible("Flying south")
+
+  ahead = direction(leaver.heading)
+  for side in [F32(-1), 1] {
+    wing = color_of(tab, world, leaver.at + ahead * 0.1 + ahead.perpendicular() * side)
+    expect wing.g > 230
+  }
+
+  (near, far) = (ring_around(leaver.at, 2.4), ring_around(leaver.at, 7))
+  expect mean_color(tab, world, near).r < mean_color(tab, world, far).r - 10
+  expect mean_color(tab, world, ring_around(leaver.at, 2.8)).g > 215
+
+  var lake = copy world.lake
+  while lake.flock.clock.seconds() < 160 { lake.step() }
+  expect lake.passage() is :after_dusk(60, flown)
+    and plumage.figures_of(lake.flock.birds).size == 2400 - flown
+}

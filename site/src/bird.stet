@@ -19,7 +19,7 @@ const stamina = 12
 
 const newcomer_fat = 50
 
-const migrating_speed: F32 = 10.5
+const migrating_speed: F32 = 9
 const migrating_height: F32 = 2.6
 
 // A leaver spends this long finding company, before the south has all of its attention.
@@ -210,9 +210,9 @@ fn Bird.fly(edit self, seconds: F32) {
 // It climbs toward the other leavers, and then keeps up with them on the way south.
 fn Bird.migrate(edit self, seconds: F32) {
   urge = smoothstep(0, gathering_seconds, F32(@mind.seconds))
-  @steer(flyway.way_south(@at) * mix(0.35, 1, urge) + @around.lure * 0.6 + @around.shove * 0.3, 2.5)
+  @steer(flyway.way_south(@at) * mix(0.35, 1, urge) + @around.lure * 0.6 + @around.shove * 0.6, 2.5)
   ahead = direction(@heading)
-  haste = (@around.lure + @around.shove * 0.5).dot(ahead)
+  haste = (@around.lure + @around.shove).dot(ahead)
   speed = migrating_speed * mix(0.5, 1, urge) + clamp(haste * 4, -2.5, 2.5)
   @velocity = @velocity.mix(ahead * speed, seconds * 3)
   @height = mix(@height, migrating_height, seconds * 0.5)

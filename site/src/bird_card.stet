@@ -58,7 +58,9 @@ pub view BirdCard(bird: Bird, on.close) {
           <span class="catch" style.width="{percent(bird.mind.recent_catch())}%"></span>
           <span class="effort" style.left="{percent(effort)}%"></span>
         </div>
-        <p>"Caught {bird.mind.recent_catch()} in {memory_seconds} seconds. A spin costs {effort}."</p>
+        <p>
+          "Caught {bird.mind.recent_catch()} in {memory_seconds} seconds. A spin costs {effort}."
+        </p>
       </div>
     }
     <p class="fat"><strong>{fat_line(bird.account())}</strong></p>

@@ -135,7 +135,7 @@ fn Flock.company_of(self, number: Int, neighbors: Nearby) -> Surroundings {
       offset = at - bird.at
       distance = offset.length()
       around.crowd += 1
-      around.shove -= offset * (smoothstep(3.6, 1.2, distance) / (distance + 0.01))
+      around.shove -= offset * (smoothstep(5.5, 1.6, distance) / (distance + 0.01))
       offsets += offset
     }
   })

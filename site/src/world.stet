@@ -96,9 +96,11 @@ fn World.watch(edit self, at: Vec2) {
   @camera.close_in()
 }
 
+pub fn World.watched_bird(self) -> Bird? { @watched?.bird }
+
 // Where the bird being watched is at this instant, unless it has gone south.
 pub fn World.watched_place(self) -> Vec2? {
-  bird = (try @watched).bird
+  bird = try @watched_bird()
   if bird.is_here() { bird.at + bird.velocity * @lag } else { none }
 }
 
@@ -168,7 +170,7 @@ pub fn World.report(self) -> Report {
     tally: @lake.prey.tally(),
     census: @lake.census(),
     passage: @lake.passage(),
-    watched: @watched?.bird,
+    watched: @watched_bird(),
     can_zoom_in: @camera.can_zoom_in(),
     can_zoom_out: @camera.can_zoom_out(),
   }

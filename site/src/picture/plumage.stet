@@ -4,7 +4,9 @@ import shading {
   Quad, Rgb, Rgba, Vec2, abs, clamp, cos, direction, mix, random, saturate, sin, smoothstep, srgb,
   vec2, white,
 }
+import ../account { ready_fat }
 import ../bird { Bird }
+import ../shore { map_size }
 import ./shapes { limb, oval }
 import ./shot { Shot }
 
@@ -14,9 +16,13 @@ const ash: Rgb = srgb(0x6f7088)
 const rust: Rgb = srgb(0xd4501e)
 const buff: Rgb = srgb(0xe9b872)
 const shade: Rgb = srgb(0x5a1846)
+const sunlit: Rgb = srgb(0xfff6d8)
 
-// `spread` runs from 0.0 for folded wings to 1.0, and `quirk` is a random number that sets each
-// bird's size, color and wingbeat.
+// A bird fades out of the picture over this distance beyond the map's top or bottom edge.
+const fading_span: F32 = 4
+
+// `plumpness` runs from 0.0 for no fat to 1.0 for a ready bird, and `quirk` is a random number that
+// sets each bird's size, color and wingbeat.
 pub data Figure {
   at: Vec2,
   velocity: Vec2,
@@ -25,14 +31,16 @@ pub data Figure {
   whirl: F32,
   height: F32,
   gulp: F32,
+  plumpness: F32,
   quirk: F32,
 }
 
-// Those in the air come last, so they're drawn over the rest.
+// Those in the air come last, so they're drawn over the rest, and the leavers are over them all.
 pub fn figures_of(birds: [Bird]) -> List<Figure> {
-  var afloat = List<Figure>(), aloft = List<Figure>()
+  var afloat = List<Figure>(), aloft = List<Figure>(), leavers = List<Figure>()
   for bird in birds {
-    edit layer = if bird.height > 0.1 { aloft } else { afloat }
+    if presence_at(bird.at) == 0 { continue }
+    edit layer = if bird.height > 1 { leavers } else if bird.height > 0.1 { aloft } else { afloat }
     layer.push(Figure {
       at: bird.at,
       velocity: bird.velocity,
@@ -41,22 +49,33 @@ pub fn figures_of(birds: [Bird]) -> List<Figure> {
       whirl: bird.whirl,
       height: bird.height,
       gulp: bird.gulp,
+      plumpness: saturate(F32(bird.account().fat()) / F32(ready_fat)),
       quirk: random(bird.band - 1),
     })
   }
 
   afloat.append(aloft)
+  afloat.append(leavers)
   afloat
 }
 
+pub fn presence_at(at: Vec2) -> F32 { saturate(1 - max(-at.y, at.y - map_size.y) / fading_span) }
+
+// Only a leaver climbs this high, up into the last of the sun.
+pub fn glory_at(height: F32) -> F32 { smoothstep(1, 1.8, height) }
+
+pub fn Figure.glory(self) -> F32 { glory_at(@height) }
+
 fn Figure.facing(self, shot: Shot) -> Vec2 { direction(@heading + @turning * shot.lag) }
 
-fn Figure.size(self) -> F32 { 0.9 + @quirk * 0.16 + @height * 0.2 }
+fn Figure.size(self) -> F32 { 0.9 + @quirk * 0.16 + @height * 0.2 + @glory() * 0.15 }
+
+fn Figure.girth(self) -> F32 { mix(0.78, 1.42, @plumpness) }
 
 fn Figure.spread(self) -> F32 { smoothstep(0.02, 0.3, @height) }
 
 // How far its quad reaches from its middle, in its own measure.
-fn Figure.extent(self) -> Vec2 { vec2(1.15, 0.55 + @spread() * 0.85) }
+fn Figure.extent(self) -> Vec2 { vec2(1.15, 0.55 + @spread() * 0.85 + @glory() * 0.45) }
 
 // A spinner swims a tight circle round the middle of its whirlpool.
 pub fn Figure.quad(self, shot: Shot) -> Quad {
@@ -74,9 +93,10 @@ fn Figure.place_of(self, uv: Vec2) -> Vec2 { vec2(uv.x * 2 - 1, abs(uv.y * 2 - 1
 
 pub fn Figure.shadow_at(self, uv: Vec2, shot: Shot) -> Rgba {
   at = @place_of(uv)
-  outline = min(min(body(at), @head(at)), @wing(at, shot))
+  outline = min(min(@body(at), @head(at)), @wing(at, shot))
   blur = 0.08 + @height * 0.08 + shot.pixel * 0.5
-  shot.light.on(shade).with_alpha(smoothstep(blur, -blur, outline) * (0.4 - @height * 0.12))
+  depth = (0.4 - min(@height, 1) * 0.12) * presence_at(@at)
+  shot.light.on(shade).with_alpha(smoothstep(blur, -blur, outline) * depth)
 }
 
 pub fn Figure.color_at(self, uv: Vec2, shot: Shot) -> Rgba? {
@@ -84,24 +104,28 @@ pub fn Figure.color_at(self, uv: Vec2, shot: Shot) -> Rgba? {
   (head, wing) = (@head(at), @wing(at, shot))
   bill = limb(at, vec2(0.6, 0), vec2(0.95 + @gulp * 0.14, 0), 0.03, 0.01)
   neck = limb(at, vec2(0.2, 0), vec2(0.42 + @gulp * 0.1, 0), 0.19, 0.135)
-  coverage = shot.coverage(min(min(min(body(at), neck), min(head, bill)), wing))
+  coverage = shot.coverage(min(min(min(@body(at), neck), min(head, bill)), wing))
   if coverage == 0 { return none }
 
   color = wing_color(at, wing)
-    .mix(down, shot.coverage(body(at)))
+    .mix(sunlit, @glory() * shot.coverage(wing + 0.035 - shot.pixel * 0.6))
+    .mix(down, shot.coverage(@body(at)))
     .mix(rust.mix(buff, @quirk * @quirk * 0.6), shot.coverage(neck))
-    .mix(@back_color(at, shot), shot.coverage(back(at)))
+    .mix(@back_color(at, shot), shot.coverage(@back(at)))
     .mix(down, shot.coverage(head))
     .mix(slate, shot.coverage(min(head + 0.03, bill)))
-  shot.light.on(color).mix(color, 0.3).with_alpha(coverage)
+  shot.light.on(color).mix(color, mix(0.3, 1, @glory())).with_alpha(coverage * presence_at(@at))
 }
 
-fn body(at: Vec2) -> F32 {
-  min(oval(at, vec2(0.42, 0.3)), limb(at, vec2(-0.1, 0), vec2(-0.7, 0), 0.28, 0.04))
+fn Figure.body(self, at: Vec2) -> F32 {
+  girth = @girth()
+  min(oval(at, vec2(0.42, 0.3 * girth)), limb(at, vec2(-0.1, 0), vec2(-0.7, 0), 0.28 * girth, 0.04))
 }
 
 // The folded wings cover all of the body but a white rim.
-fn back(at: Vec2) -> F32 { limb(at, vec2(0, 0), vec2(-0.76, 0.025), 0.195, 0.02) }
+fn Figure.back(self, at: Vec2) -> F32 {
+  limb(at, vec2(0, 0), vec2(-0.76, 0.025), 0.195 * @girth(), 0.02)
+}
 
 // The head darts forward at each catch.
 fn Figure.head(self, at: Vec2) -> F32 { oval(at - vec2(0.53 + @gulp * 0.13, 0), vec2(0.16, 0.125)) }
@@ -110,14 +134,16 @@ fn Figure.head(self, at: Vec2) -> F32 { oval(at - vec2(0.53 + @gulp * 0.13, 0), 
 fn Figure.back_color(self, at: Vec2, shot: Shot) -> Rgb {
   stripe = shot.coverage(limb(at, vec2(0.1, 0.11), vec2(-0.42, 0.045), 0.022, 0.008))
   feathers = sin(at.x * 34 + at.y * 40) * smoothstep(0.06, 0.02, shot.pixel)
-  slate.mix(ash, saturate(@quirk * 0.3 + at.y * 1.5 + feathers * 0.12)).mix(buff, stripe * 0.85)
+  slate
+    .mix(ash, saturate(@quirk * 0.3 + at.y * 1.5 + feathers * 0.12))
+    .mix(buff, max(stripe, @glory() * 0.3) * 0.85)
 }
 
 // A wing bends at the wrist, and looks shorter at the top and the bottom of its beat.
 fn Figure.wing(self, at: Vec2, shot: Shot) -> F32 {
   if @spread() == 0 { return 1 }
   beat = shot.time * (19 + @quirk * 6) + @quirk * 90
-  span = @spread() * (0.95 + sin(beat) * 0.3)
+  span = @spread() * (0.95 + sin(beat) * 0.3) + @glory() * 0.45
   wrist = vec2(0.14 + cos(beat) * 0.06, span * 0.48)
   min(limb(at, vec2(0, 0), wrist, 0.19, 0.145), limb(at, wrist, vec2(-0.3, span), 0.145, 0.02))
 }

@@ -11,6 +11,7 @@ const picker: Figure = Figure {
   whirl: 0,
   height: 0,
   gulp: 0,
+  plumpness: 0,
   quirk: 0,
 }
 

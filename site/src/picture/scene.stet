@@ -16,6 +16,7 @@ import ./salt
 import ./shot { Shot }
 import ./specks
 import ./splashes
+import ./trails
 import ./water
 
 // All that the GPU holds. It can be made again from the lake if the GPU is lost.
@@ -72,8 +73,10 @@ pub fn Scene.draw(self, canvas: HTMLCanvasElement, world: World) {
   frame.render_to_screen(black, (edit pass) => {
     pass.camera = view
     @draw_water(edit pass, shot)
-    draw_touches(edit pass, world, shot)
+    @draw_trails(edit pass, shot)
+    draw_splashes(edit pass, world, shot)
     @draw_birds(edit pass, shot)
+    draw_ring(edit pass, world, shot)
   })
 }
 
@@ -98,21 +101,38 @@ fn Scene.draw_water(self, edit pass: RenderPass, shot: Shot) {
   )
 }
 
-// The marks that the viewer has made.
-fn draw_touches(edit pass: RenderPass, world: World, shot: Shot) {
+fn Scene.draw_trails(self, edit pass: RenderPass, shot: Shot) {
+  pass.draw_quads(
+    @figures,
+    :alpha,
+    figure => trails.gloom_quad(figure, shot),
+    (pixel, figure) => trails.gloom_at(figure, pixel.uv),
+  )
+  pass.draw_quads(
+    @figures,
+    :alpha,
+    figure => trails.quad_of(figure, shot),
+    (pixel, figure) => trails.color_at(figure, pixel.uv),
+  )
+}
+
+fn draw_splashes(edit pass: RenderPass, world: World, shot: Shot) {
   pass.draw_quads(
     gpu.Buffer.of(world.splashes),
     :alpha,
     splashes.quad_of,
     (pixel, splash) => splashes.color_at(splash, pixel.position_2d(), shot),
   )
+}
 
-  watched = world.watched_place() else return
+// This goes over the birds, or a flock would hide it.
+fn draw_ring(edit pass: RenderPass, world: World, shot: Shot) {
+  (some(place), some(bird)) = (world.watched_place(), world.watched_bird()) else return
   pass.draw_quads(
-    gpu.Buffer.of([watched]),
+    gpu.Buffer.of([halo.Ring(place, bird.height)]),
     :alpha,
     halo.quad_of,
-    (pixel, center) => halo.color_at(center, pixel.position_2d(), shot),
+    (pixel, ring) => halo.color_at(ring, pixel.position_2d(), shot),
   )
 }
 
