@@ -5,6 +5,7 @@ import test_tabs {
   BoundingBox, BrowserTab, TestColor, becomes_true, css, open_blank_tab, open_tab, role, wait,
 }
 
+import ./bird { Bird }
 import ./hand { Tool }
 import ./picture/daylight { Daylight }
 import ./picture/plumage { Figure }
@@ -1011,4 +1012,35 @@ test "a leaver shines over dimmed water, and is out of the picture once it has g
   while lake.flock.clock.seconds() < 160 { lake.step() }
   expect lake.passage() is :after_dusk(60, flown)
     and plumage.figures_of(lake.flock.birds).size == 2400 - flown
+}
+
+fn brightness(color: TestColor) -> Int { (color.r * 3 + color.g * 6 + color.b) / 10 }
+
+// How much brighter a bird's edge is than its back.
+fn bird_contrast(tab: BrowserTab, world: World, bird: Bird) -> Int {
+  side = direction(bird.heading).perpendicular()
+  middle = bird.at - side * (bird.whirl.clamp(-1, 1) * 0.28)
+  across = List.filled_by(9, k => brightness(color_of(tab, world, middle + side * (F32(k) * 0.06))))
+  (across.max() else 0) - across[0]
+}
+
+test "all night, cream storms are cream, rich water is dark, and birds stand out" {
+  set_time_limit(20m)
+  second = each(130, 160, 196, 215)
+  tab = start_loading("tab", true, address: "/?lake=7&at={second}")
+  wait(60ms)
+  world = twin_at(second)
+  storms = world.lake.swirls().filter(it => it.upwelling > 0.9 and is_in_view(world, it.at))
+  cream = mean_color(tab, world, storms.filter(it => it.spin > 0).map(it => it.at + vec2(1.1, 0)))
+  lilac = mean_color(tab, world, storms.filter(it => it.spin < 0).map(it => it.at + vec2(1.1, 0)))
+  expect cream.r > cream.b + 25 and cream.r > 170
+  expect cream.r - cream.b > lilac.r - lilac.b + 35
+
+  rich =
+    calm_water(world, 110, 9999).first_items(24).map(at => brightness(color_of(tab, world, at)))
+  empty = calm_water(world, 0, 20).first_items(24).map(at => brightness(color_of(tab, world, at)))
+  expect rich.sorted()[rich.size / 2] + 40 < empty.sorted()[empty.size / 2]
+
+  birds = world.lake.flock.birds.filter(it => it.height < 0.01 and is_in_view(world, it.at))[..20]
+  expect birds.count(bird => bird_contrast(tab, world, bird) > 100) >= 17
 }

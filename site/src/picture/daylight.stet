@@ -17,8 +17,9 @@ fn Tint.mix(self, other: Tint, amount: F32) -> Tint {
   Tint { dark: @dark.mix(other.dark, amount), pale: @pale.mix(other.pale, amount) }
 }
 
-// `shadow` leads from a thing at a height of one to its shadow.
-pub data Daylight { tint: Tint, shadow: Vec2 }
+// `shadow` leads from a thing at a height of one to its shadow, and `night` runs from 0.0 by day to
+// 1.0 once the twilight has gone.
+pub data Daylight { tint: Tint, shadow: Vec2, night: F32 }
 
 // `time` is on the day's clock.
 pub fn Daylight.at(time: F32) -> Daylight {
@@ -30,6 +31,7 @@ pub fn Daylight.at(time: F32) -> Daylight {
       .mix(noon, smoothstep(-0.3, 0.6, height))
       .mix(moonlight, smoothstep(-0.45, -0.85, height)),
     shadow: vec2(westward, 0.75),
+    night: smoothstep(-0.45, -0.72, height),
   }
 }
 
@@ -43,4 +45,10 @@ pub fn through_clouds(at: Vec2, time: F32) -> Rgb {
   drifted = at - vec2(1.3, 0.4) * time
   cloud = smoothstep(0.55, 0.85, noise(drifted * 0.016) * 0.75 + noise(drifted * 0.05) * 0.25)
   white.mix(rgb(0.74, 0.66, 0.82), cloud)
+}
+
+// A cloud's shade is lilac, which by night would take the cream out of a storm, so then it's gray.
+pub fn Daylight.under_clouds(self, at: Vec2, time: F32) -> Rgb {
+  share = through_clouds(at, time)
+  share.mix(white * share.r, @night)
 }

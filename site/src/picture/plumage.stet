@@ -84,9 +84,16 @@ pub fn Figure.quad(self, shot: Shot) -> Quad {
   Quad { center, across: ahead * extent.x, down: ahead.perpendicular() * extent.y }
 }
 
+// By night a swimmer's shadow is larger and darker, which sets the bird off against a pale storm.
+fn Figure.night_shade(self, shot: Shot) -> F32 { shot.light.night * (1 - @spread()) }
+
 pub fn Figure.shadow_quad(self, shot: Shot) -> Quad {
-  quad = @quad(shot)
-  Quad { ..quad, center: quad.center + shot.light.shadow * (0.16 + @height * 3.2) }
+  (quad, growth) = (@quad(shot), @night_shade(shot))
+  Quad {
+    center: quad.center + shot.light.shadow * (0.16 - growth * 0.1 + @height * 3.2),
+    across: quad.across * (1 + growth * 0.35),
+    down: quad.down * (1 + growth * 0.9),
+  }
 }
 
 fn Figure.place_of(self, uv: Vec2) -> Vec2 { vec2(uv.x * 2 - 1, abs(uv.y * 2 - 1)) * @extent() }
@@ -95,7 +102,7 @@ pub fn Figure.shadow_at(self, uv: Vec2, shot: Shot) -> Rgba {
   at = @place_of(uv)
   outline = min(min(@body(at), @head(at)), @wing(at, shot))
   blur = 0.08 + @height * 0.08 + shot.pixel * 0.5
-  depth = (0.4 - min(@height, 1) * 0.12) * presence_at(@at)
+  depth = (0.4 - min(@height, 1) * 0.12 + @night_shade(shot) * 0.45) * presence_at(@at)
   shot.light.on(shade).with_alpha(smoothstep(blur, -blur, outline) * depth)
 }
 
@@ -104,7 +111,11 @@ pub fn Figure.color_at(self, uv: Vec2, shot: Shot) -> Rgba? {
   (head, wing) = (@head(at), @wing(at, shot))
   bill = limb(at, vec2(0.6, 0), vec2(0.95 + @gulp * 0.14, 0), 0.03, 0.01)
   neck = limb(at, vec2(0.2, 0), vec2(0.42 + @gulp * 0.1, 0), 0.19, 0.135)
-  coverage = shot.coverage(min(min(min(@body(at), neck), min(head, bill)), wing))
+  outline = min(min(@body(at), neck), min(head, wing))
+
+  // By night the moon picks out its edge, so that its dark feathers show against dark water.
+  rim = (0.03 + min(shot.pixel * 0.2, 0.05)) * shot.light.night
+  coverage = shot.coverage(min(outline - rim, bill))
   if coverage == 0 { return none }
 
   color = wing_color(at, wing)
@@ -114,7 +125,9 @@ pub fn Figure.color_at(self, uv: Vec2, shot: Shot) -> Rgba? {
     .mix(@back_color(at, shot), shot.coverage(@back(at)))
     .mix(down, shot.coverage(head))
     .mix(slate, shot.coverage(min(head + 0.03, bill)))
-  shot.light.on(color).mix(color, mix(0.3, 1, @glory())).with_alpha(coverage * presence_at(@at))
+    .mix(down, shot.coverage(-outline) * shot.light.night)
+  own_light = max(@glory(), shot.light.night * 0.9)
+  shot.light.on(color).mix(color, mix(0.3, 1, own_light)).with_alpha(coverage * presence_at(@at))
 }
 
 fn Figure.body(self, at: Vec2) -> F32 {

@@ -19,7 +19,10 @@ pub fn color_at(figure: Figure, at: Vec2, shot: Shot) -> Rgba {
   spiral = crest(behind * sign(figure.whirl) + distance * 9, shot)
   rings = crest(distance * 11 - shot.time * 5 + figure.quirk * 50, shot)
   strength = mix(rings * 0.24, spiral * 0.46, saturate(abs(figure.whirl) * 2))
+
+  // Blue ripples would turn a cream storm gray.
   shot.light.on(white)
+    .mix(white * 0.7, shot.light.night)
     .with_alpha(strength * smoothstep(1, 0.3, distance / (reach_of(figure) + 0.01)))
 }
 

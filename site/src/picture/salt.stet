@@ -9,7 +9,7 @@ const crack: Rgb = srgb(0xd9a9ac)
 const shoals: Rgb = srgb(0xff8a96)
 const shallows: Rgb = srgb(0xffd3c4)
 
-// Lays the shore over the color of the water.
+// Lays the shore over the color of the water, which has been lit already.
 pub fn over(water: Rgb, at: Vec2, shot: Shot) -> Rgb {
   smooth_offshore = shore.offshore(at)
   if smooth_offshore > 10 { return water }
@@ -17,12 +17,12 @@ pub fn over(water: Rgb, at: Vec2, shot: Shot) -> Rgb {
   offshore = smooth_offshore - 0.6 + noise(at * 0.8) * 0.9 + noise(at * 2.9) * 0.3
   lapping = smoothstep(0.75, 1, sin(offshore * 3.2 + shot.time * 1.1 + noise(at * 0.2) * 7))
   near_shore = water
-    .mix(shoals, smoothstep(9, 1, offshore) * 0.55)
-    .mix(shallows, smoothstep(4.5, -1, offshore) * 0.9)
-    .mix(crust, lapping * smoothstep(3, 0, offshore) * 0.6)
+    .mix(shot.light.on(shoals), smoothstep(9, 1, offshore) * 0.55)
+    .mix(shot.light.on(shallows), smoothstep(4.5, -1, offshore) * 0.9)
+    .mix(shot.light.on(crust), lapping * smoothstep(3, 0, offshore) * 0.6)
   if offshore > 1 { return near_shore }
 
-  near_shore.mix(flats(at, -offshore, shot), shot.coverage(offshore))
+  near_shore.mix(shot.light.on(flats(at, -offshore, shot)), shot.coverage(offshore))
 }
 
 // The lake has left a tide line at each of its old levels, and the dry salt has cracked into

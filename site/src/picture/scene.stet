@@ -83,8 +83,8 @@ pub fn Scene.draw(self, canvas: HTMLCanvasElement, world: World) {
 fn Scene.draw_water(self, edit pass: RenderPass, shot: Shot) {
   pass.fill(pixel => {
     at = pixel.position_2d()
-    shot.light.on(salt.over(water.color_at(pixel, @streaks, @bed, shot), at, shot))
-      * daylight.through_clouds(at, shot.time)
+    salt.over(water.color_at(pixel, @streaks, @bed, shot), at, shot)
+      * shot.light.under_clouds(at, shot.time)
   })
 
   pass.draw_quads(
