@@ -44,6 +44,11 @@ canvas { position: fixed; inset: 0; width: 100%; height: 100%; touch-action: non
 @media (max-width: 640px) {
   .zoomable-buttons { display: none; }
   .buttons button { padding-inline: 0.55rem; }
+  .hint { padding-block: 0.15rem; font-size: 0.75rem; line-height: 1.25; }
+
+  /* A bird's card sits just over the tools, or over their hint if that's showing. */
+  main { --above-tools: 6.9rem; }
+  main:has(.hint[hidden]) { --above-tools: 4.2rem; }
 }
 
 /* In a window this small, a bird's card takes the ledger's place. */

@@ -105,7 +105,7 @@ view Page() {
       if report.watched is some(watched) {
         <BirdCard bird={watched} on.close={controls.stop_watching()}/>
       }
-      <controls.Toolbar/>
+      <controls.Toolbar is_watching={report.watched is not none}/>
       <buttons.Buttons
         can_zoom_in={report.can_zoom_in}
         can_zoom_out={report.can_zoom_out}

@@ -677,6 +677,7 @@ test "on a phone that's held sideways, the card doesn't hide its bird" {
 test "in any window, no panel covers another or the bird that's being watched" {
   set_time_limit(10m)
   tab = open_watching()
+  tab.click(each("Watch", "Seed"))
   var crowded = List<Text>()
   for width in widths {
     for height in [320, 375, 480, 481, 540, 541, 800] {
@@ -1043,4 +1044,31 @@ test "all night, cream storms are cream, rich water is dark, and birds stand out
 
   birds = world.lake.flock.birds.filter(it => it.height < 0.01 and is_in_view(world, it.at))[..20]
   expect birds.count(bird => bird_contrast(tab, world, bird) > 100) >= 17
+}
+
+test "the Watch hint is hidden while a bird is being watched, and the other hints aren't" {
+  set_time_limit(10m)
+  hint = "Tap a bird to follow it. Drag to look around, and scroll or pinch to zoom."
+  tab = open_watching()
+  expect tab.is_visible("Stop watching") and not tab.is_visible(hint)
+  tab.click("Seed")
+  expect gives_hint(tab)
+  tab.click("Watch")
+  tab.click("Stop watching")
+  expect becomes_true(1s, () => tab.is_visible(hint))
+}
+
+test "on a phone, the panels cover less than 40% of the screen while a bird is being watched" {
+  set_time_limit(10m)
+  tab = open_watching()
+  tab.resize(360, 700)
+  for tool in ["Stir", "Seed", "Watch"] {
+    tab.click(tool)
+    panels = tab.bounding_boxes(css(".ledger, aside, .hint, .buttons, .zoomable-buttons"))
+    expect tab.is_visible("Stop watching") and panels.size >= 3
+
+    // An old bird's account may take a second line, so this leaves room for one.
+    covered = panels.sum(box => box.width * box.height) + 344.0 * 15.0
+    expect covered < 360.0 * 700.0 * 0.4
+  }
 }

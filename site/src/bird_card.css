@@ -9,7 +9,12 @@ p { margin: 0; }
 .fat { margin-top: 0.4rem; }
 
 @media (max-width: 640px) {
-  .bird { inset: auto 0.5rem 7.5rem; width: auto; }
+  .bird { inset: auto 0.5rem var(--above-tools); width: auto; padding: 0.2rem 0.4rem 0.45rem 0.8rem; font-size: 0.72rem; line-height: 1.25; }
+  header { margin-bottom: -0.25rem; }
+  h2 { font-size: 1.05rem; }
+  .lately { display: flex; flex-direction: row-reverse; justify-content: space-between; align-items: center; }
+  .meter { width: 28%; margin: 0 0.4rem 0 0; }
+  .fat { margin-top: 0; }
 }
 
 /* With no room for both, the card takes the ledger's place. style.css hides that. */

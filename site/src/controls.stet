@@ -172,9 +172,9 @@ table words_for(reason: Refusal) -> Str {
   :none_to_spare => "There's no prey to spare. Wait for the birds to eat."
 }
 
-pub view Toolbar() {
+pub view Toolbar(is_watching: Bool) {
   <footer class="toolbar">
-    <p class="hint">
+    <p class="hint" hidden={is_watching and @tool == :watch}>
       if @refusal is none { {hint_for(@tool)} }
       // This is there even while it's empty, or a screen reader might miss its first words.
       <span role="status">

@@ -29,8 +29,8 @@ dl div:nth-child(4) { margin-top: 2px; padding-top: 2px; border-top: 1px solid #
 .passage { margin: 0; font-weight: 600; }
 
 @media (max-width: 640px), (max-height: 480px) {
-  .ledger { top: 0.5rem; left: 0.5rem; width: min(100% - 1rem, 23.5rem); padding: 0.5rem 0.8rem; font-size: 0.72rem; }
-  h1 { margin-bottom: 0.3rem; font-size: 1.05rem; }
+  .ledger { top: 0.5rem; left: 0.5rem; width: min(100% - 1rem, 23.5rem); padding: 0.35rem 0.8rem; font-size: 0.72rem; line-height: 1.2; }
+  h1 { margin-bottom: 0.2rem; font-size: 1.05rem; }
   dl { grid-template-columns: repeat(4, auto); justify-content: space-between; margin-top: 0.3rem; }
   dl div { display: block; }
   dl div:nth-child(4) { margin: 0; padding: 0; border: 0; }

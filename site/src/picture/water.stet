@@ -69,7 +69,12 @@ fn by_night(tone: F32, deep: F32, vein: F32, stain: F32) -> Rgb {
   darkness = saturate(richness(deep, tone) * 1.4)
   base = ramp(empty, mulberry, abyss, darkness)
   (faint, full) = if stain > 0 { (ember, candle) } else { (violet, wisteria) }
-  stained(base + (base * 0.25 + indigo * 0.1) * vein, abs(stain), faint.mix(mulberry, darkness * 0.88), full)
+  stained(
+    base + (base * 0.25 + indigo * 0.1) * vein,
+    abs(stain),
+    faint.mix(mulberry, darkness * 0.88),
+    full,
+  )
 }
 
 fn richness(deep: F32, tone: F32) -> F32 { (deep - 0.1) * (0.75 - tone * 0.35) }
