@@ -512,6 +512,7 @@ test "keys choose tools, pause, zoom and open the guide" {
   expect tab.is_visible("Pause")
   tab.press("?")
   expect tab.is_visible("Cream storms turn clockwise.")
+  expect tab.is_visible("Fattening for the south") and tab.has_text(css("dialog"), "?at=95")
   tab.click("Back to the lake")
   expect not tab.is_visible("Cream storms turn clockwise.")
 }

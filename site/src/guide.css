@@ -1,4 +1,5 @@
 h2 { outline: none; font-family: var(--font-heading); font-size: 1.4rem; font-style: italic; }
+h3 { margin: 1rem 0 0; font-family: var(--font-heading); font-size: 1.1rem; font-style: italic; }
 p, ul { margin: 0.7rem 0; }
 ul { display: grid; gap: 0.3rem; padding: 0; list-style: none; }
 li { display: flex; gap: 0.6rem; align-items: baseline; }

@@ -26,6 +26,22 @@ pub view Guide<T: Copy + Equal + Owned>(commands: [shortcuts.Command<T>], on.clo
     <p>
       "What's eaten feeds the next hatch, and the patches that you sow, so the total never changes."
     </p>
+    <h3>"Fattening for the south"</h3>
+    <p>
+      "Each catch adds 1 to a bird's fat, and each second of spinning takes 2. Picking and flying "
+      "are free, but it needs 8 to start a spin. Birds grow plumper as they feed, and with 600 "
+      "they're ready to leave."
+    </p>
+    <p>
+      "A day lasts four minutes, and dusk lasts 30 seconds. That's when ready birds stop picking, "
+      "climb into the last of the sun and stream south in flocks. One that spins right through "
+      "dusk stays another day. At dawn, as many thin newcomers fly in from the north."
+    </p>
+    <p>
+      "The ledger counts down to dusk and dawn. Watch a bird to see its fat and how it came by it, "
+      "or to follow it south. To open the lake just before dusk, put " <code>"?at=95"</code>
+      " at the end of its address. Any second from 0 to 239 will do."
+    </p>
     <div class="keys">
       <shortcuts.Sheet commands={commands}/>
       <p>"The arrow keys move the view, + and - zoom, and 0 shows the whole lake."</p>
