@@ -151,7 +151,8 @@ pub fn Bird.move(edit self, seconds: F32) {
   claim @caught == old @caught and @meals == old @meals and @mind.catches == old @mind.catches
   claim @account() == old @account()
   claim if not old @mind.is_on_the_wing() { identical(@mind, old @mind) }
-  claim @mind.has_left() == old @mind.has_left() and (old @is_here() or not @is_here())
+  claim @mind.has_left() == old @mind.has_left() and @band == old @band
+  claim if old @is_here() { @is_here() or @at.y > 160 } else { not @is_here() }
   claim if old @keeps_off_the_salt() { @keeps_off_the_salt() }
 
   var wanted_whirl: F32 = 0

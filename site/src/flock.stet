@@ -1,7 +1,7 @@
 // All of the birds, and what each notices of the others. The flock is shown the specks at the
 // surface, and is never given the Prey, so no bird can see what's in the deep.
 import shading { Vec2, abs, direction, smoothstep }
-import ./account { ready_fat }
+import ./account { Account, ready_fat }
 import ./bird { Bird, Surroundings }
 import ./blooms { somewhere_wet }
 import ./day { DayClock }
@@ -56,6 +56,7 @@ pub fn Flock.new(places: [Vec2], seed: u32, starts_at: day.Second = 0) -> Flock 
   claim result.birds.size == places.size and result.meals() == 0
   claim every number, at in places { identical(result.birds[number].at, at) }
   claim every bird in result.birds { bird.account().fat() < 600 and is_accounted_for(bird) }
+  claim result.is_counted() and result.is_banded() and result.clock.step == starts_at * 30
 
   // Fat has dice of its own, so that a seed gives the tempers and headings that it always has.
   var dice = Dice(seed), fat_dice = Dice(seed +% 1)
@@ -74,15 +75,39 @@ pub fn Flock.step(edit self, surface: Surface) -> List<Bool> {
 
   // Each speck that's caught is one meal for one bird.
   claim @meals() == old @meals() + result.count(it => it)
+  claim if old @is_counted() { @is_counted() }
+  claim if old @is_banded() { @is_banded() }
+
+  // With the last wave, a little before 232, there has been one newcomer for each that has gone.
+  claim if old @is_counted() and @clock.step == 6950 { @newcomers == @gone_south }
 
   @steps += 1
   @clock.tick()
+  is_caught = @take_turns(surface)
+  @welcome_newcomers()
+  is_caught
+}
+
+fn Flock.take_turns(edit self, surface: Surface) -> List<Bool> {
+  claim result.size == surface.specks.size and @meals() == old @meals() + result.count(it => it)
+  claim identical(self, Flock { ..old self, birds: @birds, dice: @dice, gone_south: @gone_south })
+  claim @birds.size == old @birds.size and @here() + @gone_south == old @here() + old @gone_south
+  claim every number, was in old @birds {
+    keeps_the_rules(was, @birds[number], (@steps + number) % steps_per_second == 0, @clock)
+  }
+
   neighbors = Nearby.of(@birds, bird => bird.at)
   var is_caught = List.filled(surface.specks.size, false)
   for number in 0..@birds.size {
     invariant @meals() == old @meals() + is_caught.count(it => it)
+    invariant @here() + @gone_south == old @here() + old @gone_south
     invariant every done in 0..number {
-      keeps_the_rules(old @birds[done], @birds[done], (@steps + done) % steps_per_second == 0)
+      keeps_the_rules(
+        old @birds[done],
+        @birds[done],
+        (@steps + done) % steps_per_second == 0,
+        @clock,
+      )
     }
 
     invariant every later in number..@birds.size { identical(@birds[later], old @birds[later]) }
@@ -99,7 +124,6 @@ pub fn Flock.step(edit self, surface: Surface) -> List<Bool> {
     if was_here and not @birds[number].is_here() { @gone_south += 1 }
   }
 
-  @welcome_newcomers()
   is_caught
 }
 
@@ -185,7 +209,8 @@ fn Flock.forage(edit self, number: Int, surface: Surface, edit is_caught: List<B
   spec was = old @birds[number]
   claim @changes_only(number, old self) and is_caught.size == old is_caught.size
   claim eats_fairly(was, @birds[number]) and identical(@birds[number].mind, was.mind)
-  claim identical(@birds[number].at, was.at)
+  claim identical(@birds[number].at, was.at) and @birds[number].band == was.band
+  claim @birds[number].is_afloat() == was.is_afloat()
   claim @birds[number].caught - was.caught == @birds[number].meals - was.meals
   claim is_caught.count(it => it) - (old is_caught).count(it => it)
     == @birds[number].meals - was.meals
@@ -226,7 +251,8 @@ fn Flock.forage(edit self, number: Int, surface: Surface, edit is_caught: List<B
 fn Flock.think(edit self, number: Int, neighbors: Nearby) {
   require 0 <= number < @birds.size
   claim @changes_only(number, old self) and @birds[number].meals == old @birds[number].meals
-  claim keeps_the_rules(old @birds[number], @birds[number], true)
+  claim keeps_the_rules(old @birds[number], @birds[number], true, @clock)
+  claim @birds[number].is_here() == old @birds[number].is_here()
 
   was_flying = @birds[number].mind.activity is :flying
   @birds[number].think(is_dusk: @clock.phase() == :dusk)
@@ -245,6 +271,8 @@ fn Flock.choose_goal(edit self, number: Int, neighbors: Nearby) -> Vec2 {
 }
 
 fn water_near(aim: Vec2, spread: F32, edit dice: Dice) -> Vec2? {
+  claim if result is some(goal) { shore.is_wet(goal) }
+
   for _ in 0..8 {
     goal = aim + dice.in_disc(spread)
     if shore.is_wet(goal) { return goal }
@@ -256,6 +284,12 @@ fn water_near(aim: Vec2, spread: F32, edit dice: Dice) -> Vec2? {
 // A bird tags along with one that's flying past, which gathers the hungry into parties. It never
 // follows a leaver.
 fn Flock.goal_of_passerby(self, number: Int, neighbors: Nearby) -> Vec2? {
+  claim if result is some(found) {
+    any other in @birds {
+      other.mind.activity == :flying and identical(other.goal, found)
+    }
+  }
+
   from = @birds[number].at
   var goal: Vec2? = none
   neighbors.each(from, neighbor_sight, (other, _) => {
@@ -287,12 +321,29 @@ fn Flock.best_spinner_in_sight(edit self, from: Vec2) -> Vec2? {
 
 // Each wave fills the empty places in a further share of the flock, so the last fills them all.
 fn Flock.welcome_newcomers(edit self) {
+  claim @steps == old @steps and @clock == old @clock and @gone_south == old @gone_south
+  claim @birds.size == old @birds.size and @meals() == old @meals()
+  claim @here() - @newcomers == old @here() - old @newcomers
+  claim if old @is_banded() { @is_banded() }
+  claim if @clock.step == 6950 { @here() == @birds.size }
+  claim every number, was in old @birds {
+    identical(@birds[number], was) or (not was.is_here() and @is_new(@birds[number], old self))
+  }
+
   since_dawn = @clock.step - day.dawn * steps_per_second
   wave = since_dawn / steps_per_wave
   if since_dawn < 0 or since_dawn % steps_per_wave != 0 or wave >= waves { return }
 
   var aim = Vec2.zero(), in_wave = 0
   for number in 0..@birds.size * (wave + 1) / waves {
+    invariant in_wave == 0 or shore.is_wet(aim)
+    invariant every done in 0..number { @birds[done].is_here() }
+    invariant @newcomers >= old @newcomers and @birds.size == old @birds.size
+    invariant every later in number..@birds.size { identical(@birds[later], old @birds[later]) }
+    invariant every place, was in old @birds {
+      identical(@birds[place], was) or (not was.is_here() and @is_new(@birds[place], old self))
+    }
+
     if @birds[number].is_here() { continue }
     if in_wave % most_in_party == 0 { aim = somewhere_wet(edit @dice) }
     in_wave += 1
@@ -310,14 +361,41 @@ fn Flock.welcome_newcomers(edit self) {
 // All that the birds have ever caught.
 pub spec fn Flock.meals(self) -> Int { @meals_gone_south + @birds.sum(bird => Int(bird.meals)) }
 
-// Every bird has kept the rules, and each thinks once a second.
+// Every bird has kept the rules, or has left and given its place to a newcomer. Each thinks once a
+// second.
 pub spec fn Flock.is_one_step_after(self, was: Flock) -> Bool {
   @steps == was.steps + 1
     and @clock.step == (was.clock.step + 1) % (240 * 30)
     and @birds.size == was.birds.size
     and every number, bird in was.birds {
-      keeps_the_rules(bird, @birds[number], (@steps + number) % steps_per_second == 0)
+      keeps_the_rules(bird, @birds[number], (@steps + number) % steps_per_second == 0, @clock)
+        or (bird.mind.has_left() and @is_new(@birds[number], was))
     }
+}
+
+// A newcomer comes between 220 and 235, with 50 fat and an unused number, and is bound for water.
+spec fn Flock.is_new(self, bird: Bird, was: Flock) -> Bool {
+  220 * 30 <= @clock.step < 235 * 30
+    and was.birds.size + was.newcomers < bird.band <= @birds.size + @newcomers
+    and bird.mind.activity == :arriving
+    and bird.account() == Account { came_with: 50 }
+    and bird.meals == 0
+    and shore.is_wet(bird.goal)
+}
+
+spec fn Flock.here(self) -> Int { @birds.count(bird => bird.is_here()) }
+
+// Birds here plus birds gone south are as many as there were at first, plus newcomers.
+pub spec fn Flock.is_counted(self) -> Bool {
+  @here() + @gone_south == @birds.size + @newcomers and @here() <= @birds.size
+}
+
+// No two birds share a number, and none has one that's still to be given out.
+pub spec fn Flock.is_banded(self) -> Bool {
+  every number, bird in @birds {
+    1 <= bird.band <= @birds.size + @newcomers
+      and every other in 0..number { @birds[other].band != bird.band }
+  }
 }
 
 // A bird catches one at a time, and none while it's in the air.
@@ -365,9 +443,24 @@ spec fn spins_while_it_pays(was: Bird, now: Bird, thinks: Bool) -> Bool {
   }
 }
 
+// A bird leaves just when it's a ready, rested picker on the water that thinks at dusk. It never
+// comes back, and is only gone once it's past the bottom edge.
+spec fn leaves_when_it_should(was: Bird, now: Bird, thinks: Bool, clock: DayClock) -> Bool {
+  is_due = thinks
+    and 100 * 30 <= clock.step < 130 * 30
+    and was.mind.activity == :picking
+    and was.is_afloat()
+    and was.mind.seconds + 1 >= 3
+    and now.account().fat() >= 600
+  now.mind.has_left() == (was.mind.has_left() or is_due)
+    and (if was.is_here() { now.is_here() or now.at.y > 160 } else { not now.is_here() })
+}
+
 // What one step may do to a bird.
-spec fn keeps_the_rules(was: Bird, now: Bird, thinks: Bool) -> Bool {
-  eats_fairly(was, now)
+spec fn keeps_the_rules(was: Bird, now: Bird, thinks: Bool, clock: DayClock) -> Bool {
+  now.band == was.band
+    and eats_fairly(was, now)
+    and leaves_when_it_should(was, now, thinks, clock)
     and knows_its_catch(was, now, thinks)
     and pays_its_way(was, now, thinks)
     and spins_while_it_pays(was, now, thinks)

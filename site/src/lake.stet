@@ -44,9 +44,12 @@ pub type Lake {
   // A bird is only ever over the salt while it's flying.
   claim every bird in @flock.birds { bird.keeps_off_the_salt() }
   claim every bird in @flock.birds { flock.is_accounted_for(bird) }
+  claim @flock.is_counted() and @flock.is_banded()
 
 // `starts_at` sets the day's clock, and `time` counts from 0.0 whatever that is.
 pub fn Lake.new(seed: u32, birds: Size = bird_count, starts_at: Second = 0) -> Lake {
+  claim result.flock.birds.size == birds and result.flock.clock.step == starts_at * 30
+
   Lake.stocked_by(Blooms(seed +% 1), seed, birds, starts_at)
 }
 

@@ -56,6 +56,8 @@ pub type Mind {
     Int(@catches[0]) + @catches[1] + @catches[2] + @catches[3] >= effort
   }
   claim @account.fat() >= 0
+  // No bird ever sets out for the south without the fat for it.
+  claim if @activity is :leaving | :gone { @account.fat() >= 600 }
   // This is why a spin can't overdraw. A bird starts with enough for four seconds. After that it
   // only goes on if it's as fat as it was four thoughts ago, when it could pay for another second.
   claim if @activity is :spinning(_) {

@@ -64,6 +64,9 @@ pub type World {
 }
 
 pub fn World.new(seed: u32, opens_at: Second = usual_opening) -> World {
+  // A step never changes the number of places in the flock.
+  claim result.lake.flock.birds.size == 2400
+
   var lake = Lake(seed, starts_at: (opens_at - head_start_seconds).floor_mod(day_seconds))
   for _ in 0..head_start_seconds * steps_per_second { lake.step() }
   World { lake, camera: Camera() }
