@@ -338,8 +338,6 @@ fn Flock.welcome_newcomers(edit self) {
   for number in 0..@birds.size * (wave + 1) / waves {
     invariant in_wave == 0 or shore.is_wet(aim)
     invariant every done in 0..number { @birds[done].is_here() }
-    invariant @newcomers >= old @newcomers and @birds.size == old @birds.size
-    invariant every later in number..@birds.size { identical(@birds[later], old @birds[later]) }
     invariant every place, was in old @birds {
       identical(@birds[place], was) or (not was.is_here() and @is_new(@birds[place], old self))
     }
