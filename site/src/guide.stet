@@ -40,7 +40,8 @@ pub view Guide<T: Copy + Equal + Owned>(commands: [shortcuts.Command<T>], on.clo
     <p>
       "The ledger counts down to dusk and dawn. Watch a bird to see its fat and how it came by it, "
       "or to follow it south. To open the lake just before dusk, put " <code>"?at=95"</code>
-      " at the end of its address. Any second from 0 to 239 will do."
+      " at the end of its address, or " <code>"&at=95"</code> " after a lake's number. Any second "
+      "from 0 to 239 will do."
     </p>
     <div class="keys">
       <shortcuts.Sheet commands={commands}/>
