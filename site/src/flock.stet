@@ -3,9 +3,9 @@
 import shading { Vec2, abs, direction, smoothstep }
 import ./account { Account, ready_fat }
 import ./bird { Bird, Surroundings }
-import ./blooms { somewhere_wet }
 import ./day { DayClock }
 import ./dice { Dice }
+import ./landing
 import ./mind
 import ./nearby { Nearby }
 import ./prey { Speck }
@@ -84,7 +84,7 @@ pub fn Flock.step(edit self, surface: Surface) -> List<Bool> {
   @steps += 1
   @clock.tick()
   is_caught = @take_turns(surface)
-  @welcome_newcomers()
+  @welcome_newcomers(surface.specks_nearby)
   is_caught
 }
 
@@ -320,7 +320,7 @@ fn Flock.best_spinner_in_sight(edit self, from: Vec2) -> Vec2? {
 // ## Arriving
 
 // Each wave fills the empty places in a further share of the flock, so the last fills them all.
-fn Flock.welcome_newcomers(edit self) {
+fn Flock.welcome_newcomers(edit self, specks: Nearby) {
   claim @steps == old @steps and @clock == old @clock and @gone_south == old @gone_south
   claim @birds.size == old @birds.size and @meals() == old @meals()
   claim @here() - @newcomers == old @here() - old @newcomers
@@ -343,7 +343,7 @@ fn Flock.welcome_newcomers(edit self) {
     }
 
     if @birds[number].is_here() { continue }
-    if in_wave % most_in_party == 0 { aim = somewhere_wet(edit @dice) }
+    if in_wave % most_in_party == 0 { aim = landing.choose(specks, edit @dice) }
     in_wave += 1
 
     // A party flies in the shape that it will land in.

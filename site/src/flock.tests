@@ -1,4 +1,5 @@
 import shading { vec2 }
+import ./blooms { somewhere_wet }
 
 const spot: Vec2 = vec2(120, 80)
 
@@ -321,16 +322,28 @@ test "a hungry bird follows one that's bound for other water, but not a leaver" 
 
 // ## Dawn
 
-// A full flock that's a second from dawn, and from which this many have flown south.
-fn eve_of_dawn(leavers: Int) -> Flock {
+// A full flock that's close to dawn, and from which this many have flown south.
+pub fn eve_of_dawn(leavers: Int, stayers_fat: Size = 0, second: day.Second = 219) -> Flock {
   var flock = eve_of_dusk(2400), dice = Dice(2)
   staying =
     List.filled_by(2400, number => number).sorted_by(_ => dice.below(1_000_000))[leavers..].list()
-  for number in staying { flock.birds[number].mind = mind.Mind(mind.Temper {}, 0) }
+  for number in staying {
+    flock.birds[number].mind = mind.Mind(mind.Temper {}, stayers_fat)
+  }
+
   run(edit flock, 30 * steps_per_second)
   expect flock.gone_south == leavers
-  flock.clock = DayClock(219)
+  flock.clock = DayClock(second)
   flock
+}
+
+// Adds where each newcomer is to `landings`, by its number, when it's first seen to have landed.
+pub fn note_landings(flock: Flock, edit landings: Map<Int, Vec2>) {
+  for bird in flock.birds {
+    if bird.band > 2400 and bird.mind.activity != :arriving and not landings.has(bird.band) {
+      landings[bird.band] = bird.at
+    }
+  }
 }
 
 test "each leaver is replaced by 235, and by 20 the newcomers have landed all over the lake" {
@@ -371,4 +384,23 @@ test "newcomers come from beyond the top edge, in parties of up to 20, each with
 
   expect (wave[20].goal - wave[0].goal).length() > 10
   expect wave.count(bird => bird.mind == wave[0].mind) < 5
+}
+
+test "a party lands on the patch that it set off for, though the food there has run out" {
+  set_time_limit(2m)
+  (patch, elsewhere) = (vec2(100, 120), vec2(150, 50))
+  var flock = eve_of_dawn(400), dice = Dice(3)
+  feast = dice.scatter(patch, 12, 3000).map(at => Speck { at })
+  run(edit flock, 3 * steps_per_second, feast)
+  party = flock.birds.filter(bird => bird.band > 2400 and (bird.goal - patch).length() < 20)
+  expect party.size >= 10 and party.all(bird => bird.at.y < 40)
+
+  moved = dice.scatter(elsewhere, 12, 3000).map(at => Speck { at })
+  var landings = Map<Int, Vec2>()
+  for _ in 0..15 * steps_per_second {
+    run(edit flock, 1, moved)
+    note_landings(flock, edit landings)
+  }
+
+  expect party.all(bird => landings.get(bird.band) is some(at) and (at - bird.goal).length() < 2.5)
 }

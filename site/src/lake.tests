@@ -341,3 +341,72 @@ test "left alone, hundreds fly south at the first dusk, and more at the second" 
     expect lake.flock.birds.map(bird => bird.band).max() == 2400 + lake.flock.gone_south
   }
 }
+
+// ## Where newcomers land
+
+// A step in which nothing hatches, so that empty water stays empty.
+fn step_without_blooms(edit lake: Lake) {
+  swirls = lake.swirls()
+  for swirl in swirls { lake.lift(swirl) }
+  lake.feed(swirls)
+}
+
+test "newcomers land in the half of the lake where birds are feeding well" {
+  set_time_limit(5m)
+  side = each(F32(-1), 1)
+  var lake = Lake(1), landings = Map<Int, Vec2>()
+  lake.flock = flock.eve_of_dawn(400, stayers_fat: 300, second: 205)
+
+  // The prey stops a little short of the middle, so that none drifts across.
+  lake.prey = Prey()
+  for bed in all_beds() {
+    if (shore.center_of(bed).x - 128) * side > 12 { lake.prey.hatch(bed, 150) }
+  }
+
+  while lake.flock.newcomers == 0 { step_without_blooms(edit lake) }
+  expect lake.flock.birds.count(bird => bird.mind.is_spinning() and bird.meals > 20) > 200
+  expect lake.prey.surface.all(speck => (speck.at.x - 128) * side > 0)
+  while lake.flock.clock.seconds() != 20 {
+    step_without_blooms(edit lake)
+    flock.note_landings(lake.flock, edit landings)
+  }
+
+  expect landings.size == 400 and landings.count((_, at) => (at.x - 128) * side > 0) >= 320
+}
+
+test "left alone, hardly any of the second dawn's newcomers go hungry when they land" {
+  set_time_limit(10m)
+  var lake = Lake(7), steps_down = Map<Int, Int>(), hungry = 0
+  run(edit lake, 240 + 219)
+  before = lake.flock.newcomers
+  for _ in 0..51 * flock.steps_per_second {
+    lake.step()
+    for bird in lake.flock.birds {
+      if bird.band <= 2400 + before or bird.mind.activity == :arriving { continue }
+      edit steps = steps_down.get_or_insert(bird.band, -1)
+      steps += 1
+      if steps == 10 * flock.steps_per_second and bird.meals < 3 { hungry += 1 }
+    }
+  }
+
+  expect 700 <= steps_down.size <= 1100 and steps_down.size == lake.flock.gone_south - before
+  expect steps_down.all((_, steps) => steps >= 10 * flock.steps_per_second)
+  expect hungry * 100 <= steps_down.size * 3
+}
+
+test "the same lake brings the same newcomers to the same places, whatever lies unlifted" {
+  set_time_limit(5m)
+  var lake = Lake(7, birds: 400, starts_at: 40), again = Lake(7, birds: 400, starts_at: 40)
+  var dice = Dice(9)
+  run(edit lake, 179)
+  run(edit again, 179)
+  for _ in 0..14 * flock.steps_per_second {
+    halfway = risen(lake, none)
+    lake.step()
+    again.step()
+    expect again.flock == lake.flock
+    expect fed(restocked(halfway, edit dice)).flock == lake.flock
+  }
+
+  expect lake.flock.newcomers > 10
+}
