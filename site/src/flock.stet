@@ -38,13 +38,14 @@ const most_in_party = 20
 
 // A bird that has gone keeps its place in `birds` until a newcomer takes it. `gone_south` and
 // `newcomers` count all that there have ever been, and `meals_gone_south` is what was caught by the
-// birds whose places have been taken.
+// birds whose places have been taken. `dawn_goals` are where the latest dawn's newcomers made for.
 pub type Flock {
   pub readonly birds: List<Bird>,
   pub readonly clock: DayClock,
   pub readonly gone_south: Size = 0,
   pub readonly newcomers: Size = 0,
   meals_gone_south: Size = 0,
+  dawn_goals: List<Vec2> = [],
   dice: Dice,
   steps: Size = 0,
 }
@@ -333,6 +334,7 @@ fn Flock.welcome_newcomers(edit self, specks: Nearby) {
   since_dawn = @clock.step - day.dawn * steps_per_second
   wave = since_dawn / steps_per_wave
   if since_dawn < 0 or since_dawn % steps_per_wave != 0 or wave >= waves { return }
+  if wave == 0 { @dawn_goals.clear() }
 
   var aim = Vec2.zero(), in_wave = 0
   for number in 0..@birds.size * (wave + 1) / waves {
@@ -343,11 +345,16 @@ fn Flock.welcome_newcomers(edit self, specks: Nearby) {
     }
 
     if @birds[number].is_here() { continue }
-    if in_wave % most_in_party == 0 { aim = landing.choose(specks, edit @dice) }
+    if in_wave % most_in_party == 0 {
+      dawn = landing.Dawn { goals: @dawn_goals, to_come: Int(@gone_south) - @newcomers }
+      aim = landing.choose(specks, dawn, edit @dice)
+    }
+
     in_wave += 1
 
     // A party flies in the shape that it will land in.
     goal = water_near(aim, 5, edit @dice) else aim
+    @dawn_goals.push(goal)
     @meals_gone_south += @birds[number].meals
     @newcomers += 1
     @birds[number] = Bird.newcomer(@birds.size + @newcomers, goal.y - aim.y - 10, goal, edit @dice)

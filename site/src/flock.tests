@@ -404,3 +404,27 @@ test "a party lands on the patch that it set off for, though the food there has 
 
   expect party.all(bird => landings.get(bird.band) is some(at) and (at - bird.goal).length() < 2.5)
 }
+
+test "dawn after dawn, the only patch on the lake draws many newcomers, but no more than half" {
+  set_time_limit(3m)
+  leavers = each(10, 400, 2400)
+  var flock = eve_of_dawn(leavers), dice = Dice(3)
+  feast = dice.scatter(spot, 15, 3000).map(at => Speck { at })
+  for _ in 0..2 {
+    before = flock.newcomers
+    flock.clock = DayClock(219)
+    run(edit flock, 13 * steps_per_second, feast)
+    goals = flock.birds.filter(bird => bird.band > 2400 + before).map(bird => bird.goal)
+    expect goals.size == leavers
+    expect leavers / 4 <= goals.count(goal => (goal - spot).length() < 25) <= leavers / 2
+
+    // Those same birds leave at the next dusk, and the rest are too thin.
+    for edit bird in flock.birds {
+      bird.mind = mind.Mind(mind.Temper {}, if bird.band > 2400 { 600 } else { 0 })
+      bird.at = somewhere_wet(edit dice)
+    }
+
+    flock.clock = DayClock(97)
+    run(edit flock, 30 * steps_per_second)
+  }
+}

@@ -12,19 +12,28 @@ const places_per_party = 32
 // The feeding at a place is the prey that's at the surface within this distance.
 const feeding_radius: F32 = 8
 
-data Prospect { at: Vec2, feeding: Int }
+// Newcomers that are this close count as being on one patch. It reaches from edge to edge, or
+// parties would go on landing round the fringe of a patch that's full.
+const patch_width: F32 = 50
 
-pub fn choose(specks: Nearby, edit dice: Dice) -> Vec2 {
-  best_of(List.filled_by(places_per_party, _ => survey(somewhere_wet(edit dice), specks))).at
+// `goals` are where this dawn's newcomers have made for so far, and `to_come` is how many are left.
+pub data Dawn { goals: [Vec2], to_come: Int }
+
+data Prospect { at: Vec2, feeding: Int, has_room: Bool }
+
+pub fn choose(specks: Nearby, dawn: Dawn, edit dice: Dice) -> Vec2 {
+  best_of(List.filled_by(places_per_party, _ => survey(somewhere_wet(edit dice), specks, dawn))).at
 }
 
-fn survey(at: Vec2, specks: Nearby) -> Prospect {
+// A patch has room until two fifths of the dawn have made for it.
+fn survey(at: Vec2, specks: Nearby, dawn: Dawn) -> Prospect {
   var feeding = 0
   specks.each(at, feeding_radius, (_, _) => { feeding += 1 })
-  Prospect { at, feeding }
+  bound_here = dawn.goals.count(goal => (goal - at).length() < patch_width)
+  Prospect { at, feeding, has_room: bound_here * 5 < (dawn.goals.size + dawn.to_come) * 2 }
 }
 
 // Of several that are as good, this takes the first, so then it's chance that picks.
 fn best_of(prospects: [Prospect]) -> Prospect {
-  prospects.max_by(prospect => prospect.feeding) else panic("the party looked nowhere")
+  prospects.max_by(it => (it.has_room, it.feeding)) else panic("the party looked nowhere")
 }

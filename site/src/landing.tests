@@ -11,7 +11,7 @@ fn patch(center: Vec2, radius: F32, count: Size) -> List<Vec2> {
 fn first_choices(specks: [Vec2]) -> List<Vec2> {
   var dice = Dice(1)
   nearby = Nearby.of(specks, at => at)
-  List.filled_by(1000, _ => choose(nearby, edit dice))
+  List.filled_by(1000, _ => choose(nearby, Dawn { goals: [], to_come: 400 }, edit dice))
 }
 
 fn count_near(places: [Vec2], center: Vec2) -> Int {
@@ -37,4 +37,17 @@ test "where no water is better than any other, parties land all over the lake" {
     in_quarter = choices.count(at => (at.x < 128) == is_left and (at.y < 80) == is_top)
     expect 200 < in_quarter < 300
   }
+}
+
+test "a patch has room until two fifths of the dawn are bound for water within 50 of it" {
+  (bound, distance, has_room) =
+    each((159, F32(0), true), (160, F32(49), false), (399, F32(51), true))
+  dawn = Dawn { goals: List.filled(bound, shore.middle + vec2(distance, 0)), to_come: 400 - bound }
+  expect survey(shore.middle, Nearby.of(List<Vec2>(), at => at), dawn).has_room == has_room
+}
+
+test "a newcomer that comes alone still makes for the food" {
+  var dice = Dice(1)
+  nearby = Nearby.of(patch(shore.middle, 40, 5000), at => at)
+  expect (choose(nearby, Dawn { goals: [], to_come: 1 }, edit dice) - shore.middle).length() < 40
 }

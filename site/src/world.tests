@@ -295,3 +295,20 @@ test "a gone bird's card outlasts a drag, but not a tap, and the bird can't be p
   world.apply(each(Input.watch(world.camera.pixel_of(gone.at)), :stop_watching))
   expect world.report().watched?.band != gone.band
 }
+
+test "a patch that's seeded for the last minute of the night draws from 15% to half of the dawn" {
+  set_time_limit(10m)
+  patch = each(vec2(100, 120), vec2(190, 100))
+  var world = World(7), landings = Map<Int, Vec2>()
+  run(edit world, 160 - usual_opening)
+  world.apply(:touch(:seed, world.camera.pixel_of(patch)))
+  run(edit world, 60)
+  world.apply(:release)
+  while world.lake.flock.clock.seconds() != 20 {
+    world.step()
+    flock.note_landings(world.lake.flock, edit landings)
+  }
+
+  expect landings.size == 399 and landings.all((_, at) => shore.is_wet(at))
+  expect 60 <= landings.count((_, at) => (at - patch).length() <= 20) <= 199
+}
