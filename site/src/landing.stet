@@ -9,8 +9,9 @@ import ./nearby { Nearby }
 // second best draws parties too.
 const places_per_party = 32
 
-// The feeding at a place is the prey that's at the surface within this distance.
-const feeding_radius: F32 = 8
+// The feeding at a place is the prey that's at the surface within this distance, which is as far as
+// a party spreads when it lands.
+const feeding_radius: F32 = 5
 
 // Newcomers that are this close count as being on one patch. It reaches from edge to edge, or
 // parties would go on landing round the fringe of a patch that's full.
