@@ -982,7 +982,7 @@ test "a watched bird's card says that it's flying south, and then keeps saying t
   expect becomes_true(1s, () => not tab.is_visible("Flew south"))
 }
 
-test "a leaver shines over dimmed water, and is out of the picture once it has gone" {
+test "a leaver shines over undimmed water, and is out of the picture once it has gone" {
   set_time_limit(10m)
   tab = open_at("/?lake=7&at=110")
   var world = twin_at(110)
@@ -1006,8 +1006,11 @@ test "a leaver shines over dimmed water, and is out of the picture once it has g
     expect wing.g > 230
   }
 
-  (near, far) = (ring_around(leaver.at, 2.4), ring_around(leaver.at, 7))
-  expect mean_color(tab, world, near).r < mean_color(tab, world, far).r - 10
+  // Some of these places are on dark feathers, so this goes by the median.
+  reds = [F32(2.4), 7].map(
+    radius => ring_around(leaver.at, radius).map(at => color_of(tab, world, at).r).sorted()[12]
+  )
+  expect (reds[0] - reds[1]).abs() < 5
   expect mean_color(tab, world, ring_around(leaver.at, 2.8)).g > 215
 
   var lake = copy world.lake
@@ -1017,6 +1020,54 @@ test "a leaver shines over dimmed water, and is out of the picture once it has g
 }
 
 fn brightness(color: TestColor) -> Int { (color.r * 3 + color.g * 6 + color.b) / 10 }
+
+fn difference(one: TestColor, other: TestColor) -> Int {
+  (one.r - other.r).abs() + (one.g - other.g).abs() + (one.b - other.b).abs()
+}
+
+// How much brighter a leaver's wing is than the darkest place just ahead of it.
+fn wing_contrast(tab: BrowserTab, world: World, leaver: Bird) -> Int {
+  ahead = direction(leaver.heading)
+  wing = leaver.at + ahead.perpendicular()
+  across = List.filled_by(10, k => brightness(color_of(tab, world, wing + ahead * (F32(k) * 0.1))))
+  (across.max() else 0) - (across.min() else 0)
+}
+
+// It takes a whole day's fattening to make a thick flock, so this is a slow test.
+test "a flock of leavers stands out, and the empty water between them doesn't look rich" {
+  set_time_limit(20m)
+  tab = open_at("/?lake=7")
+  var world = twin_at(9)
+  tab.click("Show all")
+  world.camera.zoom_by(0)
+  world.camera.glide(10)
+  tab.click("Play")
+  wait(100s)
+  draw_a_frame(tab)
+  tab.click("Pause")
+  wait(300ms)
+  draw_a_frame(tab)
+
+  lake = caught_up(world.lake, figures_in(tab))
+  leavers = lake.flock.birds.filter(bird => bird.height > 1.8 and is_uncovered(world, bird.at))
+  expect leavers.size > 100
+  expect leavers[..20].count(leaver => wing_contrast(tab, world, leaver) > 100) >= 17
+
+  var between = List<Vec2>(), beside = List<Vec2>(), rich = List<Vec2>()
+  for cell, deep in lake.prey.deep {
+    at = shore.center_of(cell)
+    if shore.offshore(at) < 8 or not is_uncovered(world, at) { continue }
+    gaps = lake.flock.birds.filter(bird => bird.mind.has_left()).map(it => (it.at - at).length())
+    nearest = gaps.min() else panic("none has left")
+    if deep <= 20 and nearest > 2 and gaps.count(gap => gap < 6) >= 5 { between.push(at) }
+    if deep <= 20 and 10 < nearest < 14 { beside.push(at) }
+    if deep >= 110 and nearest > 10 { rich.push(at) }
+  }
+
+  water = mean_color(tab, world, between)
+  expect difference(water, mean_color(tab, world, beside)) * 2
+    < difference(water, mean_color(tab, world, rich))
+}
 
 // How much brighter a bird's edge is than its back.
 fn bird_contrast(tab: BrowserTab, world: World, bird: Bird) -> Int {

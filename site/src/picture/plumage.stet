@@ -16,6 +16,7 @@ const ash: Rgb = srgb(0x6f7088)
 const rust: Rgb = srgb(0xd4501e)
 const buff: Rgb = srgb(0xe9b872)
 const shade: Rgb = srgb(0x5a1846)
+const soot: Rgb = srgb(0x1c1a1e)
 const sunlit: Rgb = srgb(0xfff6d8)
 
 // A bird fades out of the picture over this distance beyond the map's top or bottom edge.
@@ -75,7 +76,9 @@ fn Figure.girth(self) -> F32 { mix(0.78, 1.42, @plumpness) }
 fn Figure.spread(self) -> F32 { smoothstep(0.02, 0.3, @height) }
 
 // How far its quad reaches from its middle, in its own measure.
-fn Figure.extent(self) -> Vec2 { vec2(1.15, 0.55 + @spread() * 0.85 + @glory() * 0.45) }
+fn Figure.extent(self) -> Vec2 {
+  vec2(1.15 + @glory() * 0.15, 0.55 + @spread() * 0.85 + @glory() * 0.75)
+}
 
 // A spinner swims a tight circle round the middle of its whirlpool.
 pub fn Figure.quad(self, shot: Shot) -> Quad {
@@ -103,7 +106,9 @@ pub fn Figure.shadow_at(self, uv: Vec2, shot: Shot) -> Rgba {
   outline = min(min(@body(at), @head(at)), @wing(at, shot))
   blur = 0.08 + @height * 0.08 + shot.pixel * 0.5
   depth = (0.4 - min(@height, 1) * 0.12 + @night_shade(shot) * 0.45) * presence_at(@at)
-  shot.light.on(shade).with_alpha(smoothstep(blur, -blur, outline) * depth)
+
+  // A leaver's shadow fades as it climbs. A whole flock's would make empty water look rich.
+  shot.light.on(shade).with_alpha(smoothstep(blur, -blur, outline) * depth * (1 - @glory()))
 }
 
 pub fn Figure.color_at(self, uv: Vec2, shot: Shot) -> Rgba? {
@@ -115,7 +120,10 @@ pub fn Figure.color_at(self, uv: Vec2, shot: Shot) -> Rgba? {
 
   // By night the moon picks out its edge, so that its dark feathers show against dark water.
   rim = (0.03 + min(shot.pixel * 0.2, 0.05)) * shot.light.night
-  coverage = shot.coverage(min(outline - rim, bill))
+
+  // A leaver has a dark edge instead, so that its sunlit wings show against pale storms and salt.
+  edge = 0.06 + min(shot.pixel * 0.85, 0.25)
+  coverage = shot.coverage(min(outline - mix(rim, edge, @glory()), bill))
   if coverage == 0 { return none }
 
   color = wing_color(at, wing)
@@ -125,7 +133,8 @@ pub fn Figure.color_at(self, uv: Vec2, shot: Shot) -> Rgba? {
     .mix(@back_color(at, shot), shot.coverage(@back(at)))
     .mix(down, shot.coverage(head))
     .mix(slate, shot.coverage(min(head + 0.03, bill)))
-    .mix(down, shot.coverage(-outline) * shot.light.night)
+    .mix(down, shot.coverage(-outline) * shot.light.night * (1 - @glory()))
+    .mix(soot, shot.coverage(shot.pixel * 0.3 - outline) * @glory())
   own_light = max(@glory(), shot.light.night * 0.9)
   shot.light.on(color).mix(color, mix(0.3, 1, own_light)).with_alpha(coverage * presence_at(@at))
 }

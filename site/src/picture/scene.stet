@@ -105,12 +105,6 @@ fn Scene.draw_trails(self, edit pass: RenderPass, shot: Shot) {
   pass.draw_quads(
     @figures,
     :alpha,
-    figure => trails.gloom_quad(figure, shot),
-    (pixel, figure) => trails.gloom_at(figure, pixel.uv),
-  )
-  pass.draw_quads(
-    @figures,
-    :alpha,
     figure => trails.quad_of(figure, shot),
     (pixel, figure) => trails.color_at(figure, pixel.uv),
   )

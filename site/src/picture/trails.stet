@@ -1,23 +1,13 @@
-// What sets the leavers apart from the busy water. It dims beneath them, and each draws a streak of
-// evening light behind it. Neither has any size for a bird that's staying.
-import shading { Quad, Rgb, Rgba, Vec2, abs, smoothstep, srgb, vec2 }
+// The streak of evening light that each leaver draws behind it. It has no size for a bird that's
+// staying.
+import shading { Quad, Rgb, Rgba, Vec2, abs, smoothstep, srgb }
 import ./plumage { Figure, presence_at }
 import ./shot { Shot }
 
 const gleam: Rgb = srgb(0xffd978)
-const gloom: Rgb = srgb(0x2a1050)
 
 // A trail is as long as the bird flies in this time.
 const trail_seconds: F32 = 1.1
-
-pub fn gloom_quad(figure: Figure, shot: Shot) -> Quad {
-  Quad.square(figure.at + figure.velocity * (shot.lag - 0.15), 7 * figure.glory())
-}
-
-pub fn gloom_at(figure: Figure, uv: Vec2) -> Rgba {
-  distance = (uv * 2 - vec2(1, 1)).length()
-  gloom.with_alpha(smoothstep(1, 0, distance) * 0.42 * figure.glory() * presence_at(figure.at))
-}
 
 // The head of the trail is where `uv.x` is 1.0.
 pub fn quad_of(figure: Figure, shot: Shot) -> Quad {
