@@ -513,6 +513,7 @@ test "keys choose tools, pause, zoom and open the guide" {
   tab.press("?")
   expect tab.is_visible("Cream storms turn clockwise.")
   expect tab.is_visible("Fattening for the south") and tab.has_text(css("dialog"), "?at=95")
+  expect tab.has_text(css("dialog"), "makes for the water with the most gold at the surface")
   tab.click("Back to the lake")
   expect not tab.is_visible("Cream storms turn clockwise.")
 }

@@ -38,6 +38,12 @@ pub view Guide<T: Copy + Equal + Owned>(commands: [shortcuts.Command<T>], on.clo
       "dusk stays another day. At dawn, as many thin newcomers fly in from the north."
     </p>
     <p>
+      "Each party of newcomers looks over some of the lake as it sets off, and makes for the water "
+      "with the most gold at the surface. It keeps to that choice, and passes over a patch that "
+      "has had its share of the dawn. To welcome them, seed a patch in the night, early enough for "
+      "the birds here to find it and lift its prey."
+    </p>
+    <p>
       "The ledger counts down to dusk and dawn. Watch a bird to see its fat and how it came by it, "
       "or to follow it south. To open the lake just before dusk, put " <code>"?at=95"</code>
       " at the end of its address, or " <code>"&at=95"</code> " after a lake's number. Any second "
