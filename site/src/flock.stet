@@ -461,6 +461,14 @@ spec fn leaves_when_it_should(was: Bird, now: Bird, thinks: Bool, clock: DayCloc
     and (if was.is_here() { now.is_here() or now.at.y > 160 } else { not now.is_here() })
 }
 
+// A newcomer keeps the goal that it set off for, until it lands there on water.
+spec fn keeps_its_choice(was: Bird, now: Bird) -> Bool {
+  if was.mind.activity != :arriving { return true }
+  identical(now.goal, was.goal)
+    and (now.mind.activity == :arriving
+      or ((was.goal - was.at).length() < 2 and shore.is_wet(was.at)))
+}
+
 // What one step may do to a bird.
 spec fn keeps_the_rules(was: Bird, now: Bird, thinks: Bool, clock: DayClock) -> Bool {
   now.band == was.band
@@ -469,6 +477,7 @@ spec fn keeps_the_rules(was: Bird, now: Bird, thinks: Bool, clock: DayClock) -> 
     and knows_its_catch(was, now, thinks)
     and pays_its_way(was, now, thinks)
     and spins_while_it_pays(was, now, thinks)
+    and keeps_its_choice(was, now)
     and (now.keeps_off_the_salt() or not was.keeps_off_the_salt())
 }
 

@@ -4,6 +4,7 @@ import shading { Vec2 }
 import ./blooms { somewhere_wet }
 import ./dice { Dice }
 import ./nearby { Nearby }
+import ./shore
 
 // A party looks over this many places. That's enough to find good water, and few enough that the
 // second best draws parties too.
@@ -23,7 +24,16 @@ pub data Dawn { goals: [Vec2], to_come: Int }
 data Prospect { at: Vec2, feeding: Int, has_room: Bool }
 
 pub fn choose(specks: Nearby, dawn: Dawn, edit dice: Dice) -> Vec2 {
-  best_of(List.filled_by(places_per_party, _ => survey(somewhere_wet(edit dice), specks, dawn))).at
+  claim shore.is_wet(result)
+
+  var prospects = List<Prospect>()
+  for _ in 0..places_per_party {
+    invariant every prospect in prospects { shore.is_wet(prospect.at) }
+
+    prospects.push(survey(somewhere_wet(edit dice), specks, dawn))
+  }
+
+  best_of(prospects).at
 }
 
 // A patch has room until two fifths of the dawn have made for it.
@@ -36,5 +46,12 @@ fn survey(at: Vec2, specks: Nearby, dawn: Dawn) -> Prospect {
 
 // Of several that are as good, this takes the first, so then it's chance that picks.
 fn best_of(prospects: [Prospect]) -> Prospect {
+  claim any prospect in prospects { identical(prospect, result) }
+
+  // A party never passes over a place that has room for one that's full, or has less to eat.
+  claim every other in prospects {
+    if other.has_room { result.has_room and result.feeding >= other.feeding }
+  }
+
   prospects.max_by(it => (it.has_room, it.feeding)) else panic("the party looked nowhere")
 }

@@ -1,5 +1,4 @@
 import shading { vec2 }
-import ./shore
 
 // Specks that are spread evenly over a disc.
 fn patch(center: Vec2, radius: F32, count: Size) -> List<Vec2> {
