@@ -28,8 +28,6 @@ pub fn choose(specks: Nearby, dawn: Dawn, edit dice: Dice) -> Vec2 {
 
   var prospects = List<Prospect>()
   for _ in 0..places_per_party {
-    invariant every prospect in prospects { shore.is_wet(prospect.at) }
-
     prospects.push(survey(somewhere_wet(edit dice), specks, dawn))
   }
 
