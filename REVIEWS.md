@@ -62,3 +62,71 @@ Both are gaps that README.md names. Places are in the map's units.
   touch screen.
 
 I didn't try a real GPU, phone or screen reader.
+
+## 2027-01-09, at f32fa7c
+
+A second look at the same code, so the three bugs above still stand. I found three more small ones,
+two in the controls and one in the layout, and again none in the lake's rules.
+
+### Bugs
+
+Each was seen in Chromium on `?lake=7`. Places are in the window's pixels unless they say otherwise.
+
+1. **A pinch loses the watched bird, unless the last finger to lift is perfectly still.**
+   - Input: on a 390 by 800 touch screen with reduced motion, choose Watch and tap the middle of the
+     window. That's Phalarope 216. Put fingers down at (120, 400) and (270, 400), and slide the
+     second to (240, 400). Lift the second, move the first one pixel to (121, 400), and lift it.
+   - Right answer: the view zooms, and the bird is still watched. README.md and the hint offer a
+     pinch for zooming, and it's dragging that lets go. On a phone there's no other way to zoom, and
+     two fingers seldom leave the glass together.
+   - What it did: the card stayed through the pinch, and closed at that one pixel. Nothing then
+     marks the bird among the 2,400. Without that pixel, the card stays.
+2. **Pausing in the middle of a stroke makes the paddle stir somewhere else when play resumes.**
+   - Input: at 960 by 600 with Stir, hold the mouse down at (500, 300) and press `P`. Move to
+     (530, 300) and let go. Press `0` to show the whole lake, and then `P`.
+   - Right answer: the stroke ends where the pointer left the water, or where it was paused. In the
+     map's units it ran from (154, 70) to (156, 70). Moving the view shouldn't stir anything.
+   - What it did: with no button down, the paddle swept 16 units the other way, to (141, 80), and
+     left a green wake on water that was never touched. If the view isn't moved, the stroke is right.
+3. **With a large font in the browser's settings, a bird's card hides the ledger's figures.**
+   - Input: set the default font size to 24, and open the page at 768 by 900. Press `3` and `T`.
+   - Right answer: both can be read, as they can at the usual size of 16. The page's own tests ask
+     that no panel covers another in any window.
+   - What it did: the ledger reaches 420 across and the card begins at 324, so all four prey counts
+     are hidden. The zoom buttons also touch the tools. The card and ledger overlap at 700 and 800
+     wide too, and just clear at 864. With a size of 20 they overlap at 683 and 700, and clear at 720.
+
+### For the owner to decide
+
+- **A pinch can sow.** With Seed chosen on a paused lake, if the first finger slides 12 pixels in
+  the 40 milliseconds before the second lands, a handful is sown and the lake starts. At 8 pixels
+  neither happens. README.md says that moving the view doesn't set a paused lake going, but that
+  slide could fairly be taken for the start of a drag.
+- **The lake may run slow on a modest device, whatever its GPU.** README.md says that the frame rate
+  on a real GPU hasn't been measured. With nothing being drawn, the built page took 21 to 25
+  milliseconds a step on the review's machine, of the 33 that a step has. That's too long for a
+  smooth 60 frames a second, and a processor half as fast would stretch the four-minute day.
+- **A lake number that can't be used is ignored without a word.** `?lake=4294967296` opened on a
+  different lake each time, and `?lake=7/` and `?lake=7?at=95` didn't open on lake 7.
+
+### What I tried
+
+- **The built site,** in Chromium with its own clock and the browser's own mouse, touch and key
+  events: sideways and huge turns of the wheel, two mouse buttons at once, two fingers on one point,
+  opening the guide under a held finger, scrolling the guide by key, the tab order, going back to
+  the page, dark mode, forced colors and 17 addresses.
+- **In a test's tab:** losing the GPU with a card and the guide open, 40 random steps, and memory,
+  which stayed at 54 MB over 40 seconds of play.
+- **The picture:** a minute with every step drawn, after which the marbling was still sound and a
+  wake had faded. The second dusk's thick flocks, with the whole lake shown on a laptop and a phone,
+  stood out and didn't look like rich water. I looked at the dawn after it too.
+- **Four hours left alone,** on lake 3. From 380 to 945 birds left at each of the 60 dusks. At 160
+  on each day, no leaver was still in the air, no bird was too thin to spin, and there were 26,000
+  to 33,000 specks at the surface.
+- **The ticket's third case, on lakes 0 to 11.** From 876 to 946 left at the second dusk, and from
+  0.8% to 2.8% of the newcomers caught fewer than three in their first ten seconds.
+- **14 dawns on two lakes,** with two or three patches at once, patches 41 apart, one by an island,
+  one by the north shore, and one that was stirred as well. Each seeded patch drew from 15% to 41%.
+  Stirring alone lifted little prey, and drew under 5%.
+
+I didn't try a real GPU, phone or screen reader either, or any browser but Chromium.
