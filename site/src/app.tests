@@ -1125,3 +1125,89 @@ test "on a phone, the panels cover less than 40% of the screen while a bird is b
     expect covered < 360.0 * 700.0 * 0.4
   }
 }
+
+type Pointer = mouse | touch_screen
+
+// Lake 7, paused and not drawn.
+fn open_window(width: Int, height: Int, pointer: Pointer = :touch_screen) -> BrowserTab {
+  tab = open_blank_tab()
+  tab.add_gpu()
+  if pointer == :touch_screen { tab.add_touch_screen() }
+  tab.set_gpu_drawing(false)
+  tab.resize(width, height)
+  tab.set_reduced_motion(true)
+  tab.visit("/?lake=7")
+  wait(60ms)
+  tab.set_frame_rate(10)
+  tab
+}
+
+fn watch_at(tab: BrowserTab, x: F64, y: F64) {
+  tab.tap("Watch")
+  tab.finger_down(css("canvas"), x, y)
+  tab.finger_up()
+  wait(400ms)
+}
+
+fn card_titles(tab: BrowserTab) -> List<Text> { tab.texts(css("aside h2")) }
+
+fn watching_216() -> BrowserTab {
+  tab = open_window(390, 800)
+  watch_at(tab, 195.0, 400.0)
+  expect card_titles(tab) == ["Phalarope 216"]
+  tab
+}
+
+fn pinch_out(tab: BrowserTab) {
+  tab.finger_down(css("canvas"), 120.0, 400.0)
+  tab.finger_down(css("canvas"), 270.0, 400.0, finger: 2)
+  tab.finger_move(css("canvas"), 240.0, 400.0, finger: 2)
+}
+
+fn drag_a_finger(tab: BrowserTab) {
+  tab.finger_down(css("canvas"), 120.0, 400.0)
+  tab.finger_move(css("canvas"), 180.0, 400.0)
+  tab.finger_up()
+  wait(400ms)
+}
+
+// How wide the ring round a bird in the middle of this phone is, in pixels.
+fn ring_width(tab: BrowserTab) -> Int {
+  wait(3s)
+  draw_a_frame(tab)
+  radius = List.filled_by(30, k => 20 + k).max_by(radius => {
+    ring_around(vec2(195, 400), F32(radius)).sum(at => tab.color_at(css("canvas"), at.x, at.y).g)
+  })
+
+  (radius else 0) * 2
+}
+
+test "a pinch whose last finger slips keeps the watched bird, and a new drag lets go" {
+  set_time_limit(10m)
+  tab = watching_216()
+  expect 66 <= ring_width(tab) <= 72
+  pinch_out(tab)
+  tab.finger_up(finger: 2)
+  tab.finger_move(css("canvas"), 121.0, 400.0)
+  tab.finger_up()
+  wait(400ms)
+  expect card_titles(tab) == ["Phalarope 216"]
+  expect 52 <= ring_width(tab) <= 58
+  drag_a_finger(tab)
+  expect card_titles(tab) == []
+}
+
+test "with Stir or Seed, the finger that's left after a pinch keeps the bird and touches nothing" {
+  set_time_limit(10m)
+  tab = watching_216()
+  for tool in ["Stir", "Seed"] {
+    tab.tap(tool)
+    pinch_out(tab)
+    tab.finger_up()
+    tab.finger_move(css("canvas"), 300.0, 400.0, finger: 2)
+    tab.finger_up(finger: 2)
+    wait(400ms)
+    expect card_titles(tab) == ["Phalarope 216"] and tab.is_visible("Play")
+    expect figures_in(tab) == [292_456, 15_527, 292_017, 600_000]
+  }
+}
