@@ -1,5 +1,6 @@
 // These open the page in a browser, and look at its picture. Each also runs a twin of the page's
 // world from the same seed, to know where things should be.
+import random
 import shading { Vec2, direction }
 import test_tabs {
   BoundingBox, BrowserTab, TestColor, becomes_true, css, open_blank_tab, open_tab, role, wait,
@@ -1210,4 +1211,74 @@ test "with Stir or Seed, the finger that's left after a pinch keeps the bird and
     expect card_titles(tab) == ["Phalarope 216"] and tab.is_visible("Play")
     expect figures_in(tab) == [292_456, 15_527, 292_017, 600_000]
   }
+}
+
+// Two fingers land, and then up to three move, lift and land again in any order until all are off
+// the glass. Some land on a panel. Returns what they did.
+fn fumble(tab: BrowserTab, seed: Int) -> List<Text> {
+  var dice = random.new(seed), down = Map<Int, (F64, F64)>(), story = List<Text>()
+  while story.is_empty() or down.size > 0 {
+    finger = if story.size < 2 { story.size + 1 } else { 1 + dice.below(3) }
+    if down.get(finger) is not some((x, y)) {
+      if story.size > 8 { continue }
+      at = if dice.below(4) == 0 { (250.0, 650.0) } else { (F64(90 + dice.below(3) * 90), 300.0) }
+      tab.finger_down(css("main"), at.0, at.1, finger: finger)
+      down[finger] = at
+      story.push("{finger} lands at {at.0}, {at.1}")
+    } else if dice.below(2) == 0 {
+      to = [(x + 1.0, y), (x, y + 1.0), (180.0, 300.0), (40.0, 420.0), (330.0, y)][dice.below(5)]
+      tab.finger_move(css("main"), to.0, to.1, finger: finger)
+      down[finger] = to
+      story.push("{finger} moves to {to.0}, {to.1}")
+    } else if dice.below(8) == 0 {
+      tab.cancel_touch()
+      down.clear()
+      story.push("all are canceled")
+    } else {
+      tab.finger_up(finger: finger)
+      _ = down.swap_remove(finger)
+      story.push("{finger} lifts")
+    }
+  }
+
+  story
+}
+
+test "once a second finger has landed, nothing lets go of the bird until a new drag" {
+  set_time_limit(10m)
+  tab = watching_216()
+  for round in 0..9 {
+    titles = card_titles(tab)
+    for k, tool in ["Watch", "Stir", "Seed"] {
+      tab.tap(tool)
+      story = fumble(tab, round * 3 + k)
+      if tab.is_visible("Pause") { tab.tap("Pause") }
+      wait(400ms)
+      if card_titles(tab) != titles { panic("with {tool}, it was lost by: {story.join("; ")}") }
+    }
+
+    tab.tap("Watch")
+    drag_a_finger(tab)
+    expect card_titles(tab) == []
+    watch_at(tab, 195.0, 400.0)
+    expect card_titles(tab).size == 1
+  }
+}
+
+test "no way of zooming lets go of the bird, even at the end of its range" {
+  set_time_limit(10m)
+  tab = open_watching()
+  titles = card_titles(tab)
+  for (x, y) in [(0.0, -9000.0), (0.0, -100.0), (80.0, 0.0), (80.0, 1.0), (0.0, 9000.0)] {
+    tab.scroll_by(css("canvas"), x, y)
+  }
+
+  for key in ["0", "-", "+", "+", "0"] { tab.press(key) }
+  for button in ["Zoom in", "Zoom in", "Zoom out", "Show all"] {
+    wait(400ms)
+    tab.click(button)
+  }
+
+  wait(400ms)
+  expect titles.size == 1 and card_titles(tab) == titles
 }
