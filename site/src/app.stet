@@ -86,7 +86,12 @@ fn show(edit world: World, canvas: HTMLCanvasElement) {
 }
 
 view Page() {
-  <main class="light" on.keydown={controls.press_key(event)} on.keyup={controls.lift_key(event)}>
+  <main
+    class="light"
+    on.pointerdown={controls.note_finger(event)}
+    on.keydown={controls.press_key(event)}
+    on.keyup={controls.lift_key(event)}
+  >
     <canvas
       role="img"
       aria-label="Thousands of phalaropes on a pink salt lake, spinning to draw up their food."
@@ -95,7 +100,7 @@ view Page() {
       on.pointermove={controls.move(event)}
       on.pointerup={controls.lift(event)}
       on.pointercancel={controls.cancel(event)}
-      on.wheel.prevent={controls.move_view(gestures.wheel(event, always_zooms: true))}
+      on.wheel.prevent={controls.pinch_view(gestures.wheel(event, always_zooms: true))}
       on.contextmenu.prevent={}
     ></canvas>
     if @has_gpu == false {

@@ -1282,3 +1282,13 @@ test "no way of zooming lets go of the bird, even at the end of its range" {
   wait(400ms)
   expect titles.size == 1 and card_titles(tab) == titles
 }
+
+test "a finger that drags before the second lands has still let go of the bird" {
+  set_time_limit(10m)
+  tab = watching_216()
+  tab.finger_down(css("canvas"), 120.0, 400.0)
+  tab.finger_move(css("canvas"), 180.0, 400.0)
+  tab.finger_down(css("canvas"), 270.0, 400.0, finger: 2)
+  wait(400ms)
+  expect card_titles(tab) == []
+}

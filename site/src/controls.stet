@@ -1,4 +1,5 @@
 // What the viewer has chosen, and the touches that the world hasn't had yet.
+import browser
 import icons { Icon }
 import shading { Vec2, vec2 }
 import extra/gestures
@@ -15,6 +16,7 @@ pub var is_paused = Window.matches_media("(prefers-reduced-motion: reduce)")
 var inputs: List<Input> = []
 var pointers = gestures.Pointers()
 var contact = Contact.clear
+var has_second_finger = false
 var refusal: Refusal? = none
 var shows_guide = false
 var keys = shortcuts.Listener()
@@ -53,6 +55,17 @@ pub action show_refusal(reason: Refusal) {
 
 fn pixel_of(event: PointerEvent) -> Vec2 { vec2(F32(event.x), F32(event.y)) }
 
+// This hears every press on the page, since one finger of a pinch may land on a panel. The browser
+// only calls a finger primary if it lands when all the others have lifted.
+pub fn note_finger(event: PointerEvent) {
+  if event.touch and browser.event_of(event.handle)?.as<browser.PointerEvent>() is some(finger) {
+    @has_second_finger = not finger.is_primary
+  }
+}
+
+// A pinch lasts until its last finger lifts.
+fn is_in_pinch(event: PointerEvent) -> Bool { event.touch and @has_second_finger }
+
 // One pointer stirs or seeds. A second finger or another button moves the view instead.
 pub fn press(event: PointerEvent) {
   @pointers.press(event)
@@ -83,11 +96,13 @@ fn start_touching(pixel: Vec2, by: Contact) {
 pub fn move(event: PointerEvent) {
   motion = @pointers.move(event) else return
   finish_landing()
-  if @contact == :pointer { @inputs.push(:slide(pixel_of(event))) } else { move_view(motion) }
+  if @contact == :pointer { return @inputs.push(:slide(pixel_of(event))) }
+  if is_in_pinch(event) { pinch_view(motion) } else { drag_view(motion) }
 }
 
 pub fn lift(event: PointerEvent) {
-  if @pointers.lift(event) and @tool == :watch { @inputs.push(:watch(pixel_of(event))) }
+  is_tap = @pointers.lift(event) and not is_in_pinch(event)
+  if is_tap and @tool == :watch { @inputs.push(:watch(pixel_of(event))) }
   finish_landing()
   stop_touching()
 }
@@ -101,9 +116,16 @@ fn stop_touching() {
   if replace(edit @contact, :clear) is :pointer | :key(_) { @inputs.push(:release) }
 }
 
-pub fn move_view(motion: gestures.Motion) {
-  to = vec2(F32(motion.x), F32(motion.y))
-  @inputs.push(:drag(to - vec2(F32(motion.dx), F32(motion.dy)), to, F32(motion.scale)))
+fn end_of(motion: gestures.Motion) -> Vec2 { vec2(F32(motion.x), F32(motion.y)) }
+
+fn start_of(motion: gestures.Motion) -> Vec2 {
+  end_of(motion) - vec2(F32(motion.dx), F32(motion.dy))
+}
+
+fn drag_view(motion: gestures.Motion) { @inputs.push(:drag(start_of(motion), end_of(motion))) }
+
+pub fn pinch_view(motion: gestures.Motion) {
+  @inputs.push(:pinch(start_of(motion), end_of(motion), F32(motion.scale)))
 }
 
 pub fn zoom_by(scale: F64) { @inputs.push(:zoom(F32(scale))) }
@@ -118,7 +140,10 @@ fn motion_for(event: KeyEvent) -> gestures.Motion? {
 }
 
 pub fn press_key(event: KeyEvent) {
-  if motion_for(event) is some(motion) { return move_view(motion) }
+  if motion_for(event) is some(motion) {
+    return if motion.scale == 1.0 { drag_view(motion) } else { pinch_view(motion) }
+  }
+
   if event.repeat { return }
   order = @keys.press(event, commands) else return
   match order {

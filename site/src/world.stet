@@ -30,12 +30,13 @@ pub const reason_seconds = 3
 
 const tap_reach: F32 = 6
 
-// Places are in the window's pixels.
+// Places are in the window's pixels. The wheel and the zoom keys count as a `pinch`.
 pub type Input =
   | touch(Tool, Vec2)
   | slide(Vec2)
   | release
-  | drag(from: Vec2, to: Vec2, scale: F32)
+  | drag(from: Vec2, to: Vec2)
+  | pinch(from: Vec2, to: Vec2, scale: F32)
   | zoom(F32)
   | watch(Vec2)
   | stop_watching
@@ -73,15 +74,21 @@ pub fn World.new(seed: u32, opens_at: Second = usual_opening) -> World {
 }
 
 pub fn World.apply(edit self, input: Input) {
+  // Zooming never lets go of the bird, and nor does stirring or seeding.
+  claim if input is not (:drag(_, _) | :watch(_) | :stop_watching) {
+    identical(@watched, old @watched)
+  }
+
   match input {
     :touch(tool, pixel) => @hand.press(tool, pixel)
     :slide(pixel) => @hand.slide(pixel)
     :release => @hand.release()
-    :drag(from, to, scale) => {
+    :drag(from, to) => {
       // A bird that has gone no longer holds the view, so there's no need to let go of it.
-      if scale == 1 and from != to and @watched_place() is not none { @watched = none }
-      @camera.drag(from, to, scale)
+      if from != to and @watched_place() is not none { @watched = none }
+      @camera.drag(from, to, 1)
     }
+    :pinch(from, to, scale) => @camera.drag(from, to, scale)
     :watch(pixel) => @watch(@camera.place_under(pixel))
     :stop_watching => @watched = none
     :zoom(scale) => @camera.zoom_by(scale)

@@ -51,9 +51,9 @@ test "a tap follows the nearest bird, until the view is dragged" {
   bird = world.lake.flock.birds[7]
   world.apply(:watch(world.camera.pixel_of(bird.at + vec2(0.3, 0))))
   expect world.report().watched?.band == 8
-  world.apply(:drag(middle_pixel, middle_pixel, 1.2))
+  world.apply(:pinch(middle_pixel, middle_pixel, 1.2))
   expect world.watched_place() == bird.at
-  world.apply(:drag(middle_pixel, vec2(600, 400), 1))
+  world.apply(:drag(middle_pixel, vec2(600, 400)))
   expect world.watched_place() is none
   world.apply(:watch(world.camera.pixel_of(vec2(-50, -50))))
   expect world.watched_place() is none
@@ -290,7 +290,7 @@ test "a gone bird's card outlasts a drag, but not a tap, and the bird can't be p
   var world = watching_a_leaver()
   play_while(edit world, it => it.watched_place() is not none)
   gone = world.report().watched else panic("the card went")
-  world.apply(:drag(middle_pixel, vec2(600, 500), 1))
+  world.apply(:drag(middle_pixel, vec2(600, 500)))
   expect world.report().watched == gone
   world.apply(each(Input.watch(world.camera.pixel_of(gone.at)), :stop_watching))
   expect world.report().watched?.band != gone.band
