@@ -1292,3 +1292,66 @@ test "a finger that drags before the second lands has still let go of the bird" 
   wait(400ms)
   expect card_titles(tab) == []
 }
+
+fn panels_in(tab: BrowserTab) -> List<BoundingBox> {
+  tab.bounding_boxes(css(".ledger, aside, .hint, .buttons, .zoomable-buttons"))
+}
+
+fn is_on_screen(box: BoundingBox, width: Int, height: Int) -> Bool {
+  box.x >= 0.0
+    and box.y >= 0.0
+    and box.x + box.width <= F64(width)
+    and box.y + box.height <= F64(height)
+}
+
+// Whether something of this size is all on the screen, and touches no panel.
+fn is_in_sight(center: Vec2, radius: F32, panels: [BoundingBox], width: Int, height: Int) -> Bool {
+  (corner, side) = ((center - radius).to_f64(), F64(radius) * 2.0)
+  box = BoundingBox { x: corner.x, y: corner.y, width: side, height: side }
+  is_on_screen(box, width, height) and not panels.any(panel => panel.overlaps(box))
+}
+
+// Whether the picture has the watched bird's ring here: a white line with a dark edge.
+fn has_ring(tab: BrowserTab, center: Vec2, radius: F32) -> Bool {
+  ring_around(center, radius).all(at => {
+    greens = [F32(-1), 0, 1, 2, 3].map(out => {
+      pixel = at + (at - center) / radius * out
+      tab.color_at(css("canvas"), pixel.x, pixel.y).g
+    })
+
+    greens[..3].any(green => green > 215) and greens[2..].any(green => green < 190)
+  })
+}
+
+// Shows the whole lake, and taps this bird.
+fn watch_from_afar(tab: BrowserTab, world: World, band: Int) {
+  var camera = copy world.camera
+  camera.zoom_by(0)
+  camera.glide(10)
+  pixel = camera.pixel_of(world.lake.flock.birds[band - 1].at)
+  tab.press("0")
+  wait(4s)
+  watch_at(tab, pixel.x, pixel.y)
+  expect card_titles(tab) == ["Phalarope {band.with_commas()}"]
+}
+
+test "on a phone, a bird by the south or north shore settles clear of every panel" {
+  set_time_limit(10m)
+  tab = open_window(360, 700)
+  var world = World(7)
+  world.camera.resize(vec2(360, 700))
+  for band in [1293, 1834, 2203, 1509] {
+    watch_from_afar(tab, world, band)
+    for tool in ["Watch", "Stir"] {
+      tab.tap(tool)
+      wait(3.5s)
+      draw_a_frame(tab)
+
+      // Here a bird fits in a radius of 15 pixels, and its ring has one of 31.
+      panels = panels_in(tab)
+      expect List
+        .filled_by(630, k => vec2(180, F32(k) + 35))
+        .any(center => is_in_sight(center, 15, panels, 360, 700) and has_ring(tab, center, 31))
+    }
+  }
+}
