@@ -7,6 +7,7 @@ import test_tabs {
 }
 
 import ./bird { Bird }
+import ./camera { Camera }
 import ./hand { Tool }
 import ./picture/daylight { Daylight }
 import ./picture/plumage { Figure }
@@ -1354,4 +1355,48 @@ test "on a phone, a bird by the south or north shore settles clear of every pane
         .any(center => is_in_sight(center, 15, panels, 360, 700) and has_ring(tab, center, 31))
     }
   }
+}
+
+// The water's edge all round the lake, and the open water on the way there.
+fn places_to_watch() -> List<Vec2> {
+  List.filled_by(60, k => direction(F32(k) * 0.105)).flat_map(way => {
+    ray = List.filled_by(300, k => shore.middle + way * (F32(k) / 2)).filter(shore.is_wet)
+    [ray[ray.size / 2], ray[ray.size - 10], ray[ray.size - 1]]
+  })
+}
+
+test "anywhere on the lake, in any window and with any tool, the view settles with the bird in sight" {
+  set_time_limit(10m)
+  tab = open_window(360, 700, pointer: each(Pointer.mouse, :touch_screen))
+  watch_at(tab, 180.0, 350.0)
+  places = places_to_watch()
+  var hidden = List<Text>()
+  for (width, height) in [
+    (320, 568), (360, 700), (390, 800), (568, 320), (667, 375), (700, 541), (844, 320), (1280, 800),
+    (2400, 600),
+  ] {
+    tab.resize(width, height)
+    for tool in ["Stir", "Seed", "Watch"] {
+      tab.click(tool)
+      panels = panels_in(tab)
+      expect tab.is_visible("Stop watching")
+      var camera = Camera()
+      camera.resize(vec2(F32(width), F32(height)))
+      camera.close_in()
+      for closer in [F32(1), 1.3, 2] {
+        camera.zoom_by(closer)
+        for at in places {
+          camera.glide(10, target: at)
+          ring = camera.pixel_of(at + vec2(1.7, 0)).x - camera.pixel_of(at).x
+          if not is_in_sight(camera.pixel_of(at), ring, panels, width, height) {
+            hidden.push(
+              "{width} by {height} with {tool}, at {at.x.to_fixed(0)}, {at.y.to_fixed(0)}"
+            )
+          }
+        }
+      }
+    }
+  }
+
+  expect (hidden.size, hidden.first_items(3).list()) == (0, [])
 }
