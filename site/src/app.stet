@@ -2,11 +2,13 @@
 import browser
 import gpu
 import graphics
+import page
 import shading { vec2 }
 import url
 import extra/gestures
 import extra/zoomable/buttons
 import ./bird_card { BirdCard }
+import ./clearing { Panel }
 import ./controls
 import ./day { Second }
 import ./ledger { Ledger }
@@ -79,10 +81,23 @@ fn show(edit world: World, canvas: HTMLCanvasElement) {
       if world.refusal is some(reason) { controls.show_refusal(reason) }
     }
 
-    world.camera.glide(seconds, target: world.watched_place())
+    world.glide(seconds, if world.watched_place() is none { [] } else { panels() })
     scene.draw(canvas, world)
     if now >= next_report { (@report, next_report) = (world.report(), now + report_ms) }
   }
+}
+
+// Where the panels are just now. One that's hidden has no size.
+fn panels() -> List<Panel> {
+  [".ledger", ".bird", ".hint", ".buttons", ".zoomable-buttons"]
+    .filter_map(selector => page.rect(selector))
+    .filter(box => box.width > 0.0)
+    .map(box => Panel {
+      left: F32(box.x),
+      top: F32(box.y),
+      right: F32(box.x + box.width),
+      bottom: F32(box.y + box.height),
+    })
 }
 
 view Page() {

@@ -1380,6 +1380,13 @@ test "anywhere on the lake, in any window and with any tool, the view settles wi
       tab.click(tool)
       panels = panels_in(tab)
       expect tab.is_visible("Stop watching")
+      edges = panels.map(box => Panel {
+        left: F32(box.x),
+        top: F32(box.y),
+        right: F32(box.x + box.width),
+        bottom: F32(box.y + box.height),
+      })
+
       var camera = Camera()
       camera.resize(vec2(F32(width), F32(height)))
       camera.close_in()
@@ -1387,6 +1394,7 @@ test "anywhere on the lake, in any window and with any tool, the view settles wi
         camera.zoom_by(closer)
         for at in places {
           camera.glide(10, target: at)
+          camera.keep_in_sight(10, at, edges)
           ring = camera.pixel_of(at + vec2(1.7, 0)).x - camera.pixel_of(at).x
           if not is_in_sight(camera.pixel_of(at), ring, panels, width, height) {
             hidden.push(

@@ -94,6 +94,10 @@ const is_open_water: List<Bool> = List.filled_by(cell_count, cell => offshore(ce
 // Most places are far from any salt, which is much quicker to look up than to work out.
 pub fn is_wet(at: Vec2) -> Bool { is_open_water[cell_at(at)] or offshore(at) > margin }
 
+// Whether a place is on the salt beyond the south shore. Both islands are in the map's upper three
+// quarters.
+pub fn is_south_of_lake(at: Vec2) -> Bool { at.y > map_size.y * 0.75 and offshore(at) < 0 }
+
 // Deep prey is only kept in cells whose middle is under water. A swirl could hardly draw on a cell
 // that's mostly salt, so whatever sank there would be lost to the lake.
 pub type Bed = Cell where is_wet(center_of(it))

@@ -45,3 +45,11 @@ test "all of the water has a bed beneath it or right beside it" {
     expect nearest_bed(cell) is not none or offshore(center_of(cell)) < -1.5
   }
 }
+
+test "the islands aren't south of the lake, and the salt below the south shore is" {
+  for x in 40..216 {
+    column = List.filled_by(160, y => vec2(F32(x), F32(y)))
+    last_wet = column.find_last_where(is_wet) else panic("there's no water")
+    expect not column[..last_wet].any(is_south_of_lake) and is_south_of_lake(column[159])
+  }
+}

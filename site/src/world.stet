@@ -2,6 +2,7 @@
 import shading { Vec2 }
 import ./bird { Bird }
 import ./camera { Camera }
+import ./clearing { Panel }
 import ./day { Second, day_seconds }
 import ./flock { step_seconds, steps_per_second }
 import ./hand { Hand, Tool }
@@ -112,6 +113,15 @@ pub fn World.watched_bird(self) -> Bird? { @watched?.bird }
 pub fn World.watched_place(self) -> Vec2? {
   bird = try @watched_bird()
   if bird.is_here() { bird.at + bird.velocity * @lag } else { none }
+}
+
+// Moves the view on by one frame. Once a leaver is past the south shore, it may fly out of sight.
+pub fn World.glide(edit self, seconds: F32, panels: [Panel]) {
+  place = @watched_place()
+  is_away =
+    @watched_bird() is some(bird) and bird.mind.has_left() and shore.is_south_of_lake(bird.at)
+  @camera.glide(seconds, target: place)
+  @camera.keep_in_sight(seconds, if is_away { none } else { place }, panels)
 }
 
 // Lets some time pass, and returns whether the lake took a step.

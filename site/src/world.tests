@@ -254,7 +254,7 @@ test "the world opens at the time that's asked for, after its usual head start" 
 fn play_while(edit world: World, goes_on: fn(World) -> Bool) {
   while goes_on(world) {
     _ = world.advance(step_seconds)
-    world.camera.glide(step_seconds, target: world.watched_place())
+    world.glide(step_seconds, [])
   }
 }
 
@@ -311,4 +311,59 @@ test "a patch that's seeded for the last minute of the night draws from 15% to h
 
   expect landings.size == 399 and landings.all((_, at) => shore.is_wet(at))
   expect 60 <= landings.count((_, at) => (at - patch).length() <= 20) <= 199
+}
+
+// A phone's ledger, and its card, hint and tools.
+const phone_panels: List<Panel> = [
+  Panel { left: 8, top: 8, right: 312, bottom: 110 },
+  Panel { left: 8, top: 330, right: 312, bottom: 560 },
+]
+
+fn on_a_phone(lake: Lake, number: Int) -> World {
+  var world = World { lake, camera: Camera() }
+  world.camera.resize(vec2(320, 568))
+  world.apply(:watch(world.camera.pixel_of(lake.flock.birds[number].at)))
+  world.glide(10, phone_panels)
+  world
+}
+
+fn is_between_the_panels(world: World, at: Vec2) -> Bool {
+  (top_left, bottom_right) = (world.camera.pixel_of(at - 1), world.camera.pixel_of(at + 1))
+  top_left.x > 0 and top_left.y > 110 and bottom_right.x < 320 and bottom_right.y < 330
+}
+
+test "a leaver stays in sight as far as the south shore, and the view then comes back to the map" {
+  set_time_limit(2m)
+  start = watching_a_leaver()
+  var world = on_a_phone(start.lake, start.watched?.number else panic("nobody is watched"))
+  world.apply(:zoom(each(F32(1), 2)))
+  var last_on_water: F32 = 0
+  while world.watched_place() is some(at) {
+    if shore.offshore(at) > 0 {
+      expect is_between_the_panels(world, at)
+      last_on_water = at.y
+    }
+
+    _ = world.advance(step_seconds)
+    world.glide(step_seconds, phone_panels)
+  }
+
+  world.glide(10, phone_panels)
+  view = world.camera.shown()
+  expect last_on_water > 135 and (view.top_left.y + view.size.y - 160).abs() < 0.01
+}
+
+test "a bird by the south shore stays in sight as it swims, spins and flies" {
+  set_time_limit(2m)
+  lake = Lake(7, birds: 300)
+  number = lake.flock.birds.find_min_by(bird => -bird.at.y) else panic("there are no birds")
+  var world = on_a_phone(lake, number), has_flown = false
+  for _ in 0..60 * steps_per_second {
+    _ = world.advance(step_seconds)
+    world.glide(step_seconds, phone_panels)
+    expect is_between_the_panels(world, world.watched_place() else panic("it has gone"))
+    if world.lake.flock.birds[number].height > 0.9 { has_flown = true }
+  }
+
+  expect has_flown
 }
