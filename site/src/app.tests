@@ -1408,3 +1408,35 @@ test "anywhere on the lake, in any window and with any tool, the view settles wi
 
   expect (hidden.size, hidden.first_items(3).list()) == (0, [])
 }
+
+// Whether the hint and all five buttons are whole and on the screen, and big enough for a finger.
+fn toolbar_fits(tab: BrowserTab, width: Int, height: Int) -> Bool {
+  boxes = tab.bounding_boxes(css(".buttons button"))
+  boxes.size == 5
+    and boxes.all(box => is_on_screen(box, width, height) and min(box.width, box.height) >= 44.0)
+    and is_on_screen(tab.bounding_box(css(".hint")), width, height)
+    and not tab.overflows_horizontally(css(".hint, .buttons, .buttons button"))
+}
+
+test "on a small phone, the tools and each hint and reason are all on the screen" {
+  set_time_limit(10m)
+  tab = open_window(320, 568)
+  for tool in ["Stir", "Watch", "Seed"] {
+    tab.tap(tool)
+    expect toolbar_fits(tab, 320, 568) and tab.texts(css("[aria-pressed=true]")) == [tool]
+  }
+
+  tab.key_down("t")
+  expect becomes_true(15s, () => gives_reason(tab, patch_full)) and toolbar_fits(tab, 320, 568)
+  tab.key_up("t")
+
+  for k in 0..30 {
+    tab.point_at(css("canvas"), 30.0 + F64(k % 5) * 60.0, 130.0 + F64(k / 5) * 60.0)
+    tab.pointer_down()
+    tab.pointer_up()
+  }
+
+  expect becomes_true(5s, () => gives_reason(tab, none_to_spare)) and toolbar_fits(tab, 320, 568)
+  tab.tap("Guide")
+  expect tab.is_visible("What you're looking at")
+}
