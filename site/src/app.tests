@@ -1440,3 +1440,38 @@ test "on a small phone, the tools and each hint and reason are all on the screen
   tab.tap("Guide")
   expect tab.is_visible("What you're looking at")
 }
+
+// Tries each tool in windows from 320 by 568 up, upright and sideways, with and without a card.
+// Returns those in which the panels aren't as they should be.
+fn misfits(pointer: Pointer, is_right: fn(BrowserTab, Int, Int) -> Bool) -> List<Text> {
+  tab = open_window(360, 700, pointer: pointer)
+  var found = List<Text>()
+  for card in ["no card", "a card"] {
+    if card == "a card" { watch_at(tab, 180.0, 350.0) }
+    for key, tool in ["Stir", "Seed", "Watch"] {
+      tab.press("{key + 1}")
+      for width in widths {
+        for height in [320, 480, 481, 540, 541, 568, 800] {
+          if max(width, height) < 568 { continue }
+          tab.resize(width, height)
+          if not is_right(tab, width, height) {
+            found.push("{width} by {height}, with {tool} and {card}")
+          }
+        }
+      }
+    }
+  }
+
+  expect tab.is_visible("Stop watching")
+  found
+}
+
+test "in any window, with a mouse or a touch screen, every panel is whole and on the screen" {
+  set_time_limit(10m)
+  found = misfits(each(Pointer.mouse, :touch_screen), (tab, width, height) => {
+    panels_in(tab).all(box => is_on_screen(box, width, height))
+      and not tab.overflows_horizontally(css(".ledger, aside, .hint, .buttons, .buttons button"))
+  })
+
+  expect found == []
+}
