@@ -43,7 +43,11 @@ canvas { position: fixed; inset: 0; width: 100%; height: 100%; touch-action: non
 /* A phone has no room for these beside the tools, and can pinch instead. */
 @media (max-width: 640px) {
   .zoomable-buttons { display: none; }
-  .buttons button { padding-inline: 0.55rem; }
+  .toolbar { inset-inline: 0.5rem; }
+
+  /* The tools share out what room there is, so they fit in a wider typeface too. */
+  .buttons { min-width: min(19rem, 100vw - 1rem); }
+  .buttons button:not(.icon) { flex: auto; gap: 0.25rem; padding-inline: 0.15rem; font-size: 0.875rem; }
   .hint { padding-block: 0.15rem; font-size: 0.75rem; line-height: 1.25; }
 
   /* A bird's card sits just over the tools, or over their hint if that's showing. */
