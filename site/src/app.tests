@@ -1475,3 +1475,23 @@ test "in any window, with a mouse or a touch screen, every panel is whole and on
 
   expect found == []
 }
+
+fn are_apart(panels: [BoundingBox]) -> Bool {
+  panels.all(panel => panels.count(other => other.overlaps(panel)) == 1)
+}
+
+test "on a touch screen, a phone's panels are apart and cover less than 40% of it" {
+  set_time_limit(10m)
+  tab = open_window(360, 700)
+  watch_at(tab, 180.0, 350.0)
+  for tool in ["Stir", "Seed", "Watch"] {
+    tab.resize(360, 700)
+    tab.tap(tool)
+    expect tab.is_visible("Stop watching")
+    expect panels_in(tab).sum(box => box.width * box.height) < 360.0 * 700.0 * 0.4
+    for (width, height) in [(360, 700), (320, 568), (390, 800)] {
+      tab.resize(width, height)
+      expect are_apart(panels_in(tab))
+    }
+  }
+}
