@@ -1115,11 +1115,11 @@ test "the Watch hint is hidden while a bird is being watched, and the other hint
 
 test "on a phone, the panels cover less than 40% of the screen while a bird is being watched" {
   set_time_limit(10m)
-  tab = open_watching()
-  tab.resize(360, 700)
+  tab = open_window(360, 700, pointer: each(Pointer.mouse, :touch_screen))
+  watch_at(tab, 180.0, 350.0)
   for tool in ["Stir", "Seed", "Watch"] {
     tab.click(tool)
-    panels = tab.bounding_boxes(css(".ledger, aside, .hint, .buttons, .zoomable-buttons"))
+    panels = panels_in(tab)
     expect tab.is_visible("Stop watching") and panels.size >= 3
 
     // An old bird's account may take a second line, so this leaves room for one.
@@ -1441,11 +1441,21 @@ test "on a small phone, the tools and each hint and reason are all on the screen
   expect tab.is_visible("What you're looking at")
 }
 
-// Tries each tool in windows from 320 by 568 up, upright and sideways, with and without a card.
-// Returns those in which the panels aren't as they should be.
-fn misfits(pointer: Pointer, is_right: fn(BrowserTab, Int, Int) -> Bool) -> List<Text> {
-  tab = open_window(360, 700, pointer: pointer)
-  var found = List<Text>()
+fn are_apart(panels: [BoundingBox]) -> Bool {
+  panels.all(panel => panels.count(other => other.overlaps(panel)) == 1)
+}
+
+fn panels_fit(tab: BrowserTab, width: Int, height: Int) -> Bool {
+  panels = panels_in(tab)
+  are_apart(panels)
+    and panels.all(box => is_on_screen(box, width, height))
+    and not tab.overflows_horizontally(css(".ledger, aside, .hint, .buttons, .buttons button"))
+}
+
+test "from 320 by 568 up, with a mouse or a touch screen, the panels are apart and on the screen" {
+  set_time_limit(10m)
+  tab = open_window(360, 700, pointer: each(Pointer.mouse, :touch_screen))
+  var misfits = List<Text>()
   for card in ["no card", "a card"] {
     if card == "a card" { watch_at(tab, 180.0, 350.0) }
     for key, tool in ["Stir", "Seed", "Watch"] {
@@ -1454,8 +1464,8 @@ fn misfits(pointer: Pointer, is_right: fn(BrowserTab, Int, Int) -> Bool) -> List
         for height in [320, 480, 481, 540, 541, 568, 800] {
           if max(width, height) < 568 { continue }
           tab.resize(width, height)
-          if not is_right(tab, width, height) {
-            found.push("{width} by {height}, with {tool} and {card}")
+          if not panels_fit(tab, width, height) {
+            misfits.push("{width} by {height}, with {tool} and {card}")
           }
         }
       }
@@ -1463,21 +1473,7 @@ fn misfits(pointer: Pointer, is_right: fn(BrowserTab, Int, Int) -> Bool) -> List
   }
 
   expect tab.is_visible("Stop watching")
-  found
-}
-
-test "in any window, with a mouse or a touch screen, every panel is whole and on the screen" {
-  set_time_limit(10m)
-  found = misfits(each(Pointer.mouse, :touch_screen), (tab, width, height) => {
-    panels_in(tab).all(box => is_on_screen(box, width, height))
-      and not tab.overflows_horizontally(css(".ledger, aside, .hint, .buttons, .buttons button"))
-  })
-
-  expect found == []
-}
-
-fn are_apart(panels: [BoundingBox]) -> Bool {
-  panels.all(panel => panels.count(other => other.overlaps(panel)) == 1)
+  expect misfits == []
 }
 
 test "on a touch screen, a phone's panels are apart and cover less than 40% of it" {
