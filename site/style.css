@@ -40,19 +40,29 @@ canvas { position: fixed; inset: 0; width: 100%; height: 100%; touch-action: non
   border-radius: 1rem;
 }
 
-/* A phone has no room for these beside the tools, and can pinch instead. */
+/* In a narrow window the panels are stacked, each in its own row, so none has to know how high
+   another is. */
 @media (max-width: 640px) {
-  .zoomable-buttons { display: none; }
-  .toolbar { inset-inline: 0.5rem; }
+  main {
+    display: grid;
+    grid-template:
+      "ledger ledger ledger"
+      "card   card   card" minmax(0, 1fr)
+      "hint   hint   hint"
+      ".      tools  ." / 1fr auto 1fr;
+    padding: 0.5rem 0.5rem 1rem;
+  }
+
+  .toolbar { display: contents; }
+  .hint, .buttons { position: relative; margin-top: 0.4rem; }
+  .hint { grid-area: hint; justify-self: center; margin-inline: 1rem; padding-block: 0.15rem; font-size: 0.75rem; line-height: 1.2; }
 
   /* The tools share out what room there is, so they fit in a wider typeface too. */
-  .buttons { min-width: min(19rem, 100vw - 1rem); }
+  .buttons { grid-area: tools; min-width: min(19rem, 100vw - 1rem); padding: 3px; }
   .buttons button:not(.icon) { flex: auto; gap: 0.25rem; padding-inline: 0.15rem; font-size: 0.875rem; }
-  .hint { padding-block: 0.15rem; font-size: 0.75rem; line-height: 1.25; }
 
-  /* A bird's card sits just over the tools, or over their hint if that's showing. */
-  main { --above-tools: 6.9rem; }
-  main:has(.hint[hidden]) { --above-tools: 4.2rem; }
+  /* A phone has no room for these beside the tools, and can pinch instead. */
+  .zoomable-buttons { display: none; }
 }
 
 /* In a window this small, a bird's card takes the ledger's place. */

@@ -8,16 +8,23 @@ p { margin: 0; }
 .effort { position: absolute; top: -3px; width: 2px; height: 14px; background: #4c1238; }
 .fat { margin-top: 0.4rem; }
 
-@media (max-width: 640px) {
-  .bird { inset: auto 0.5rem var(--above-tools); width: auto; padding: 0.2rem 0.4rem 0.45rem 0.8rem; font-size: 0.72rem; line-height: 1.25; }
-  header { margin-bottom: -0.25rem; }
-  h2 { font-size: 1.05rem; }
+@media (max-width: 640px), (max-height: 480px) {
+  .bird { padding: 0.3rem 0.4rem 0.35rem 0.8rem; font-size: 0.72rem; line-height: 1.2; }
+  h2 { font-size: 1.05rem; line-height: 1.2; }
+
+  /* On a touch screen this is higher than the title, and mustn't make the card grow. */
+  header button { margin-block: -0.5rem; }
   .lately { display: flex; flex-direction: row-reverse; justify-content: space-between; align-items: center; }
-  .meter { width: 28%; margin: 0 0.4rem 0 0; }
+  .meter { width: 20%; margin: 0 0.4rem 0 0; }
   .fat { margin-top: 0; }
+}
+
+/* style.css has the rows. */
+@media (max-width: 640px) {
+  .bird { position: relative; inset: auto; grid-area: card; align-self: end; width: auto; }
 }
 
 /* With no room for both, the card takes the ledger's place. style.css hides that. */
 @media (max-width: 700px) and (max-height: 540px) {
-  .bird { inset: 0.5rem auto auto 0.5rem; width: 17.5rem; }
+  .bird { position: fixed; inset: 0.5rem auto auto 0.5rem; grid-area: auto; align-self: auto; width: 17.5rem; }
 }

@@ -37,3 +37,8 @@ dl div:nth-child(4) { margin-top: 2px; padding-top: 2px; border-top: 1px solid #
   dl div:nth-child(4) dt::before { content: none; }
   .census { margin-top: 0.1rem; }
 }
+
+/* style.css has the rows. */
+@media (max-width: 640px) {
+  .ledger { position: relative; inset: auto; grid-area: ledger; width: min(100%, 23.5rem); }
+}
