@@ -32,6 +32,26 @@ MEASURE = """[".ledger", ".bird", ".hint", ".buttons", ".zoomable-buttons"].flat
   return left == right ? [] : [{ name, left, top, right, bottom, spills }]
 })"""
 
+# The card and the ledger have their longest lines with a very old bird, late in a long visit.
+LENGTHEN = """{
+  const lines = {
+    ".bird h2": "Phalarope 100,000",
+    ".bird > p strong": "Picking at the edge of a whirlpool",
+    ".bird > p + p": "The swirls nearby are spoiling its own.",
+    ".lately p": "Caught 20 in 4 seconds. A spin costs 8.",
+    ".fat strong": "Fat 1,000, ready to leave",
+    ".fat + p": "Spinning caught 10,000 and cost 10,000. Picking caught 10,000.",
+    ".census": "1,000 spinning · 1,000 picking · 400 flying",
+    ".passage": "1,000 flew south · dawn in 1:30",
+  }
+  for (const name in lines) document.querySelector(name).textContent = lines[name]
+}"""
+
+SMALLEST_TEXT = """Math.min(
+  ...[...document.querySelectorAll("dt, dd, p:not(.sr-only), .buttons button")]
+    .map(text => parseFloat(getComputedStyle(text).fontSize))
+)"""
+
 
 class Files(http.server.SimpleHTTPRequestHandler):
     def log_message(self, *_):
@@ -159,11 +179,62 @@ def faults_with_a_large_font(port):
             assert counts == ["292,456", "15,527", "292,017", "600,000"], counts
 
 
+def has_room_for_a_bird(panels, width, height):
+    """Whether there's anywhere to put a bird's ring, when the view is as close as it goes."""
+    radius = 2 * (width * height) ** 0.5 / 66 * 4
+    xs = [0] + [panel["right"] for panel in panels]
+    ys = [0] + [panel["bottom"] for panel in panels]
+    places = [square(x + radius + 1, y + radius + 1, radius) for x in xs for y in ys]
+    places = [place for place in places if place["right"] < width and place["bottom"] < height]
+    return any(not any(overlap(place, panel) for panel in panels) for place in places)
+
+
+def windows_for(font_size):
+    """The styles change at widths that go with the font, so this tries each whole em and one more."""
+    ems = [em * font_size + more for em in range(29, 45) for more in [0, 1]]
+    widths = [700, 701, 1280, 2400] + [width for width in ems if width > 700]
+    windows = [(width, height) for width in widths for height in [700, 1200]]
+    if font_size == 16:
+        widths = [320, 360, 568, 640, 641, 700, 701, 844]
+        heights = [320, 480, 481, 540, 541, 568, 700]
+        windows += [window for window in itertools.product(widths, heights) if max(window) >= 568]
+    return windows
+
+
+def faults_with_any_font(port):
+    """Even with their longest words, the panels fit, and their text grows with the font."""
+    for font_size, has_touch_screen in itertools.product([9, 16, 18, 20, 24], [False, True]):
+        pointer = "a touch screen" if has_touch_screen else "a mouse"
+        with watching_a_bird(port, font_size, has_touch_screen) as tab:
+            tab.evaluate(LENGTHEN)
+
+            # Seed has the longest hint, and Watch has none.
+            for tool, (width, height) in itertools.product(["Seed", "Watch"], windows_for(font_size)):
+                tab.choose(tool)
+                tab.resize(width, height)
+                panels = tab.evaluate(MEASURE)
+                faults = list(misfits(panels, width, height))
+                names = {panel["name"] for panel in panels}
+                if min(width, height) >= 700 and not {".ledger", ".bird", ".zoomable-buttons"} < names:
+                    faults.append("a panel is missing")
+                if not has_room_for_a_bird(panels, width, height):
+                    faults.append("there's no room for the bird")
+                if tab.evaluate(SMALLEST_TEXT) < font_size * 0.7:
+                    faults.append("some text hasn't grown with the font")
+                covered = sum((p["right"] - p["left"]) * (p["bottom"] - p["top"]) for p in panels)
+                if (width, height) == (360, 700) and covered >= 0.4 * width * height:
+                    faults.append("the panels cover 40% of the screen")
+
+                case = f"{width} by {height}, with a font of {font_size}, {pointer} and {tool}"
+                yield from (f"{case}: {fault}" for fault in faults)
+
+
 def main():
     files = functools.partial(Files, directory=os.environ["SITE"])
     server = http.server.ThreadingHTTPServer(("127.0.0.1", 0), files)
     threading.Thread(target=server.serve_forever, daemon=True).start()
-    faults = list(faults_with_a_large_font(server.server_port))
+    port = server.server_port
+    faults = [*faults_with_a_large_font(port), *faults_with_any_font(port)]
     print(*faults[:20], f"{len(faults)} faults", sep="\n")
     sys.exit(1 if faults else 0)
 
