@@ -41,27 +41,30 @@ canvas { position: fixed; inset: 0; width: 100%; height: 100%; touch-action: non
 }
 
 /* In a narrow window the panels are stacked, each in its own row, so none has to know how high
-   another is. */
-@media (max-width: 640px) {
+   another is. An em here is the viewer's font size, so with a large font more windows are narrow. */
+@media (max-width: 640px), (max-width: 40em) {
   main {
     display: grid;
     grid-template:
       "ledger ledger ledger"
       "card   card   card" minmax(0, 1fr)
       "hint   hint   hint"
-      ".      tools  ." / 1fr auto 1fr;
+      ".      tools  zoom" / 1fr auto 1fr;
     padding: 0.5rem 0.5rem 1rem;
   }
 
   .toolbar { display: contents; }
   .hint, .buttons { position: relative; margin-top: 0.4rem; }
-  .hint { grid-area: hint; justify-self: center; margin-inline: 1rem; padding-block: 0.15rem; font-size: 0.75rem; line-height: 1.2; }
+  .hint { grid-area: hint; justify-self: center; margin-inline: 1rem; padding-block: 0.15rem; font-size: 0.75rem; line-height: 1.2; text-wrap: balance; }
 
   /* The tools share out what room there is, so they fit in a wider typeface too. */
   .buttons { grid-area: tools; min-width: min(19rem, 100vw - 1rem); padding: 3px; }
   .buttons button:not(.icon) { flex: auto; gap: 0.25rem; padding-inline: 0.15rem; font-size: 0.875rem; }
+  .zoomable-buttons { position: relative; inset: auto; grid-area: zoom; place-self: end; margin: 0 0 3px 0.4rem; }
+}
 
-  /* A phone has no room for these beside the tools, and can pinch instead. */
+/* A phone has no room for these beside the tools, and can pinch instead. */
+@media (max-width: 640px) {
   .zoomable-buttons { display: none; }
 }
 

@@ -8,7 +8,7 @@ p { margin: 0; }
 .effort { position: absolute; top: -3px; width: 2px; height: 14px; background: #4c1238; }
 .fat { margin-top: 0.4rem; }
 
-@media (max-width: 640px), (max-height: 480px) {
+@media (max-width: 640px), (max-width: 40em), (max-height: 480px) {
   .bird { padding: 0.3rem 0.4rem 0.35rem 0.8rem; font-size: 0.72rem; line-height: 1.2; }
   h2 { font-size: 1.05rem; line-height: 1.2; }
 
@@ -20,7 +20,7 @@ p { margin: 0; }
 }
 
 /* style.css has the rows. */
-@media (max-width: 640px) {
+@media (max-width: 640px), (max-width: 40em) {
   .bird { position: relative; inset: auto; grid-area: card; align-self: end; width: auto; }
 }
 
