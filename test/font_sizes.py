@@ -180,8 +180,8 @@ def faults_with_a_large_font(port):
 
 
 def has_room_for_a_bird(panels, width, height):
-    """Whether there's anywhere to put a bird's ring, when the view is as close as it goes."""
-    radius = 2 * (width * height) ** 0.5 / 66 * 4
+    """Whether there's anywhere to put a bird, when the view is as close as it goes."""
+    radius = (width * height) ** 0.5 / 66 * 4  # One of the map's units, as in camera.stet.
     xs = [0] + [panel["right"] for panel in panels]
     ys = [0] + [panel["bottom"] for panel in panels]
     places = [square(x + radius + 1, y + radius + 1, radius) for x in xs for y in ys]

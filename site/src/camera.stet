@@ -8,9 +8,10 @@ const first_span: F32 = 66
 const close_zoom: F32 = 2.4
 const most_zoom: F32 = 4
 
-// A watched bird is kept this far from each panel and from the window's edges, which clears its
-// ring.
-const elbow_room: F32 = 2
+// A watched bird is kept far enough from each panel and from the window's edges to clear its ring.
+// In a window that's too crowded for that, its body is still kept clear.
+const ring_room: F32 = 2
+const body_room: F32 = 1
 
 // `window` is its size in the page's pixels. `zoom` eases toward `wanted_zoom`. The view is `nudge`
 // away from `center`, and that alone can take it past the map's edge.
@@ -91,7 +92,12 @@ pub fn Camera.keep_in_sight(edit self, seconds: F32, place: Vec2?, panels: [Pane
 fn Camera.nudge_for(self, at: Vec2, panels: [Panel]) -> Vec2? {
   (now, scale) = (@pixel_of(at), @pixels_per_unit())
   wanted = now + @nudge * scale
-  (wanted - try clearing.nearest(wanted, now, elbow_room * scale, @window, panels)) / scale
+  for room in [ring_room, body_room] {
+    pixel = clearing.nearest(wanted, now, room * scale, @window, panels) else continue
+    return (wanted - pixel) / scale
+  }
+
+  none
 }
 
 // The view stays on the map, or else has the map in its middle.

@@ -40,6 +40,13 @@ test "a bird that no panel is near stays in the middle of the window" {
   expect (watching(middle).pixel_of(middle) - vec2(180, 350)).length() < 0.01
 }
 
+test "where there's no room for its ring, the bird itself is still kept clear" {
+  var camera = watching(south_shore)
+  ledger = Panel { left: 8, top: 8, right: 352, bottom: 430 }
+  camera.keep_in_sight(10, south_shore, [ledger, card])
+  expect 430 + 15 < camera.pixel_of(south_shore).y < 480 - 15
+}
+
 test "past the map's edge, a pixel is still over the place that's drawn there" {
   camera = watching(south_shore)
   (view, pixel) = (camera.shown(), camera.pixel_of(south_shore))
