@@ -15,7 +15,7 @@ p { margin: 0; }
   /* On a touch screen this is higher than the title, and mustn't make the card grow. */
   header button { margin-block: -0.5rem; }
   .lately { display: flex; flex-direction: row-reverse; justify-content: space-between; align-items: center; }
-  .meter { width: 20%; margin: 0 0.4rem 0 0; }
+  .meter { flex: 1 0 2rem; max-width: 28%; margin: 0 0.4rem; }
   .fat { margin-top: 0; }
 }
 
