@@ -1284,6 +1284,25 @@ test "no way of zooming lets go of the bird, even at the end of its range" {
   expect titles.size == 1 and card_titles(tab) == titles
 }
 
+test "a finger of a pinch that lands on the card's button doesn't press it" {
+  set_time_limit(10m)
+  tab = watching_216()
+  for (on_button, on_lake) in [(1, 2), (2, 1)] {
+    for finger in [1, 2] {
+      target = if finger == on_button { "Stop watching" } else { css("canvas") }
+      tab.finger_down(target, 18.0, if finger == on_button { 18.0 } else { 300.0 }, finger: finger)
+    }
+
+    tab.finger_up(finger: on_lake)
+    tab.finger_up(finger: on_button)
+    wait(400ms)
+    expect card_titles(tab) == ["Phalarope 216"]
+  }
+
+  tab.tap("Stop watching")
+  expect becomes_true(1s, () => card_titles(tab) == [])
+}
+
 test "a finger that drags before the second lands has still let go of the bird" {
   set_time_limit(10m)
   tab = watching_216()
