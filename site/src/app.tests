@@ -933,6 +933,44 @@ test "a time that isn't on the clock is ignored" {
   }
 }
 
+test "the first and last lake numbers each open their own lake, and any other is ignored" {
+  set_time_limit(10m)
+  (first, last) = ([291_675, 18_370, 289_955], [298_908, 15_219, 285_873])
+  expect figures_in(open_at("/?lake=0"))[..3] == first
+  expect figures_in(open_at("/?lake=4294967295"))[..3] == last
+  for number in ["4294967296", "7/"] {
+    expect seed_in("/?lake={number}") is none
+    figures = figures_in(open_at("/?lake={number}"))
+    expect figures[..3].sum() == 600_000 and figures[3] == 600_000
+    expect [first, last, [292_456, 15_527, 292_017]].all(known => figures[..3] != known)
+  }
+}
+
+test "the right button neither sows nor stirs, and leaves a paused lake paused" {
+  set_time_limit(10m)
+  tab = open_at("/?lake=7")
+  for tool in ["Seed", "Stir"] {
+    tab.click(tool)
+    tab.right_click(css("canvas"))
+    wait(400ms)
+    expect tab.is_visible("Play") and figures_in(tab) == [292_456, 15_527, 292_017, 600_000]
+  }
+}
+
+test "a flying bird's card says that it can only guess what's below" {
+  set_time_limit(10m)
+  tab = open_at("/?lake=7")
+  tab.click("Watch")
+  tab.point_at(css("canvas"), 454.0, 360.0)
+  tab.pointer_down()
+  tab.pointer_up()
+  wait(400ms)
+  expect card_titles(tab) == ["Phalarope 190"]
+  for line in ["Flying to other water", "It can only guess what's below.", "Fat 344 of 600"] {
+    expect tab.is_visible(line)
+  }
+}
+
 test "the ledger counts takeoffs through dusk, and a screen reader is then told the count once" {
   set_time_limit(10m)
   tab = open_at("/?lake=7&at=125")

@@ -48,6 +48,14 @@ test "a first spin that catches 3, 2, 2, 1 and 0 leaves a bird two thinner" {
   expect account_line(bird.account()) == "Spinning caught 8 and cost 10. Picking caught 0."
 }
 
+test "a newcomer's card says where it's from, while it's still in the air" {
+  var dice = Dice(1)
+  newcomer = Bird.newcomer(2401, -10, vec2(100, 80), edit dice)
+  expect doing(newcomer) == "Flying in from the north"
+  expect outlook(newcomer) == "It can only guess what's below."
+  expect fat_line(newcomer.account()) == "Fat 50 of 600"
+}
+
 test "the card keeps a bird's picking apart from its spinning" {
   expect account_line(after(7).account()) == "Spinning caught 12 and cost 8. Picking caught 9."
   expect fat_line(after(7).account()) == "Fat 113 of 600"

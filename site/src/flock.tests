@@ -407,16 +407,23 @@ test "a party lands on the patch that it set off for, though the food there has 
 
 test "dawn after dawn, the only patch on the lake draws many newcomers, but no more than half" {
   set_time_limit(3m)
-  leavers = each(10, 400, 2400)
+  (leavers, patches) = each(
+    (10, [spot, spot]),
+    (400, [spot, spot]),
+    (2400, [spot, spot]),
+    (400, [vec2(70, 70), vec2(190, 100)]),
+  )
+
   var flock = eve_of_dawn(leavers), dice = Dice(3)
-  feast = dice.scatter(spot, 15, 3000).map(at => Speck { at })
-  for _ in 0..2 {
+  offsets = dice.scatter(Vec2.zero(), 15, 3000)
+  for patch in patches {
+    feast = offsets.map(offset => Speck { at: patch + offset })
     before = flock.newcomers
     flock.clock = DayClock(219)
     run(edit flock, 13 * steps_per_second, feast)
     goals = flock.birds.filter(bird => bird.band > 2400 + before).map(bird => bird.goal)
     expect goals.size == leavers
-    expect leavers / 4 <= goals.count(goal => (goal - spot).length() < 25) <= leavers / 2
+    expect leavers / 4 <= goals.count(goal => (goal - patch).length() < 25) <= leavers / 2
 
     // Those same birds leave at the next dusk, and the rest are too thin.
     for edit bird in flock.birds {

@@ -59,6 +59,17 @@ test "a tap follows the nearest bird, until the view is dragged" {
   expect world.watched_place() is none
 }
 
+test "a tap within 6 of the watched bird keeps its card, and one that's farther off closes it" {
+  (distance, keeps_card) = each((F32(5.9), true), (F32(6.1), false))
+  var world = World { lake: Lake(1, birds: 1), camera: Camera() }
+  bird = world.lake.flock.birds[0]
+  world.apply(:watch(world.camera.pixel_of(bird.at)))
+  expect world.report().watched == bird
+  world.apply(:watch(world.camera.pixel_of(bird.at + vec2(distance, 0))))
+  expect (world.report().watched == bird) == keeps_card
+  expect (world.report().watched is none) != keeps_card
+}
+
 test "two taps between one step and the next both sow" {
   var world = small_world()
   for pixel in [vec2(300, 400), vec2(900, 400)] {
@@ -150,6 +161,40 @@ test "however presses fall among the steps, each reaches the lake whole and by i
 
 fn run(edit world: World, seconds: Int) {
   for _ in 0..seconds * steps_per_second { world.step() }
+}
+
+test "left alone, lake 7 has the same figures as ever, that night and the next morning" {
+  set_time_limit(10m)
+  var world = World(7)
+  run(edit world, 160 - usual_opening)
+  night = world.report()
+  expect world.lake.flock.clock.seconds() == 160
+  expect night.tally == Tally { deep: 314_987, surface: 28_732, eaten: 256_281 }
+  expect night.census == Census { spinning: 887, picking: 981, flying: 133 }
+  expect night.passage == :after_dusk(60, 399)
+
+  run(edit world, 100)
+  morning = world.report()
+  expect world.lake.flock.clock.seconds() == 20
+  expect morning.tally == Tally { deep: 303_833, surface: 32_359, eaten: 263_808 }
+  expect morning.census == Census { spinning: 1001, picking: 1210, flying: 189 }
+  expect morning.passage == :before_dusk(80, 624)
+}
+
+test "seeded and then stirred, lake 7 has the same figures as ever" {
+  set_time_limit(2m)
+  var world = World(7)
+  expect world.camera.place_under(middle_pixel) == vec2(152, 70)
+  world.apply(:touch(:seed, middle_pixel))
+  run(edit world, 2)
+  world.apply(:release)
+  world.step()
+  expect world.report().tally == Tally { deep: 305_953, surface: 25_711, eaten: 268_336 }
+
+  world.apply(:touch(:stir, middle_pixel))
+  run(edit world, 5)
+  expect world.report().tally == Tally { deep: 297_570, surface: 37_529, eaten: 264_901 }
+  expect world.report().census == Census { spinning: 807, picking: 1332, flying: 261 }
 }
 
 test "the lake keeps its gold through five minutes of seeding in one place" {
