@@ -1,5 +1,6 @@
 import shading { vec2 }
 import ./flock { step_seconds, steps_per_second }
+import ./helpers { start_spinning }
 
 // The last of the water, on the way from a wet place to a dry one.
 fn edge_between(water: Vec2, salt: Vec2) -> Vec2 {
@@ -44,8 +45,8 @@ fn all_edges() -> List<Edge> {
 fn adrift(at: Vec2, current: Vec2, spins: Bool) -> Bird {
   var dice = Dice(1)
   var bird = Bird { ..Bird.new(1, at, 100, edit dice), velocity: current }
-  bird.around = Surroundings { current, best_neighbor: 99 }
-  while spins and not bird.mind.is_spinning() { bird.think() }
+  bird.around = Surroundings { current }
+  if spins { start_spinning(edit bird, :counterclockwise) }
   bird
 }
 

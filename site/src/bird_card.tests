@@ -1,5 +1,6 @@
 import shading { vec2 }
 import ./dice { Dice }
+import ./helpers { start_spinning }
 
 fn after(seconds: Int) -> Bird {
   var dice = Dice(1)
@@ -34,7 +35,7 @@ test "a spinner's card says how the spin is going" {
 test "a first spin that catches 3, 2, 2, 1 and 0 leaves a bird two thinner" {
   var dice = Dice(1)
   var bird = Bird.new(1, vec2(100, 80), 100, edit dice)
-  while not bird.mind.is_spinning() { bird.think() }
+  start_spinning(edit bird, :counterclockwise)
   for (caught, fat) in [(u8(3), 101), (2, 101), (2, 101), (1, 100)] {
     // The catch counts at once, and the second's cost when it ends.
     bird.caught = caught

@@ -1,24 +1,7 @@
 import shading { vec2 }
-import ./blooms { somewhere_wet }
+import ./helpers { note_landings, start_spinning }
 
 const spot: Vec2 = vec2(120, 80)
-
-// Steps the flock, and returns how many specks were caught.
-fn run(edit flock: Flock, steps: Int, specks: [Speck] = [], eddies: [Swirl] = []) -> ignorable Int {
-  (specks_nearby, wind) = (Nearby.of(specks, speck => speck.at), Wind(0))
-  var caught = 0
-  for _ in 0..steps {
-    caught += flock.step(Surface { specks, specks_nearby, eddies, wind }).count(it => it)
-  }
-
-  caught
-}
-
-fn start_spinning(edit bird: Bird, turn: mind.Turn) {
-  while not bird.mind.is_spinning() {
-    bird.mind.think(mind.Senses { caught: 0, best_neighbor: 99, has_room: true, easier_turn: turn })
-  }
-}
 
 // The strength of a clockwise whirlpool, beside one that turns the given way.
 fn whirl_beside(turn: mind.Turn, distance: F32) -> F32 {
@@ -271,14 +254,6 @@ test "a ready bird whose spin ends at dusk rests, and then leaves even beside a 
   expect next_thought(edit flock) == :leaving and flock.clock.seconds() == 113.5
 }
 
-// Ready birds all over the lake, which will have rested just as dusk begins.
-fn eve_of_dusk(birds: Int) -> Flock {
-  var dice = Dice(1)
-  var flock = Flock(List.filled_by(birds, _ => somewhere_wet(edit dice)), 1, starts_at: 97)
-  for edit bird in flock.birds { bird.mind = mind.Mind(mind.Temper {}, 600) }
-  flock
-}
-
 test "in a crowd or alone, a leaver is off the bottom edge within 30 seconds, and never eats" {
   set_time_limit(2m)
   var flock = eve_of_dusk(each(3, 40, 400, 2400))
@@ -322,53 +297,26 @@ test "a hungry bird follows one that's bound for other water, but not a leaver" 
 
 // ## Dawn
 
-// A full flock that's close to dawn, and from which this many have flown south.
-pub fn eve_of_dawn(leavers: Int, stayers_fat: Size = 0, second: day.Second = 219) -> Flock {
-  var flock = eve_of_dusk(2400), dice = Dice(2)
-  staying =
-    List.filled_by(2400, number => number).sorted_by(_ => dice.below(1_000_000))[leavers..].list()
-  for number in staying {
-    flock.birds[number].mind = mind.Mind(mind.Temper {}, stayers_fat)
-  }
-
-  run(edit flock, 30 * steps_per_second)
-  expect flock.gone_south == leavers
-  flock.clock = DayClock(second)
-  flock
-}
-
-// Adds where each newcomer is to `landings`, by its number, when it's first seen to have landed.
-pub fn note_landings(flock: Flock, edit landings: Map<Int, Vec2>) {
-  for bird in flock.birds {
-    if bird.band > 2400 and bird.mind.activity != :arriving and not landings.has(bird.band) {
-      landings[bird.band] = bird.at
-    }
-  }
-}
-
 test "each leaver is replaced by 235, and by 20 the newcomers have landed all over the lake" {
   set_time_limit(3m)
   leavers = each(0, 1, 400, 2400)
-  var flock = eve_of_dawn(leavers), landings = Map<Int, Vec2>()
+  var flock = eve_of_dawn(leavers), landed = Map<Int, Bird>()
   run(edit flock, steps_per_second - 1)
   expect flock.newcomers == 0
   for _ in 0..=40 * steps_per_second {
     run(edit flock, 1)
-    for bird in flock.birds {
-      if bird.band > 2400 and bird.mind.activity != :arriving and not landings.has(bird.band) {
-        expect bird.mind.activity == :picking
-          and bird.account() == account.Account { came_with: 50 }
-        landings[bird.band] = bird.at
-      }
-    }
-
+    note_landings(flock, edit landed)
     if flock.clock == DayClock(235) { expect not flock.birds.any(bird => bird.is_off_the_map()) }
   }
 
   expect flock.clock == DayClock(20) and flock.newcomers == leavers
-  expect landings.keys().sorted() == List.filled_by(leavers, k => 2401 + k)
-  expect landings.all((_, at) => shore.is_wet(at))
-  in_top_half = landings.count((_, at) => at.y < shore.middle.y)
+  expect landed.keys().sorted() == List.filled_by(leavers, k => 2401 + k)
+  for _, bird in landed {
+    expect bird.mind.activity == :picking and shore.is_wet(bird.at)
+    expect bird.account() == Account { came_with: 50 }
+  }
+
+  in_top_half = landed.count((_, bird) => bird.at.y < shore.middle.y)
   expect leavers / 4 <= in_top_half <= leavers - leavers / 4
 }
 
@@ -396,13 +344,13 @@ test "a party lands on the patch that it set off for, though the food there has 
   expect party.size >= 10 and party.all(bird => bird.at.y < 40)
 
   moved = dice.scatter(elsewhere, 12, 3000).map(at => Speck { at })
-  var landings = Map<Int, Vec2>()
+  var landed = Map<Int, Bird>()
   for _ in 0..15 * steps_per_second {
     run(edit flock, 1, moved)
-    note_landings(flock, edit landings)
+    note_landings(flock, edit landed)
   }
 
-  expect party.all(bird => landings.get(bird.band) is some(at) and (at - bird.goal).length() < 2.5)
+  expect party.all(bird => landed.get(bird.band) is some(it) and (it.at - bird.goal).length() < 2.5)
 }
 
 test "dawn after dawn, the only patch on the lake draws many newcomers, but no more than half" {

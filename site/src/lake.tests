@@ -1,4 +1,6 @@
 import shading { vec2 }
+import ./bird { Bird }
+import ./helpers { note_landings }
 import ./mind { Activity }
 import ./shore { Bed }
 
@@ -354,7 +356,7 @@ fn step_without_blooms(edit lake: Lake) {
 test "newcomers land in the half of the lake where birds are feeding well" {
   set_time_limit(5m)
   side = each(F32(-1), 1)
-  var lake = Lake(1), landings = Map<Int, Vec2>()
+  var lake = Lake(1), landed = Map<Int, Bird>()
   lake.flock = flock.eve_of_dawn(400, stayers_fat: 300, second: 205)
 
   // The prey stops a little short of the middle, so that none drifts across.
@@ -368,10 +370,10 @@ test "newcomers land in the half of the lake where birds are feeding well" {
   expect lake.prey.surface.all(speck => (speck.at.x - 128) * side > 0)
   while lake.flock.clock.seconds() != 20 {
     step_without_blooms(edit lake)
-    flock.note_landings(lake.flock, edit landings)
+    note_landings(lake.flock, edit landed)
   }
 
-  expect landings.size == 400 and landings.count((_, at) => (at.x - 128) * side > 0) >= 320
+  expect landed.size == 400 and landed.count((_, bird) => (bird.at.x - 128) * side > 0) >= 320
 }
 
 test "left alone, hardly any of the second dawn's newcomers go hungry when they land" {

@@ -1,4 +1,5 @@
 import shading { direction, vec2 }
+import ./helpers { note_landings }
 
 const middle_pixel: Vec2 = vec2(640, 400)
 const open_water: Vec2 = vec2(120, 90)
@@ -344,18 +345,18 @@ test "a gone bird's card outlasts a drag, but not a tap, and the bird can't be p
 test "a patch that's seeded for the last minute of the night draws from 15% to half of the dawn" {
   set_time_limit(10m)
   patch = each(vec2(100, 120), vec2(190, 100))
-  var world = World(7), landings = Map<Int, Vec2>()
+  var world = World(7), landed = Map<Int, Bird>()
   run(edit world, 160 - usual_opening)
   world.apply(:touch(:seed, world.camera.pixel_of(patch)))
   run(edit world, 60)
   world.apply(:release)
   while world.lake.flock.clock.seconds() != 20 {
     world.step()
-    flock.note_landings(world.lake.flock, edit landings)
+    note_landings(world.lake.flock, edit landed)
   }
 
-  expect landings.size == 399 and landings.all((_, at) => shore.is_wet(at))
-  expect 60 <= landings.count((_, at) => (at - patch).length() <= 20) <= 199
+  expect landed.size == 399 and landed.all((_, bird) => shore.is_wet(bird.at))
+  expect 60 <= landed.count((_, bird) => (bird.at - patch).length() <= 20) <= 199
 }
 
 // A phone's ledger, and its card, hint and tools.
