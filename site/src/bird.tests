@@ -1,5 +1,5 @@
 import shading { vec2 }
-import ./flock { step_seconds, steps_per_second }
+import ./day { step_seconds, steps_per_second }
 import ./helpers { start_spinning }
 
 // The last of the water, on the way from a wet place to a dry one.

@@ -27,19 +27,10 @@ pub fn Blooms.new(seed: u32) -> Blooms {
 
 fn new_bloom(edit dice: Dice) -> Bloom {
   Bloom {
-    at: somewhere_wet(edit dice),
+    at: shore.somewhere_wet(edit dice),
     heading: dice.between(0, 7),
     radius: dice.between(12, 23),
     seconds_left: dice.between(15, 70),
-  }
-}
-
-pub fn somewhere_wet(edit dice: Dice) -> Vec2 {
-  claim shore.is_wet(result)
-
-  loop {
-    at = shore.center_of(dice.below(shore.cell_count)) + dice.in_disc(1)
-    if shore.is_wet(at) { return at }
   }
 }
 
@@ -63,7 +54,7 @@ pub fn Blooms.hatch(edit self, edit prey: Prey, broods: Int, brood_size: Size) {
   for _ in 0..broods {
     bloom = @blooms[@dice.below(@blooms.size)]
     at = if @dice.chance(scattered) {
-      somewhere_wet(edit @dice)
+      shore.somewhere_wet(edit @dice)
     } else {
       bloom.at + @dice.in_patch(bloom.radius)
     }

@@ -1,5 +1,10 @@
-// The day's clock, which the birds and the light both go by.
-import ./flock { steps_per_second }
+// The lake's time: how long a step is, and the day's clock, which the birds and the light go by.
+
+pub const steps_per_second = 30
+pub const step_seconds: F32 = 1 / F32(steps_per_second)
+
+// A bird's seconds are counted in steps, so they have to agree with the lake's.
+claim step_seconds * F32(steps_per_second) == 1
 
 pub const day_seconds = 240
 const day_steps = day_seconds * steps_per_second

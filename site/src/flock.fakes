@@ -1,5 +1,4 @@
 // Flocks that are set up for tests. These reach inside a Flock, which helpers.tests can't.
-import ./blooms { somewhere_wet }
 
 // Steps the flock, and returns how many specks were caught.
 fn run(edit flock: Flock, steps: Int, specks: [Speck] = [], eddies: [Swirl] = []) -> ignorable Int {
@@ -15,7 +14,7 @@ fn run(edit flock: Flock, steps: Int, specks: [Speck] = [], eddies: [Swirl] = []
 // Ready birds all over the lake, which will have rested just as dusk begins.
 fn eve_of_dusk(birds: Int) -> Flock {
   var dice = Dice(1)
-  var flock = Flock(List.filled_by(birds, _ => somewhere_wet(edit dice)), 1, starts_at: 97)
+  var flock = Flock(List.filled_by(birds, _ => shore.somewhere_wet(edit dice)), 1, starts_at: 97)
   for edit bird in flock.birds { bird.mind = mind.Mind(mind.Temper {}, 600) }
   flock
 }

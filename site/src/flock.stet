@@ -3,7 +3,7 @@
 import shading { Vec2, abs, direction, smoothstep }
 import ./account { Account, ready_fat }
 import ./bird { Bird, Surroundings }
-import ./day { DayClock }
+import ./day { DayClock, step_seconds, steps_per_second }
 import ./dice { Dice }
 import ./landing
 import ./mind
@@ -12,12 +12,6 @@ import ./prey { Speck }
 import ./shore
 import ./swirl { Swirl }
 import ./wind { Wind }
-
-pub const steps_per_second = 30
-pub const step_seconds: F32 = 1 / F32(steps_per_second)
-
-// A bird's seconds are counted in steps, so they have to agree with the lake's.
-claim step_seconds * F32(steps_per_second) == 1
 
 // The birds take turns to look around and peck, so that each does so five times a second.
 const steps_per_glance = 6
@@ -268,18 +262,7 @@ fn Flock.choose_goal(edit self, number: Int, neighbors: Nearby) -> Vec2 {
   aim = @goal_of_passerby(number, neighbors)
     else @best_spinner_in_sight(from)
     else from + @dice.heading() * 30
-  water_near(aim, 9, edit @dice) else from
-}
-
-fn water_near(aim: Vec2, spread: F32, edit dice: Dice) -> Vec2? {
-  claim if result is some(goal) { shore.is_wet(goal) }
-
-  for _ in 0..8 {
-    goal = aim + dice.in_disc(spread)
-    if shore.is_wet(goal) { return goal }
-  }
-
-  none
+  shore.water_near(aim, 9, edit @dice) else from
 }
 
 // A bird tags along with one that's flying past, which gathers the hungry into parties. It never
@@ -353,7 +336,7 @@ fn Flock.welcome_newcomers(edit self, specks: Nearby) {
     in_wave += 1
 
     // A party flies in the shape that it will land in.
-    goal = water_near(aim, 5, edit @dice) else aim
+    goal = shore.water_near(aim, 5, edit @dice) else aim
     @dawn_goals.push(goal)
     @meals_gone_south += @birds[number].meals
     @newcomers += 1

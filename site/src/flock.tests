@@ -376,7 +376,7 @@ test "dawn after dawn, the only patch on the lake draws many newcomers, but no m
     // Those same birds leave at the next dusk, and the rest are too thin.
     for edit bird in flock.birds {
       bird.mind = mind.Mind(mind.Temper {}, if bird.band > 2400 { 600 } else { 0 })
-      bird.at = somewhere_wet(edit dice)
+      bird.at = shore.somewhere_wet(edit dice)
     }
 
     flock.clock = DayClock(97)

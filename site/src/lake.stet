@@ -1,9 +1,9 @@
 // The whole simulation: prey hatches in the deep, swirls lift it, and birds eat it or it sinks.
 import shading { Vec2 }
 import ./blooms { Blooms }
-import ./day { Second }
+import ./day { Second, step_seconds }
 import ./dice { Dice }
-import ./flock { Flock, Surface, step_seconds }
+import ./flock { Flock, Surface }
 import ./nearby { Nearby }
 import ./paddle { Paddle }
 import ./prey { Prey, Refusal, Speck }
@@ -56,7 +56,7 @@ pub fn Lake.new(seed: u32, birds: Size = bird_count, starts_at: Second = 0) -> L
 fn Lake.stocked_by(take nursery: Blooms, seed: u32, birds: Size, starts_at: Second) -> Lake {
   var dice = Dice(seed), prey = Prey()
   nursery.hatch(edit prey, 48_000, 6)
-  places = List.filled_by(birds, _ => blooms.somewhere_wet(edit dice))
+  places = List.filled_by(birds, _ => shore.somewhere_wet(edit dice))
   Lake {
     prey,
     flock: Flock(places, seed +% 2, starts_at: starts_at),

@@ -9,7 +9,7 @@ fn all_beds() -> List<Bed> {
 }
 
 fn run(edit lake: Lake, seconds: Int) {
-  for _ in 0..seconds * flock.steps_per_second { lake.step() }
+  for _ in 0..seconds * day.steps_per_second { lake.step() }
 }
 
 test "the birds find the prey, some by spinning and some by picking" {
@@ -82,7 +82,7 @@ table name_of(activity: Activity) -> Str {
 test "all through a run, no choice that a bird makes depends on the deep" {
   set_time_limit(3m)
   var lake = Lake(1, birds: 400), dice = Dice(9), choices = Map<Text, Int>(), steps_left_out = 0
-  for step in 0..40 * flock.steps_per_second {
+  for step in 0..40 * day.steps_per_second {
     blade = if step % 300 < 60 { some(shore.middle) } else { none }
     (before, halfway) = (copy lake, risen(lake, blade))
     lake.step(blade: blade)
@@ -120,14 +120,14 @@ test "all through a run, no choice that a bird makes depends on the deep" {
 
 test "a speck only leaves the surface at the bill of a bird, until it's old" {
   var lake = Lake(1, birds: 100), meals = 0
-  for _ in 0..20 * flock.steps_per_second {
+  for _ in 0..20 * day.steps_per_second {
     (birds, halfway) = (copy lake.flock.birds, risen(lake, none))
     lake.step()
     meals += lake.prey.eaten - halfway.prey.eaten
 
     // No speck drifts as far as this in one step.
     for speck in halfway.prey.surface {
-      age = speck.age + step_seconds
+      age = speck.age + day.step_seconds
       is_left = lake.prey.surface.any(now => now.age == age and (now.at - speck.at).length() < 0.3)
       expect is_left or age > speck_seconds or birds.any(bird => (bird.at - speck.at).length() < 1)
     }
@@ -381,18 +381,18 @@ test "left alone, hardly any of the second dawn's newcomers go hungry when they 
   var lake = Lake(7), steps_down = Map<Int, Int>(), hungry = 0
   run(edit lake, 240 + 219)
   before = lake.flock.newcomers
-  for _ in 0..51 * flock.steps_per_second {
+  for _ in 0..51 * day.steps_per_second {
     lake.step()
     for bird in lake.flock.birds {
       if bird.band <= 2400 + before or bird.mind.activity == :arriving { continue }
       edit steps = steps_down.get_or_insert(bird.band, -1)
       steps += 1
-      if steps == 10 * flock.steps_per_second and bird.meals < 3 { hungry += 1 }
+      if steps == 10 * day.steps_per_second and bird.meals < 3 { hungry += 1 }
     }
   }
 
   expect 700 <= steps_down.size <= 1100 and steps_down.size == lake.flock.gone_south - before
-  expect steps_down.all((_, steps) => steps >= 10 * flock.steps_per_second)
+  expect steps_down.all((_, steps) => steps >= 10 * day.steps_per_second)
   expect hungry * 100 <= steps_down.size * 3
 }
 
@@ -402,7 +402,7 @@ test "the same lake brings the same newcomers to the same places, whatever lies 
   var dice = Dice(9)
   run(edit lake, 179)
   run(edit again, 179)
-  for _ in 0..14 * flock.steps_per_second {
+  for _ in 0..14 * day.steps_per_second {
     halfway = risen(lake, none)
     lake.step()
     again.step()

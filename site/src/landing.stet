@@ -1,7 +1,6 @@
 // Where a party of newcomers comes down. Like any bird, they can only go by the prey that has been
 // lifted to the surface.
 import shading { Vec2 }
-import ./blooms { somewhere_wet }
 import ./dice { Dice }
 import ./nearby { Nearby }
 import ./shore
@@ -28,7 +27,7 @@ pub fn choose(specks: Nearby, dawn: Dawn, edit dice: Dice) -> Vec2 {
 
   var prospects = List<Prospect>()
   for _ in 0..places_per_party {
-    prospects.push(survey(somewhere_wet(edit dice), specks, dawn))
+    prospects.push(survey(shore.somewhere_wet(edit dice), specks, dawn))
   }
 
   best_of(prospects).at

@@ -1,6 +1,7 @@
 // The shape of the lake, and the grid of cells that covers it. Places are measured from the top
 // left corner of the map, with y running down, and a bird is a little more than one unit long.
 import shading { Vec2, sign, sin, vec2 }
+import ./dice { Dice }
 
 pub const columns = 128
 pub const rows = 80
@@ -93,6 +94,27 @@ const is_open_water: List<Bool> = List.filled_by(cell_count, cell => offshore(ce
 
 // Most places are far from any salt, which is much quicker to look up than to work out.
 pub fn is_wet(at: Vec2) -> Bool { is_open_water[cell_at(at)] or offshore(at) > margin }
+
+pub fn somewhere_wet(edit dice: Dice) -> Vec2 {
+  claim is_wet(result)
+
+  loop {
+    at = center_of(dice.below(cell_count)) + dice.in_disc(1)
+    if is_wet(at) { return at }
+  }
+}
+
+// A place on the water that's within `spread` of `aim`, if a few tries find one.
+pub fn water_near(aim: Vec2, spread: F32, edit dice: Dice) -> Vec2? {
+  claim if result is some(goal) { is_wet(goal) }
+
+  for _ in 0..8 {
+    goal = aim + dice.in_disc(spread)
+    if is_wet(goal) { return goal }
+  }
+
+  none
+}
 
 // Whether a place is on the salt beyond the south shore. Both islands are in the map's upper three
 // quarters.

@@ -3,8 +3,7 @@ import shading { Vec2 }
 import ./bird { Bird }
 import ./camera { Camera }
 import ./clearing { Panel }
-import ./day { Second, day_seconds }
-import ./flock { step_seconds, steps_per_second }
+import ./day { Second, day_seconds, step_seconds, steps_per_second }
 import ./hand { Hand, Tool }
 import ./lake { Census, Lake, Passage }
 import ./prey { Refusal, Tally }
