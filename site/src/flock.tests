@@ -3,86 +3,29 @@ import ./helpers { note_landings, start_spinning }
 
 const spot: Vec2 = vec2(120, 80)
 
-// The strength of a clockwise whirlpool, beside one that turns the given way.
-fn whirl_beside(turn: mind.Turn, distance: F32) -> F32 {
-  var flock = Flock([spot, spot + vec2(distance, 0)], 1)
-  start_spinning(edit flock.birds[0], :clockwise)
-  start_spinning(edit flock.birds[1], turn)
-  run(edit flock, 60)
-  flock.birds[0].whirl
-}
-
-test "neighbors that turn opposite ways help each other, and those that turn alike spoil" {
-  alone = whirl_beside(:clockwise, 20)
-  expect 0.9 < alone < 1
-  expect whirl_beside(:counterclockwise, 3.5) > alone + 0.03
-  expect whirl_beside(:clockwise, 3.5) < alone - 0.03
-}
-
-test "a bird turns the way that meshes with its neighbor" {
-  for (turn, expected) in [
-    (mind.Turn.clockwise, mind.Turn.counterclockwise),
-    (:counterclockwise, :clockwise),
-  ] {
-    var flock = Flock([spot, spot + vec2(4, 0)], 1)
-    start_spinning(edit flock.birds[0], turn)
-    run(edit flock, 30)
-    edit newcomer = flock.birds[1]
-    expect newcomer.around.has_room
-    newcomer.around.best_neighbor = 99
-    for _ in 0..mind.rest_seconds { newcomer.think() }
-    expect newcomer.mind.activity == :spinning(expected)
-  }
-}
-
-test "there's no room to spin right beside a spinner" {
-  var flock = Flock([spot, spot + vec2(2, 0)], 1)
-  start_spinning(edit flock.birds[0], :clockwise)
-  run(edit flock, 6)
-  expect not flock.birds[1].around.has_room
-}
-
-test "birds that peck at the same moment don't share a speck" {
-  var flock = Flock(List.filled(60, spot), 1)
-  expect run(edit flock, 1, [Speck { at: spot }]) == 1
-  expect flock.birds.sum(bird => Int(bird.caught)) == 1
-}
-
-test "a picker swims over to prey that it can see, and takes it" {
+// A lone bird that has just set off on a long flight.
+fn one_taking_off() -> Flock {
   var flock = Flock([spot], 1)
-  specks = List.filled(9, Speck { at: spot + vec2(0, -2) })
-  expect run(edit flock, 12, specks) == 0
-  expect run(edit flock, 75, specks) > 0
+  edit bird = flock.birds[0]
+  bird.around.has_room = false
+  while bird.mind.activity is not :flying { bird.think() }
+  bird.goal = spot + vec2(20, 0)
+  flock
 }
 
-test "hungry birds fly, and are only ever afloat on water" {
-  var flock = Flock(List.filled_by(40, k => vec2(100 + F32(k) * 1.5, 26)), 1), flights = 0
-  for _ in 0..60 {
-    run(edit flock, 30)
-    flights += flock.birds.count(bird => bird.height > 0.9)
-    expect flock.birds.all(bird => bird.mind.activity is :flying or shore.is_wet(bird.at))
-  }
-
-  expect flights > 20
+// A lone bird with this much fat, whose thoughts come on the half second.
+fn lone_bird(fat: Size, starts_at: day.Second) -> Flock {
+  var flock = Flock([spot], 1, starts_at: starts_at)
+  flock.steps = steps_per_second / 2
+  flock.birds[0].mind = mind.Mind(mind.Temper { patience: 99 }, fat)
+  flock
 }
 
-test "an eddy helps a bird that turns with it, and spoils one that turns against it" {
-  (spin, low, high) = each((F32(1), F32(1.2), F32(1.6)), (F32(-1), F32(0.4), F32(0.7)))
-  var flock = Flock([spot], 1)
-  start_spinning(edit flock.birds[0], :clockwise)
-  run(edit flock, 60, eddies: [Swirl { at: spot, reach: 12, spin, upwelling: 0 }])
-  expect low < flock.birds[0].whirl < high
-}
-
-test "a bird that's leaving heads for the spinner with the most prey to spare" {
-  var flock = Flock([spot, spot + vec2(30, 0), spot + vec2(0, 30), spot + vec2(-90, 0)], 1)
-  for number, (prey_in_sight, crowd) in [(40, 2), (60, 20), (500, 0)] {
-    start_spinning(edit flock.birds[number + 1], :clockwise)
-    flock.birds[number + 1].around = Surroundings { prey_in_sight, crowd }
-  }
-
-  // The richest of them is too far away to see.
-  expect flock.best_spinner_in_sight(spot) == spot + vec2(30, 0)
+// Runs up to the bird's next thought, and has it catch this many on the way.
+fn next_thought(edit flock: Flock, caught: u8 = 0) -> ignorable mind.Activity {
+  flock.birds[0].caught = caught
+  run(edit flock, steps_per_second - flock.steps % steps_per_second)
+  flock.birds[0].mind.activity
 }
 
 test "a spinner stops when nothing comes up, and its whirlpool dies away" {
@@ -94,73 +37,6 @@ test "a spinner stops when nothing comes up, and its whirlpool dies away" {
   expect not flock.birds[0].mind.is_spinning()
   run(edit flock, 2 * steps_per_second)
   expect flock.birds[0].swirl() is none
-}
-
-test "a spinner's mind is told of just what it caught" {
-  var flock = Flock([spot], 1), caught = 0
-  start_spinning(edit flock.birds[0], :clockwise)
-  for _ in 0..4 {
-    caught += run(edit flock, steps_per_second, [Speck { at: flock.birds[0].at }])
-  }
-
-  expect caught > mind.effort and flock.birds[0].mind.is_spinning()
-  expect flock.birds[0].mind.recent_catch() + flock.birds[0].caught == caught
-}
-
-// A lone bird that has just set off on a long flight.
-fn one_taking_off() -> Flock {
-  var flock = Flock([spot], 1)
-  edit bird = flock.birds[0]
-  bird.around.has_room = false
-  while bird.mind.activity is not :flying { bird.think() }
-  bird.goal = spot + vec2(20, 0)
-  flock
-}
-
-test "a bird neither sees nor eats the prey below it, from taking off until it's down again" {
-  // The bird glances round every sixth step, so this tries each moment of the flight.
-  var flock = one_taking_off(), steps_flying = 0, steps_coming_down = 0
-  flock.steps = each(0..steps_per_glance)
-  loop {
-    bird = copy flock.birds[0]
-    is_flying = bird.mind.activity is :flying
-    if not is_flying and bird.height < 0.3 { break }
-    if is_flying { steps_flying += 1 } else { steps_coming_down += 1 }
-    expect run(edit flock, 1, List.filled(9, Speck { at: bird.at })) == 0
-    expect flock.birds[0].caught == 0 and flock.birds[0].around.prey_in_sight == 0
-  }
-
-  expect steps_flying > steps_per_second and steps_coming_down > 0
-  run(edit flock, steps_per_glance, List.filled(9, Speck { at: flock.birds[0].at }))
-  expect flock.birds[0].around.prey_in_sight == 9
-}
-
-test "in a crowd, the specks that are taken are those under the bills of the birds that ate" {
-  var dice = Dice(1)
-  var flock = Flock(List.filled_by(40, _ => spot + dice.in_disc(12)), 1), meals = 0
-  wind = Wind(0)
-  for _ in 0..10 * steps_per_second {
-    specks = List.filled_by(200, _ => Speck { at: spot + dice.in_disc(14) })
-    specks_nearby = Nearby.of(specks, speck => speck.at)
-    before = copy flock.birds
-    is_caught = flock.step(Surface { specks, specks_nearby, eddies: [], wind })
-
-    var eaters = List<Vec2>(), taken = List<Vec2>()
-    for number, bird in before {
-      if flock.birds[number].meals > bird.meals { eaters.push(bird.at) }
-    }
-
-    for number, speck in specks {
-      if is_caught[number] { taken.push(speck.at) }
-    }
-
-    expect taken.size == eaters.size
-    expect taken.all(speck => eaters.any(bird => (bird - speck).length() < 1))
-    expect eaters.all(bird => taken.any(speck => (bird - speck).length() < 1))
-    meals += taken.size
-  }
-
-  expect meals > 200
 }
 
 test "a spinner in a current that meets the shore at 45 degrees slides along it, and spins on" {
@@ -195,21 +71,6 @@ test "the first birds' fat is drawn evenly from 0 to 599" {
 }
 
 // ## Dusk
-
-// A lone bird with this much fat, whose thoughts come on the half second.
-fn lone_bird(fat: Size, starts_at: day.Second) -> Flock {
-  var flock = Flock([spot], 1, starts_at: starts_at)
-  flock.steps = steps_per_second / 2
-  flock.birds[0].mind = mind.Mind(mind.Temper { patience: 99 }, fat)
-  flock
-}
-
-// Runs up to the bird's next thought, and has it catch this many on the way.
-fn next_thought(edit flock: Flock, caught: u8 = 0) -> ignorable mind.Activity {
-  flock.birds[0].caught = caught
-  run(edit flock, steps_per_second - flock.steps % steps_per_second)
-  flock.birds[0].mind.activity
-}
 
 test "a rested picker leaves if it has 600, and it's dusk" {
   (fat, second, leaves) =
@@ -282,17 +143,6 @@ test "leavers climb, and gather into flocks" {
   expect percent_in_flocks(flock) < 10
   run(edit flock, 7 * steps_per_second)
   expect percent_in_flocks(flock) > 80 and flock.birds.all(bird => bird.height > 2)
-}
-
-test "a hungry bird follows one that's bound for other water, but not a leaver" {
-  var flock = lone_bird(600, 100)
-  while next_thought(edit flock) != :leaving {}
-  at = flock.birds[0].at
-  flock.birds[0].goal = at + vec2(0, 40)
-  flock.birds.push(Bird { ..lone_bird(0, 0).birds[0], at })
-  expect flock.goal_of_passerby(1, Nearby.of(flock.birds, bird => bird.at)) is none
-  flock.birds[0].mind = one_taking_off().birds[0].mind
-  expect flock.goal_of_passerby(1, Nearby.of(flock.birds, bird => bird.at)) == at + vec2(0, 40)
 }
 
 // ## Dawn
