@@ -5,7 +5,6 @@ import ./account { Account, ready_fat }
 import ./bird { Bird, Surroundings }
 import ./day { DayClock, step_seconds, steps_per_second }
 import ./dice { Dice }
-import ./landing
 import ./mind
 import ./nearby { Nearby }
 import ./prey { Speck }
@@ -13,15 +12,10 @@ import ./shore
 import ./swirl { Swirl }
 import ./wind { Wind }
 
-part flock/noticing, flock/eating, flock/other_water, flock/rules
+part flock/noticing, flock/eating, flock/other_water, flock/dawn, flock/rules
 
 // The birds take turns to look around and peck, so that each does so five times a second.
 const steps_per_glance = 6
-
-// Newcomers set off in waves from dawn, and the last is over the map's edge within 15 seconds.
-const waves = 36
-const steps_per_wave = 10
-const most_in_party = 20
 
 // A bird that has gone keeps its place in `birds` until a newcomer takes it. `gone_south` and
 // `newcomers` count all that there have ever been, and `meals_gone_south` is what was caught by the
@@ -66,8 +60,8 @@ pub fn Flock.step(edit self, surface: Surface) -> List<Bool> {
   claim if old @is_counted() { @is_counted() }
   claim if old @is_banded() { @is_banded() }
 
-  // With the last wave, a little before 232, there has been one newcomer for each that has gone.
-  claim if old @is_counted() and @clock.step == 6950 { @newcomers == @gone_south }
+  // With the last wave, there has been one newcomer for each that has gone.
+  claim if old @is_counted() and is_last_wave(@clock) { @newcomers == @gone_south }
 
   @steps += 1
   @clock.tick()
@@ -125,48 +119,5 @@ fn Flock.think(edit self, number: Int, neighbors: Nearby) {
   @birds[number].think(is_dusk: @clock.phase() == :dusk)
   if not was_flying and @birds[number].mind.activity is :flying {
     @birds[number].goal = @choose_goal(number, neighbors)
-  }
-}
-
-// ## Arriving
-
-// Each wave fills the empty places in a further share of the flock, so the last fills them all.
-fn Flock.welcome_newcomers(edit self, specks: Nearby) {
-  claim @steps == old @steps and @clock == old @clock and @gone_south == old @gone_south
-  claim @birds.size == old @birds.size and @meals() == old @meals()
-  claim @here() - @newcomers == old @here() - old @newcomers
-  claim if old @is_banded() { @is_banded() }
-  claim if @clock.step == 6950 { @here() == @birds.size }
-  claim every number, was in old @birds {
-    identical(@birds[number], was) or (not was.is_here() and @is_new(@birds[number], old self))
-  }
-
-  since_dawn = @clock.step - day.dawn * steps_per_second
-  wave = since_dawn / steps_per_wave
-  if since_dawn < 0 or since_dawn % steps_per_wave != 0 or wave >= waves { return }
-  if wave == 0 { @dawn_goals.clear() }
-
-  var aim = Vec2.zero(), in_wave = 0
-  for number in 0..@birds.size * (wave + 1) / waves {
-    invariant in_wave == 0 or shore.is_wet(aim)
-    invariant every done in 0..number { @birds[done].is_here() }
-    invariant every place, was in old @birds {
-      identical(@birds[place], was) or (not was.is_here() and @is_new(@birds[place], old self))
-    }
-
-    if @birds[number].is_here() { continue }
-    if in_wave % most_in_party == 0 {
-      dawn = landing.Dawn { goals: @dawn_goals, to_come: Int(@gone_south) - @newcomers }
-      aim = landing.choose(specks, dawn, edit @dice)
-    }
-
-    in_wave += 1
-
-    // A party flies in the shape that it will land in.
-    goal = shore.water_near(aim, 5, edit @dice) else aim
-    @dawn_goals.push(goal)
-    @meals_gone_south += @birds[number].meals
-    @newcomers += 1
-    @birds[number] = Bird.newcomer(@birds.size + @newcomers, goal.y - aim.y - 10, goal, edit @dice)
   }
 }

@@ -1,5 +1,5 @@
 import shading { vec2 }
-import ./helpers { note_landings, start_spinning }
+import ./helpers { start_spinning }
 
 const spot: Vec2 = vec2(120, 80)
 
@@ -143,93 +143,4 @@ test "leavers climb, and gather into flocks" {
   expect percent_in_flocks(flock) < 10
   run(edit flock, 7 * steps_per_second)
   expect percent_in_flocks(flock) > 80 and flock.birds.all(bird => bird.height > 2)
-}
-
-// ## Dawn
-
-test "each leaver is replaced by 235, and by 20 the newcomers have landed all over the lake" {
-  set_time_limit(3m)
-  leavers = each(0, 1, 400, 2400)
-  var flock = eve_of_dawn(leavers), landed = Map<Int, Bird>()
-  run(edit flock, steps_per_second - 1)
-  expect flock.newcomers == 0
-  for _ in 0..=40 * steps_per_second {
-    run(edit flock, 1)
-    note_landings(flock, edit landed)
-    if flock.clock == DayClock(235) { expect not flock.birds.any(bird => bird.is_off_the_map()) }
-  }
-
-  expect flock.clock == DayClock(20) and flock.newcomers == leavers
-  expect landed.keys().sorted() == List.filled_by(leavers, k => 2401 + k)
-  for _, bird in landed {
-    expect bird.mind.activity == :picking and shore.is_wet(bird.at)
-    expect bird.account() == Account { came_with: 50 }
-  }
-
-  in_top_half = landed.count((_, bird) => bird.at.y < shore.middle.y)
-  expect leavers / 4 <= in_top_half <= leavers - leavers / 4
-}
-
-test "newcomers come from beyond the top edge, in parties of up to 20, each with its own temper" {
-  set_time_limit(2m)
-  var flock = eve_of_dawn(2400)
-  run(edit flock, steps_per_second)
-  wave = flock.birds.filter(bird => bird.is_here())
-  expect wave.size > 60 and wave.all(bird => bird.at.y < -4 and bird.is_off_the_map())
-  for party in wave.chunks(20) {
-    expect party.all(bird => (bird.goal - party[0].goal).length() < 10)
-  }
-
-  expect (wave[20].goal - wave[0].goal).length() > 10
-  expect wave.count(bird => bird.mind == wave[0].mind) < 5
-}
-
-test "a party lands on the patch that it set off for, though the food there has run out" {
-  set_time_limit(2m)
-  (patch, elsewhere) = (vec2(100, 120), vec2(150, 50))
-  var flock = eve_of_dawn(400), dice = Dice(3)
-  feast = dice.scatter(patch, 12, 3000).map(at => Speck { at })
-  run(edit flock, 3 * steps_per_second, feast)
-  party = flock.birds.filter(bird => bird.band > 2400 and (bird.goal - patch).length() < 20)
-  expect party.size >= 10 and party.all(bird => bird.at.y < 40)
-
-  moved = dice.scatter(elsewhere, 12, 3000).map(at => Speck { at })
-  var landed = Map<Int, Bird>()
-  for _ in 0..15 * steps_per_second {
-    run(edit flock, 1, moved)
-    note_landings(flock, edit landed)
-  }
-
-  expect party.all(bird => landed.get(bird.band) is some(it) and (it.at - bird.goal).length() < 2.5)
-}
-
-test "dawn after dawn, the only patch on the lake draws many newcomers, but no more than half" {
-  set_time_limit(3m)
-  (leavers, patches) = each(
-    (10, [spot, spot]),
-    (400, [spot, spot]),
-    (2400, [spot, spot]),
-    (400, [vec2(70, 70), vec2(190, 100)]),
-  )
-
-  var flock = eve_of_dawn(leavers), dice = Dice(3)
-  offsets = dice.scatter(Vec2.zero(), 15, 3000)
-  for patch in patches {
-    feast = offsets.map(offset => Speck { at: patch + offset })
-    before = flock.newcomers
-    flock.clock = DayClock(219)
-    run(edit flock, 13 * steps_per_second, feast)
-    goals = flock.birds.filter(bird => bird.band > 2400 + before).map(bird => bird.goal)
-    expect goals.size == leavers
-    expect leavers / 4 <= goals.count(goal => (goal - patch).length() < 25) <= leavers / 2
-
-    // Those same birds leave at the next dusk, and the rest are too thin.
-    for edit bird in flock.birds {
-      bird.mind = mind.Mind(mind.Temper {}, if bird.band > 2400 { 600 } else { 0 })
-      bird.at = shore.somewhere_wet(edit dice)
-    }
-
-    flock.clock = DayClock(97)
-    run(edit flock, 30 * steps_per_second)
-  }
 }

@@ -17,6 +17,10 @@ pub spec fn Flock.is_one_step_after(self, was: Flock) -> Bool {
     }
 }
 
+// The first of 36 waves sets off at 220, and the rest follow 10 steps apart. That puts the last a
+// little before 232.
+spec fn is_last_wave(clock: DayClock) -> Bool { clock.step == 220 * 30 + (36 - 1) * 10 }
+
 // A newcomer comes between 220 and 235, with 50 fat and an unused number, and is bound for water.
 spec fn Flock.is_new(self, bird: Bird, was: Flock) -> Bool {
   220 * 30 <= @clock.step < 235 * 30
