@@ -427,16 +427,16 @@ test "a tapped bird is ringed in the middle of the window, and has a card" {
   tab = open_lake()
   var world = twin()
   birds = copy world.lake.flock.birds
-  number = birds.find_where(
+  slot = birds.find_where(
     bird => bird.whirl > 0.9 and bird.mind.seconds >= 4 and is_in_view(world, bird.at)
   ) else panic("nobody is spinning")
-  bird = birds[number]
+  bird = birds[slot]
   tab.set_frame_rate(1)
   tab.click("Watch")
   press_at(tab, world, bird.at)
   tab.pointer_up()
   wait(4s)
-  expect tab.texts(css("aside h2")) == ["Phalarope {(number + 1).with_commas()}"]
+  expect tab.texts(css("aside h2")) == ["Phalarope {(slot + 1).with_commas()}"]
   expect tab.is_visible("Spinning clockwise")
   expect tab.is_visible("Caught {bird.mind.recent_catch()} in 4 seconds. A spin costs 8.")
   expect tab.is_visible("Fat {bird.account().fat()} of 600")
@@ -666,8 +666,8 @@ fn open_watching() -> BrowserTab {
   tab
 }
 
-// The camera keeps a watched bird in the middle of the window.
-fn watched_bird(width: Int, height: Int) -> BoundingBox {
+// This is where a watched bird is, unless it's by the shore or a panel is in its way.
+fn middle_of_window(width: Int, height: Int) -> BoundingBox {
   BoundingBox { x: F64(width) / 2.0 - 20.0, y: F64(height) / 2.0 - 20.0, width: 40.0, height: 40.0 }
 }
 
@@ -675,7 +675,7 @@ test "on a phone that's held sideways, the card doesn't hide its bird" {
   set_time_limit(10m)
   tab = open_watching()
   tab.resize(640, 360)
-  expect not tab.bounding_box(css("aside")).overlaps(watched_bird(640, 360))
+  expect not tab.bounding_box(css("aside")).overlaps(middle_of_window(640, 360))
 }
 
 test "in any window, no panel covers another or the bird that's being watched" {
@@ -688,7 +688,7 @@ test "in any window, no panel covers another or the bird that's being watched" {
       tab.resize(width, height)
       expect tab.is_visible("Stop watching")
       boxes = tab.bounding_boxes(css(".ledger, aside, .hint, .buttons, .zoomable-buttons"))
-        + [watched_bird(width, height)]
+        + [middle_of_window(width, height)]
       if boxes.any(box => boxes.count(other => other.overlaps(box)) > 1) {
         crowded.push("{width} by {height}")
       }

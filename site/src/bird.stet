@@ -39,7 +39,7 @@ pub data Surroundings {
   crowd: Int = 0,
 }
 
-// `band` is the number that it's known by, which no other bird ever has.
+// `band` is the number on its card. Unlike its slot in the flock, no other bird ever has it.
 // `whirl` is the strength of its whirlpool, which is 1.0 for a lone bird turning clockwise and -1.0
 // for one turning the other way. `height` runs from 0.0 on the water to 1.0 in full flight, and
 // higher on the way south. `gulp` fades from 1.0 after each catch. `caught` counts since its last
@@ -90,7 +90,7 @@ fn any_temper(edit dice: Dice) -> Temper {
 // A catch counts at once, though the mind only hears of it at its next thought.
 pub fn Bird.account(self) -> Account { @mind.account_with(@caught) }
 
-// A bird is in the air from when it decides to leave until it has come right down again.
+// A bird is in the air from when it decides to fly until it has come right down again.
 pub fn Bird.is_afloat(self) -> Bool {
   claim if @mind.is_on_the_wing() or @height >= 0.3 { not result }
   claim if not @mind.is_on_the_wing() and @height == 0 { result }

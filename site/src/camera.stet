@@ -8,8 +8,9 @@ const first_span: F32 = 66
 const close_zoom: F32 = 2.4
 const most_zoom: F32 = 4
 
-// A watched bird is kept far enough from each panel and from the window's edges to clear its ring.
-// In a window that's too crowded for that, its body is still kept clear.
+// A watched bird is kept this far from each panel and from the window's edges. That clears its
+// ring, unless it's a leaver, whose ring grows larger as it climbs. In a window that's too crowded
+// for that, its body is still kept clear.
 const ring_room: F32 = 2
 const body_room: F32 = 1
 

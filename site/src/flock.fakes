@@ -23,9 +23,9 @@ fn eve_of_dusk(birds: Int) -> Flock {
 pub fn eve_of_dawn(leavers: Int, stayers_fat: Size = 0, second: day.Second = 219) -> Flock {
   var flock = eve_of_dusk(2400), dice = Dice(2)
   staying =
-    List.filled_by(2400, number => number).sorted_by(_ => dice.below(1_000_000))[leavers..].list()
-  for number in staying {
-    flock.birds[number].mind = mind.Mind(mind.Temper {}, stayers_fat)
+    List.filled_by(2400, slot => slot).sorted_by(_ => dice.below(1_000_000))[leavers..].list()
+  for slot in staying {
+    flock.birds[slot].mind = mind.Mind(mind.Temper {}, stayers_fat)
   }
 
   run(edit flock, 30 * steps_per_second)

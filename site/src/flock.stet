@@ -17,9 +17,10 @@ part flock/noticing, flock/eating, flock/other_water, flock/dawn, flock/rules
 // The birds take turns to look around and peck, so that each does so five times a second.
 const steps_per_glance = 6
 
-// A bird that has gone keeps its place in `birds` until a newcomer takes it. `gone_south` and
-// `newcomers` count all that there have ever been, and `meals_gone_south` is what was caught by the
-// birds whose places have been taken. `dawn_goals` are where the latest dawn's newcomers made for.
+// A bird's slot is its index in `birds`. One that has gone keeps its slot until a newcomer takes
+// it. `gone_south` and `newcomers` count all that there have ever been, and `meals_gone_south` is
+// what was caught by the birds whose slots have been taken. `dawn_goals` are where the latest
+// dawn's newcomers made for.
 pub type Flock {
   pub readonly birds: List<Bird>,
   pub readonly clock: DayClock,
@@ -36,15 +37,15 @@ pub data Surface { specks: [Speck], specks_nearby: read Nearby, eddies: [Swirl],
 
 pub fn Flock.new(places: [Vec2], seed: u32, starts_at: day.Second = 0) -> Flock {
   claim result.birds.size == places.size and result.meals() == 0
-  claim every number, at in places { identical(result.birds[number].at, at) }
+  claim every slot, at in places { identical(result.birds[slot].at, at) }
   claim every bird in result.birds { bird.account().fat() < 600 and is_accounted_for(bird) }
   claim result.is_counted() and result.is_banded() and result.clock.step == starts_at * 30
 
   // Fat has dice of its own, so that a seed gives the tempers and headings that it always has.
   var dice = Dice(seed), fat_dice = Dice(seed +% 1)
   var birds = List<Bird>()
-  for number, at in places {
-    birds.push(Bird.new(number + 1, at, fat_dice.below(ready_fat), edit dice))
+  for slot, at in places {
+    birds.push(Bird.new(slot + 1, at, fat_dice.below(ready_fat), edit dice))
   }
 
   Flock { birds, clock: DayClock(starts_at), dice }
@@ -74,16 +75,16 @@ fn Flock.take_turns(edit self, surface: Surface) -> List<Bool> {
   claim result.size == surface.specks.size and @meals() == old @meals() + result.count(it => it)
   claim identical(self, Flock { ..old self, birds: @birds, dice: @dice, gone_south: @gone_south })
   claim @birds.size == old @birds.size and @here() + @gone_south == old @here() + old @gone_south
-  claim every number, was in old @birds {
-    keeps_the_rules(was, @birds[number], (@steps + number) % steps_per_second == 0, @clock)
+  claim every slot, was in old @birds {
+    keeps_the_rules(was, @birds[slot], (@steps + slot) % steps_per_second == 0, @clock)
   }
 
   neighbors = Nearby.of(@birds, bird => bird.at)
   var is_caught = List.filled(surface.specks.size, false)
-  for number in 0..@birds.size {
+  for slot in 0..@birds.size {
     invariant @meals() == old @meals() + is_caught.count(it => it)
     invariant @here() + @gone_south == old @here() + old @gone_south
-    invariant every done in 0..number {
+    invariant every done in 0..slot {
       keeps_the_rules(
         old @birds[done],
         @birds[done],
@@ -92,32 +93,32 @@ fn Flock.take_turns(edit self, surface: Surface) -> List<Bool> {
       )
     }
 
-    invariant every later in number..@birds.size { identical(@birds[later], old @birds[later]) }
+    invariant every later in slot..@birds.size { identical(@birds[later], old @birds[later]) }
 
-    turn = @steps + number
+    turn = @steps + slot
     if turn % steps_per_glance == 0 {
-      @birds[number].around = @surroundings_of(number, neighbors, surface)
-      @forage(number, surface, edit is_caught)
+      @birds[slot].around = @surroundings_of(slot, neighbors, surface)
+      @forage(slot, surface, edit is_caught)
     }
 
-    if turn % steps_per_second == 0 { @think(number, neighbors) }
-    was_here = @birds[number].is_here()
-    @birds[number].move(step_seconds)
-    if was_here and not @birds[number].is_here() { @gone_south += 1 }
+    if turn % steps_per_second == 0 { @think(slot, neighbors) }
+    was_here = @birds[slot].is_here()
+    @birds[slot].move(step_seconds)
+    if was_here and not @birds[slot].is_here() { @gone_south += 1 }
   }
 
   is_caught
 }
 
-fn Flock.think(edit self, number: Int, neighbors: Nearby) {
-  require 0 <= number < @birds.size
-  claim @changes_only(number, old self) and @birds[number].meals == old @birds[number].meals
-  claim keeps_the_rules(old @birds[number], @birds[number], true, @clock)
-  claim @birds[number].is_here() == old @birds[number].is_here()
+fn Flock.think(edit self, slot: Int, neighbors: Nearby) {
+  require 0 <= slot < @birds.size
+  claim @changes_only(slot, old self) and @birds[slot].meals == old @birds[slot].meals
+  claim keeps_the_rules(old @birds[slot], @birds[slot], true, @clock)
+  claim @birds[slot].is_here() == old @birds[slot].is_here()
 
-  was_flying = @birds[number].mind.activity is :flying
-  @birds[number].think(is_dusk: @clock.phase() == :dusk)
-  if not was_flying and @birds[number].mind.activity is :flying {
-    @birds[number].goal = @choose_goal(number, neighbors)
+  was_flying = @birds[slot].mind.activity is :flying
+  @birds[slot].think(is_dusk: @clock.phase() == :dusk)
+  if not was_flying and @birds[slot].mind.activity is :flying {
+    @birds[slot].goal = @choose_goal(slot, neighbors)
   }
 }

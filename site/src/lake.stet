@@ -114,7 +114,7 @@ fn Lake.feed(edit self, swirls: [Swirl]) {
 }
 
 // Sows a patch in the deep. Like any new prey, it comes out of what has been eaten. If most of
-// what lands on water is turned away, this returns why.
+// what falls on water is turned away, this returns why.
 pub fn Lake.seed(edit self, center: Vec2, count: Size) -> ignorable Refusal? {
   claim identical(@flock, old @flock) and identical(@prey.surface, old @prey.surface)
   claim identical(self, Lake { ..old self, prey: @prey, dice: @dice })
@@ -124,8 +124,8 @@ pub fn Lake.seed(edit self, center: Vec2, count: Size) -> ignorable Refusal? {
   claim every cell in 0..shore.cell_count { @prey.deep[cell] <= max(old @prey.deep[cell], 500) }
   claim @prey.eaten >= min(old @prey.eaten, 150_000)
 
-  // Within those limits, each one that lands on water goes into the cell below.
-  spec cells = landings(old @dice, center, count).filter_map(bed_if_wet)
+  // Within those limits, each one that falls on water goes into the cell below.
+  spec cells = where_handful_falls(old @dice, center, count).filter_map(bed_if_wet)
   claim prey.is_sown(old @prey, @prey, cells)
   claim prey.is_explained(old @prey, @prey, cells, result)
   claim old @prey.eaten - @prey.eaten == @prey.deep.sum() - old @prey.deep.sum()
@@ -139,8 +139,8 @@ fn bed_if_wet(at: Vec2) -> shore.Bed? {
   if shore.is_wet(at) { shore.bed_under(at) } else { none }
 }
 
-// Where a handful will land. A claim can't roll the lake's own dice, so this rolls a copy.
-fn landings(dice: Dice, center: Vec2, count: Size) -> List<Vec2> {
+// A claim can't roll the lake's own dice, so this rolls a copy.
+fn where_handful_falls(dice: Dice, center: Vec2, count: Size) -> List<Vec2> {
   var same = copy dice
   same.scatter(center, patch_radius, count)
 }
@@ -247,7 +247,7 @@ pub type Passage =
   | during_dusk(takeoffs: Int)
   | after_dusk(seconds: Int, takeoffs: Int)
 
-// Leavers keep their places in the flock until dawn, so those that are there are this evening's.
+// Leavers keep their slots in the flock until dawn, so those that are there are this evening's.
 pub fn Lake.passage(self) -> Passage {
   (clock, birds) = (@flock.clock, @flock.birds)
   takeoffs = birds.count(bird => bird.mind.has_left())

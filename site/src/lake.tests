@@ -101,8 +101,8 @@ test "all through a run, no choice that a bird makes depends on the deep" {
     twin.step(blade: blade)
     expect twin.flock == lake.flock and twin.prey.surface == lake.prey.surface
     expect twin.prey.tally().deep > lake.prey.tally().deep + 150_000
-    for number, bird in before.flock.birds {
-      (from, to) = (name_of(bird.mind.activity), name_of(lake.flock.birds[number].mind.activity))
+    for slot, bird in before.flock.birds {
+      (from, to) = (name_of(bird.mind.activity), name_of(lake.flock.birds[slot].mind.activity))
       choices.get_or_insert("{from} to {to}", 0) += 1
     }
   }
@@ -288,13 +288,13 @@ test "left alone for three minutes, the lake is still lively" {
 
 // The birds on the water that hardly move in any of the next five seconds.
 fn count_stuck(edit lake: Lake) -> Int {
-  var stuck = List.filled_by(lake.flock.birds.size, number => number)
+  var stuck = List.filled_by(lake.flock.birds.size, slot => slot)
   for _ in 0..5 {
     before = lake.flock.birds.map(bird => bird.at)
     run(edit lake, 1)
-    stuck.retain(number => {
-      bird = lake.flock.birds[number]
-      bird.is_afloat() and (bird.at - before[number]).length() < 0.01
+    stuck.retain(slot => {
+      bird = lake.flock.birds[slot]
+      bird.is_afloat() and (bird.at - before[slot]).length() < 0.01
     })
   }
 

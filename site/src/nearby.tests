@@ -9,14 +9,14 @@ test "it finds just what a full search does, once each" (
   radius: u8,
 ) {
   var found = List<Int>()
-  Nearby.of(spots, place).each(place(from), F32(radius), (number, at) => {
-    expect at == place(spots[number])
-    found.push(number)
+  Nearby.of(spots, place).each(place(from), F32(radius), (index, at) => {
+    expect at == place(spots[index])
+    found.push(index)
   })
 
-  for number, spot in spots {
+  for index, spot in spots {
     gap = place(spot) - place(from)
-    times = found.count(other => other == number)
+    times = found.count(other => other == index)
     expect times <= 1
     if gap.length() < F32(radius) - 0.001 { expect times == 1 }
     if gap.length() > F32(radius) + 0.001 { expect times == 0 }

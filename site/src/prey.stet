@@ -96,7 +96,7 @@ pub spec fn is_sown(was: Prey, now: Prey, cells: [Bed]) -> Bool {
     }
 }
 
-// As many of those that land on a cell as it has room for.
+// As many of those that fall on a cell as it has room for.
 spec fn share_of(cell: Cell, was: Prey, cells: [Bed]) -> Int {
   min(cells.count(it => it == cell), max(500 - was.deep[cell], 0))
 }

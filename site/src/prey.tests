@@ -77,7 +77,7 @@ test "hatching and sinking still take a cell past 500" {
   expect counts_in(prey) == [502, 0, 0]
 }
 
-// Ten land on the first cell of the row, and then ten on the second.
+// Ten fall on the first cell of the row, and then ten on the second.
 fn refusal_for(first: Size, second: Size, eaten: Size) -> Refusal? {
   var prey = stocked([first, second, 0], eaten)
   prey.sow(row_of_beds()[..2].flat_map(bed => List.filled(10, bed)))

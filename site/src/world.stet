@@ -46,8 +46,8 @@ pub data Splash { at: Vec2, age: F32 = 0 }
 // The paddle's path in one step.
 pub data Stroke { from: Vec2, to: Vec2 }
 
-// `number` is its place in the flock. Once a newcomer has that, `bird` stays as it was last seen.
-data Watched { number: Int, bird: Bird }
+// Once a newcomer has taken its `slot` in the flock, `bird` stays as it was last seen.
+data Watched { slot: Int, bird: Bird }
 
 // `strokes` and `refusal` are those of the last `advance`. `lag` is the time that has passed since
 // the lake's last step, and `watched` is the bird that has the card. `short_until` is the step of
@@ -65,7 +65,7 @@ pub type World {
 }
 
 pub fn World.new(seed: u32, opens_at: Second = usual_opening) -> World {
-  // A step never changes the number of places in the flock.
+  // A step never changes how many slots the flock has.
   claim result.lake.flock.birds.size == 2400
 
   var lake = Lake(seed, starts_at: (opens_at - head_start_seconds).floor_mod(day_seconds))
@@ -99,10 +99,10 @@ pub fn World.apply(edit self, input: Input) {
 fn World.watch(edit self, at: Vec2) {
   birds = @lake.flock.birds
   @watched = none
-  number = birds.find_min_by(bird => (bird.is_off_the_map(), (bird.at - at).length())) else return
-  bird = birds[number]
+  slot = birds.find_min_by(bird => (bird.is_off_the_map(), (bird.at - at).length())) else return
+  bird = birds[slot]
   if bird.is_off_the_map() or (bird.at - at).length() > tap_reach { return }
-  @watched = Watched { number, bird }
+  @watched = Watched { slot, bird }
   @camera.close_in()
 }
 
@@ -143,7 +143,7 @@ pub fn World.advance(edit self, seconds: F32) -> Bool {
 
 fn World.keep_watching(edit self) {
   if edit @watched is some(watched) {
-    now = @lake.flock.birds[watched.number]
+    now = @lake.flock.birds[watched.slot]
     if now.band == watched.bird.band { watched.bird = now }
   }
 }

@@ -255,7 +255,7 @@ test "a full patch makes no splash, but other water still does" {
   expect world.splashes.size == 1 and world.refusal is none
 }
 
-test "only what lands on water counts as turned away" {
+test "only what falls on water counts as turned away" {
   var world = small_world()
 
   // This is the end of a cove, so most of a handful falls on the salt.
@@ -317,16 +317,15 @@ fn watching_a_leaver() -> World {
 test "a watched leaver is followed to the edge, and its card never passes to a newcomer" {
   set_time_limit(2m)
   var world = watching_a_leaver()
-  Watched { number, bird } = copy world.watched else panic("nobody is watched")
+  Watched { slot, bird } = copy world.watched else panic("nobody is watched")
   play_while(edit world, it => it.watched_place() is not none)
-  last_seen = world.lake.flock.birds[number].at
+  last_seen = world.lake.flock.birds[slot].at
   view = world.camera.shown()
   expect view.top_left.y + view.size.y > 159.99 and 160 < last_seen.y < 161
   expect (world.camera.pixel_of(last_seen).x - middle_pixel.x).abs() < 100
 
   play_while(edit world, it => it.lake.flock.clock.seconds() != 20)
-  expect world.lake.flock.birds[number].band > 600
-    and world.camera.shown().top_left == view.top_left
+  expect world.lake.flock.birds[slot].band > 600 and world.camera.shown().top_left == view.top_left
   card = world.report().watched else panic("the card went")
   expect card.band == bird.band and card.account() == bird.account()
   expect card.mind.activity == :gone
@@ -365,10 +364,10 @@ const phone_panels: List<Panel> = [
   Panel { left: 8, top: 330, right: 312, bottom: 560 },
 ]
 
-fn on_a_phone(lake: Lake, number: Int) -> World {
+fn on_a_phone(lake: Lake, slot: Int) -> World {
   var world = World { lake, camera: Camera() }
   world.camera.resize(vec2(320, 568))
-  world.apply(:watch(world.camera.pixel_of(lake.flock.birds[number].at)))
+  world.apply(:watch(world.camera.pixel_of(lake.flock.birds[slot].at)))
   world.glide(10, phone_panels)
   world
 }
@@ -381,7 +380,7 @@ fn is_between_the_panels(world: World, at: Vec2) -> Bool {
 test "a leaver stays in sight as far as the south shore, and the view then comes back to the map" {
   set_time_limit(2m)
   start = watching_a_leaver()
-  var world = on_a_phone(start.lake, start.watched?.number else panic("nobody is watched"))
+  var world = on_a_phone(start.lake, start.watched?.slot else panic("nobody is watched"))
   world.apply(:zoom(each(F32(1), 2)))
   var last_on_water: F32 = 0
   while world.watched_place() is some(at) {
@@ -402,13 +401,13 @@ test "a leaver stays in sight as far as the south shore, and the view then comes
 test "a bird by the south shore stays in sight as it swims, spins and flies" {
   set_time_limit(2m)
   lake = Lake(7, birds: 300)
-  number = lake.flock.birds.find_min_by(bird => -bird.at.y) else panic("there are no birds")
-  var world = on_a_phone(lake, number), has_flown = false
+  slot = lake.flock.birds.find_min_by(bird => -bird.at.y) else panic("there are no birds")
+  var world = on_a_phone(lake, slot), has_flown = false
   for _ in 0..60 * steps_per_second {
     _ = world.advance(step_seconds)
     world.glide(step_seconds, phone_panels)
     expect is_between_the_panels(world, world.watched_place() else panic("it has gone"))
-    if world.lake.flock.birds[number].height > 0.9 { has_flown = true }
+    if world.lake.flock.birds[slot].height > 0.9 { has_flown = true }
   }
 
   expect has_flown

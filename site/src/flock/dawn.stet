@@ -23,15 +23,15 @@ data Dawn { goals: [Vec2], to_come: Int }
 
 data Prospect { at: Vec2, feeding: Int, has_room: Bool }
 
-// Each wave fills the empty places in a further share of the flock, so the last fills them all.
+// Each wave fills the empty slots in a further share of the flock, so the last fills them all.
 fn Flock.welcome_newcomers(edit self, specks: Nearby) {
   claim @steps == old @steps and @clock == old @clock and @gone_south == old @gone_south
   claim @birds.size == old @birds.size and @meals() == old @meals()
   claim @here() - @newcomers == old @here() - old @newcomers
   claim if old @is_banded() { @is_banded() }
   claim if is_last_wave(@clock) { @here() == @birds.size }
-  claim every number, was in old @birds {
-    identical(@birds[number], was) or (not was.is_here() and @is_new(@birds[number], old self))
+  claim every slot, was in old @birds {
+    identical(@birds[slot], was) or (not was.is_here() and @is_new(@birds[slot], old self))
   }
 
   since_dawn = @clock.step - day.dawn * steps_per_second
@@ -40,14 +40,14 @@ fn Flock.welcome_newcomers(edit self, specks: Nearby) {
   if wave == 0 { @dawn_goals.clear() }
 
   var aim = Vec2.zero(), in_wave = 0
-  for number in 0..@birds.size * (wave + 1) / waves {
+  for slot in 0..@birds.size * (wave + 1) / waves {
     invariant in_wave == 0 or shore.is_wet(aim)
-    invariant every done in 0..number { @birds[done].is_here() }
-    invariant every place, was in old @birds {
-      identical(@birds[place], was) or (not was.is_here() and @is_new(@birds[place], old self))
+    invariant every done in 0..slot { @birds[done].is_here() }
+    invariant every other, was in old @birds {
+      identical(@birds[other], was) or (not was.is_here() and @is_new(@birds[other], old self))
     }
 
-    if @birds[number].is_here() { continue }
+    if @birds[slot].is_here() { continue }
     if in_wave % most_in_party == 0 {
       dawn = Dawn { goals: @dawn_goals, to_come: Int(@gone_south) - @newcomers }
       aim = choose_water(specks, dawn, edit @dice)
@@ -58,9 +58,9 @@ fn Flock.welcome_newcomers(edit self, specks: Nearby) {
     // A party flies in the shape that it will land in.
     goal = shore.water_near(aim, party_radius, edit @dice) else aim
     @dawn_goals.push(goal)
-    @meals_gone_south += @birds[number].meals
+    @meals_gone_south += @birds[slot].meals
     @newcomers += 1
-    @birds[number] = Bird.newcomer(@birds.size + @newcomers, goal.y - aim.y - 10, goal, edit @dice)
+    @birds[slot] = Bird.newcomer(@birds.size + @newcomers, goal.y - aim.y - 10, goal, edit @dice)
   }
 }
 

@@ -5,25 +5,25 @@ const bill_reach: F32 = 0.95
 const prey_sight: F32 = 2.6
 
 // A bird pecks at the nearest speck, and is drawn toward the rest.
-fn Flock.forage(edit self, number: Int, surface: Surface, edit is_caught: List<Bool>) {
-  require 0 <= number < @birds.size
+fn Flock.forage(edit self, slot: Int, surface: Surface, edit is_caught: List<Bool>) {
+  require 0 <= slot < @birds.size
 
   // A bird in the air neither looks for prey nor eats it.
-  claim if not old @birds[number].is_afloat() {
+  claim if not old @birds[slot].is_afloat() {
     identical(self, old self) and is_caught == old is_caught
   }
 
   // It takes at most one speck, which nobody else has taken, and that's counted as its own.
-  spec was = old @birds[number]
-  claim @changes_only(number, old self) and is_caught.size == old is_caught.size
-  claim eats_fairly(was, @birds[number]) and identical(@birds[number].mind, was.mind)
-  claim identical(@birds[number].at, was.at) and @birds[number].band == was.band
-  claim @birds[number].is_afloat() == was.is_afloat()
-  claim @birds[number].caught - was.caught == @birds[number].meals - was.meals
+  spec was = old @birds[slot]
+  claim @changes_only(slot, old self) and is_caught.size == old is_caught.size
+  claim eats_fairly(was, @birds[slot]) and identical(@birds[slot].mind, was.mind)
+  claim identical(@birds[slot].at, was.at) and @birds[slot].band == was.band
+  claim @birds[slot].is_afloat() == was.is_afloat()
+  claim @birds[slot].caught - was.caught == @birds[slot].meals - was.meals
   claim is_caught.count(it => it) - (old is_caught).count(it => it)
-    == @birds[number].meals - was.meals
+    == @birds[slot].meals - was.meals
 
-  edit bird = @birds[number]
+  edit bird = @birds[slot]
   if not bird.is_afloat() { return }
 
   var nearest: Int? = none, nearest_distance = bill_reach, pull = Vec2.zero()

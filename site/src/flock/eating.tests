@@ -54,12 +54,12 @@ test "in a crowd, the specks that are taken are those under the bills of the bir
     is_caught = flock.step(Surface { specks, specks_nearby, eddies: [], wind })
 
     var eaters = List<Vec2>(), taken = List<Vec2>()
-    for number, bird in before {
-      if flock.birds[number].meals > bird.meals { eaters.push(bird.at) }
+    for slot, bird in before {
+      if flock.birds[slot].meals > bird.meals { eaters.push(bird.at) }
     }
 
-    for number, speck in specks {
-      if is_caught[number] { taken.push(speck.at) }
+    for index, speck in specks {
+      if is_caught[index] { taken.push(speck.at) }
     }
 
     expect taken.size == eaters.size

@@ -7,12 +7,12 @@ const leaver_sight: F32 = 16
 // A bird needs this much space from the nearest spinner to start a whirlpool.
 const elbow_room: F32 = 3.2
 
-fn Flock.surroundings_of(self, number: Int, neighbors: Nearby, surface: Surface) -> Surroundings {
-  bird = @birds[number]
-  if bird.mind.has_left() { return @company_of(number, neighbors) }
+fn Flock.surroundings_of(self, slot: Int, neighbors: Nearby, surface: Surface) -> Surroundings {
+  bird = @birds[slot]
+  if bird.mind.has_left() { return @company_of(slot, neighbors) }
 
   // In still water, each bird turns the way that it always has.
-  habit: F32 = if number % 2 == 0 { 0.01 } else { -0.01 }
+  habit: F32 = if slot % 2 == 0 { 0.01 } else { -0.01 }
   var around = Surroundings { current: surface.wind.current_at(bird.at), twist: habit }
   for eddy in surface.eddies {
     around.current += eddy.velocity_at(bird.at)
@@ -20,20 +20,20 @@ fn Flock.surroundings_of(self, number: Int, neighbors: Nearby, surface: Surface)
   }
 
   neighbors.each(bird.at, neighbor_sight, (other, _) => {
-    if other != number and @birds[other].is_afloat() { notice(edit around, bird, @birds[other]) }
+    if other != slot and @birds[other].is_afloat() { notice(edit around, bird, @birds[other]) }
   })
 
   around
 }
 
 // A leaver has eyes only for the others. It's drawn to their middle, but keeps a wing's room.
-fn Flock.company_of(self, number: Int, neighbors: Nearby) -> Surroundings {
-  bird = @birds[number]
+fn Flock.company_of(self, slot: Int, neighbors: Nearby) -> Surroundings {
+  bird = @birds[slot]
   var around = Surroundings {}, offsets = Vec2.zero()
   if not bird.is_here() { return around }
 
   neighbors.each(bird.at, leaver_sight, (other, at) => {
-    if other != number and @birds[other].mind.has_left() {
+    if other != slot and @birds[other].mind.has_left() {
       offset = at - bird.at
       distance = offset.length()
       around.crowd += 1

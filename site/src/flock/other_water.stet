@@ -4,9 +4,9 @@ part of flock
 const flock_sight: F32 = 70
 
 // It lands a little way from whatever drew it, or else makes a short hop.
-fn Flock.choose_goal(edit self, number: Int, neighbors: Nearby) -> Vec2 {
-  from = @birds[number].at
-  aim = @goal_of_passerby(number, neighbors)
+fn Flock.choose_goal(edit self, slot: Int, neighbors: Nearby) -> Vec2 {
+  from = @birds[slot].at
+  aim = @goal_of_passerby(slot, neighbors)
     else @best_spinner_in_sight(from)
     else from + @dice.heading() * 30
   shore.water_near(aim, 9, edit @dice) else from
@@ -14,19 +14,19 @@ fn Flock.choose_goal(edit self, number: Int, neighbors: Nearby) -> Vec2 {
 
 // A bird tags along with one that's flying past, which gathers the hungry into parties. It never
 // follows a leaver.
-fn Flock.goal_of_passerby(self, number: Int, neighbors: Nearby) -> Vec2? {
+fn Flock.goal_of_passerby(self, slot: Int, neighbors: Nearby) -> Vec2? {
   claim if result is some(found) {
     any other in @birds {
       other.mind.activity == :flying and identical(other.goal, found)
     }
   }
 
-  from = @birds[number].at
+  from = @birds[slot].at
   var goal: Vec2? = none
   neighbors.each(from, neighbor_sight, (other, _) => {
     passerby = @birds[other]
     is_going_far = passerby.mind.activity is :flying and (passerby.goal - from).length() > 20
-    if other != number and is_going_far { goal = passerby.goal }
+    if other != slot and is_going_far { goal = passerby.goal }
   })
 
   goal

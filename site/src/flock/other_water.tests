@@ -12,11 +12,11 @@ test "hungry birds fly, and are only ever afloat on water" {
   expect flights > 20
 }
 
-test "a bird that's leaving heads for the spinner with the most prey to spare" {
+test "a bird that flies to other water heads for the spinner with the most prey to spare" {
   var flock = Flock([spot, spot + vec2(30, 0), spot + vec2(0, 30), spot + vec2(-90, 0)], 1)
-  for number, (prey_in_sight, crowd) in [(40, 2), (60, 20), (500, 0)] {
-    start_spinning(edit flock.birds[number + 1], :clockwise)
-    flock.birds[number + 1].around = Surroundings { prey_in_sight, crowd }
+  for slot, (prey_in_sight, crowd) in [(40, 2), (60, 20), (500, 0)] {
+    start_spinning(edit flock.birds[slot + 1], :clockwise)
+    flock.birds[slot + 1].around = Surroundings { prey_in_sight, crowd }
   }
 
   // The richest of them is too far away to see.

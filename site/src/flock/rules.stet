@@ -5,15 +5,15 @@ part of flock
 // All that the birds have ever caught.
 pub spec fn Flock.meals(self) -> Int { @meals_gone_south + @birds.sum(bird => Int(bird.meals)) }
 
-// Every bird has kept the rules, or has left and given its place to a newcomer. Each thinks once a
+// Every bird has kept the rules, or has left and given its slot to a newcomer. Each thinks once a
 // second.
 pub spec fn Flock.is_one_step_after(self, was: Flock) -> Bool {
   @steps == was.steps + 1
     and @clock.step == (was.clock.step + 1) % (240 * 30)
     and @birds.size == was.birds.size
-    and every number, bird in was.birds {
-      keeps_the_rules(bird, @birds[number], (@steps + number) % steps_per_second == 0, @clock)
-        or (bird.mind.has_left() and @is_new(@birds[number], was))
+    and every slot, bird in was.birds {
+      keeps_the_rules(bird, @birds[slot], (@steps + slot) % steps_per_second == 0, @clock)
+        or (bird.mind.has_left() and @is_new(@birds[slot], was))
     }
 }
 
@@ -21,7 +21,7 @@ pub spec fn Flock.is_one_step_after(self, was: Flock) -> Bool {
 // little before 232.
 spec fn is_last_wave(clock: DayClock) -> Bool { clock.step == 220 * 30 + (36 - 1) * 10 }
 
-// A newcomer comes between 220 and 235, with 50 fat and an unused number, and is bound for water.
+// A newcomer comes between 220 and 235, with 50 fat and an unused band, and is bound for water.
 spec fn Flock.is_new(self, bird: Bird, was: Flock) -> Bool {
   220 * 30 <= @clock.step < 235 * 30
     and was.birds.size + was.newcomers < bird.band <= @birds.size + @newcomers
@@ -38,11 +38,11 @@ pub spec fn Flock.is_counted(self) -> Bool {
   @here() + @gone_south == @birds.size + @newcomers and @here() <= @birds.size
 }
 
-// No two birds share a number, and none has one that's still to be given out.
+// No two birds share a band, and none has one that's still to be given out.
 pub spec fn Flock.is_banded(self) -> Bool {
-  every number, bird in @birds {
+  every slot, bird in @birds {
     1 <= bird.band <= @birds.size + @newcomers
-      and every other in 0..number { @birds[other].band != bird.band }
+      and every other in 0..slot { @birds[other].band != bird.band }
   }
 }
 
@@ -124,9 +124,9 @@ spec fn keeps_the_rules(was: Bird, now: Bird, thinks: Bool, clock: DayClock) -> 
     and (now.keeps_off_the_salt() or not was.keeps_off_the_salt())
 }
 
-spec fn Flock.changes_only(self, number: Int, was: Flock) -> Bool {
-  0 <= number < @birds.size
+spec fn Flock.changes_only(self, slot: Int, was: Flock) -> Bool {
+  0 <= slot < @birds.size
     and @birds.size == was.birds.size
-    and identical(@birds, was.birds.with_item_at(number, @birds[number]))
+    and identical(@birds, was.birds.with_item_at(slot, @birds[slot]))
     and identical(self, Flock { ..was, birds: @birds, dice: @dice })
 }
