@@ -2,13 +2,12 @@
 // world from the same seed, to know where things should be.
 import random
 import shading { Vec2, direction }
-import test_tabs {
-  BoundingBox, BrowserTab, TestColor, becomes_true, css, open_blank_tab, open_tab, role, wait,
-}
+import test_tabs { BoundingBox, BrowserTab, TestColor, becomes_true, css, open_tab, role, wait }
 
 import ./bird { Bird }
 import ./camera { Camera }
 import ./hand { Tool }
+import ./page_tests/tabs { Pointer, finish_loading, open_page, start_loading, twin, window }
 import ./picture/daylight { Daylight }
 import ./picture/plumage { Figure }
 import ./picture/ripples
@@ -17,31 +16,6 @@ import ./shore
 import ./lake { Lake }
 
 with test_tabs
-
-const window: Vec2 = vec2(960, 600)
-
-// For someone who has asked for less motion the page opens paused, so it matches its twin exactly.
-fn start_loading(browser: Str, is_drawn: Bool, address: Str = "/?lake=1") -> BrowserTab {
-  tab = open_blank_tab(browser: browser)
-  tab.add_gpu()
-  tab.set_gpu_drawing(is_drawn)
-  tab.resize(960, 600)
-  tab.set_reduced_motion(true)
-  tab.visit(address)
-  tab
-}
-
-fn open_lake(is_drawn: Bool = true) -> BrowserTab {
-  tab = start_loading("tab", is_drawn)
-  wait(60ms)
-  tab
-}
-
-fn twin() -> World {
-  var world = World(1)
-  world.camera.resize(window)
-  world
-}
 
 fn color_of(tab: BrowserTab, world: World, at: Vec2) -> TestColor {
   pixel = world.camera.pixel_of(at)
@@ -69,7 +43,7 @@ fn is_dark(color: TestColor) -> Bool { color.r < 170 and color.g < 150 }
 
 test "the lake is pink, its island is white, and its birds are where they should be" {
   set_time_limit(10m)
-  (tab, world) = (open_lake(), twin())
+  (tab, world) = (open_page("/?lake=1", :paused, :drawn), twin(1))
   expect is_salt(color_of(tab, world, vec2(185, 56)))
 
   pickers = world.lake.flock.birds
@@ -131,7 +105,7 @@ fn calm_water(world: World, low: Int, high: Int) -> List<Vec2> {
 
 test "storms are colored by their turn, deep prey is dark, and lifted prey is gold" {
   set_time_limit(10m)
-  (tab, world) = (open_lake(), twin())
+  (tab, world) = (open_page("/?lake=1", :paused, :drawn), twin(1))
   storms =
     world.lake.swirls().filter(swirl => swirl.upwelling > 0.9 and is_in_view(world, swirl.at))
   clockwise = mean_color(
@@ -178,7 +152,7 @@ fn skip(tab: BrowserTab, time: Duration) {
 
 test "seeding darkens the water under the pointer, and stirring turns that to gold" {
   set_time_limit(10m)
-  (tab, world) = (open_lake(), twin())
+  (tab, world) = (open_page("/?lake=1", :paused, :drawn), twin(1))
   spot = calm_water(world, 0, 20).first() else panic("there's no poor water in view")
   before = mean_color(tab, world, ring_around(spot, 2))
   tab.set_frame_rate(20)
@@ -194,14 +168,6 @@ test "seeding darkens the water under the pointer, and stirring turns that to go
   skip(tab, 3s)
   around = ring_around(spot, 3) + ring_around(spot, 4) + ring_around(spot, 5)
   expect around.count(at => is_gold(color_of(tab, world, at))) >= 8
-}
-
-// The marbling is made as the page opens. With drawing off then, the water stays one flat pink, and
-// faint marks stand out on it.
-fn open_plain_lake() -> BrowserTab {
-  tab = open_lake(is_drawn: false)
-  tab.set_frame_rate(10)
-  tab
 }
 
 fn draw_a_frame(tab: BrowserTab) {
@@ -235,7 +201,7 @@ fn ripple_contrast(tab: BrowserTab, world: World, figures: [Figure]) -> Int {
 
 test "there are ripples round pickers, and round spinners of both kinds" {
   set_time_limit(10m)
-  (tab, world) = (open_plain_lake(), twin())
+  (tab, world) = (open_page("/?lake=1", :paused, :undrawn), twin(1))
   draw_a_frame(tab)
   figures = plumage.figures_of(world.lake.flock.birds).filter(it => is_in_view(world, it.at))
   afloat = figures.filter(it => it.height < 0.01)
@@ -246,8 +212,8 @@ test "there are ripples round pickers, and round spinners of both kinds" {
 
 test "flying birds and clouds cast shadows on the water" {
   set_time_limit(10m)
-  tab = open_plain_lake()
-  var world = twin()
+  tab = open_page("/?lake=1", :paused, :undrawn)
+  var world = twin(1)
   draw_a_frame(tab)
   time = F32(world.lake.time)
 
@@ -295,7 +261,7 @@ fn outer_ring(tab: BrowserTab, world: World, center: Vec2) -> F32? {
 
 test "seeding makes a splash, which spreads from under the pointer and is soon gone" {
   set_time_limit(10m)
-  (tab, world) = (open_plain_lake(), twin())
+  (tab, world) = (open_page("/?lake=1", :paused, :undrawn), twin(1))
   spot = vec2(164, 73)
   tab.click("Seed")
   press_at(tab, world, spot)
@@ -347,7 +313,7 @@ fn slow_specks(world: World, lake: Lake) -> List<Vec2> {
 // The lake has to run until nightfall, which makes this the slowest test.
 test "the day turns to a golden evening, and then to a blue night in which the prey still glitters" {
   set_time_limit(20m)
-  (tab, world) = (open_plain_lake(), twin())
+  (tab, world) = (open_page("/?lake=1", :paused, :undrawn), twin(1))
   (water, salt) = (open_water(world), ring_around(vec2(181, 56), 3.5))
   draw_a_frame(tab)
   (day_water, day_salt) = (mean_color(tab, world, water), mean_color(tab, world, salt))
@@ -372,8 +338,8 @@ test "the day turns to a golden evening, and then to a blue night in which the p
 
 test "the view zooms out to the whole lake, and can be dragged" {
   set_time_limit(10m)
-  tab = open_lake()
-  var world = twin()
+  tab = open_page("/?lake=1", :paused, :drawn)
+  var world = twin(1)
   tab.set_frame_rate(2)
   tab.click("Watch")
   tab.point_at(css("canvas"), 700.0, 300.0)
@@ -400,7 +366,8 @@ fn figures_in(tab: BrowserTab) -> List<Int> {
 
 test "the ledger has the lake's own figures, and follows them until it's paused" {
   set_time_limit(10m)
-  (tab, lake) = (open_lake(is_drawn: false), twin().lake)
+  (tab, lake) = (open_page("/?lake=1", :paused, :undrawn), twin(1).lake)
+  tab.set_frame_rate(60)
   (tally, census) = (lake.prey.tally(), lake.census())
   expect tab.texts(css("header dt")) == ["In the deep", "At the surface", "Eaten", "All prey"]
   expect figures_in(tab) == [tally.deep, tally.surface, tally.eaten, 600_000]
@@ -424,8 +391,8 @@ test "the ledger has the lake's own figures, and follows them until it's paused"
 
 test "a tapped bird is ringed in the middle of the window, and has a card" {
   set_time_limit(10m)
-  tab = open_lake()
-  var world = twin()
+  tab = open_page("/?lake=1", :paused, :drawn)
+  var world = twin(1)
   birds = copy world.lake.flock.birds
   slot = birds.find_where(
     bird => bird.whirl > 0.9 and bird.mind.seconds >= 4 and is_in_view(world, bird.at)
@@ -453,10 +420,9 @@ test "a tapped bird is ringed in the middle of the window, and has a card" {
 
 test "a stroke leaves a green wake along its path" {
   set_time_limit(10m)
-  (tab, world) = (open_lake(), twin())
+  (tab, world) = (open_page("/?lake=1", :paused, :drawn), twin(1))
   path = List.filled_by(12, k => vec2(125 + F32(k) * 3, 75))
   expect not path.any(at => is_green(color_of(tab, world, at)))
-  tab.set_frame_rate(10)
   press_at(tab, world, path[0])
   wait(200ms)
   tab.point_at(css("canvas"), world.camera.pixel_of(path[11]).x, world.camera.pixel_of(path[11]).y)
@@ -476,7 +442,7 @@ fn path_from(start: Vec2) -> List<Vec2> { List.filled_by(8, k => start + vec2(F3
 
 test "a flick leaves a wake on a slow screen" {
   set_time_limit(10m)
-  (tab, world) = (open_plain_lake(), twin())
+  (tab, world) = (open_page("/?lake=1", :paused, :undrawn), twin(1))
   path = path_from(vec2(140, 75))
   flick(tab, world, path)
   tab.set_gpu_drawing(true)
@@ -486,7 +452,7 @@ test "a flick leaves a wake on a slow screen" {
 
 test "however many steps a frame has, the wake is just where the paddle went" {
   set_time_limit(10m)
-  (tab, world) = (open_plain_lake(), twin())
+  (tab, world) = (open_page("/?lake=1", :paused, :undrawn), twin(1))
   tab.set_frame_rate(30 / each(1, 2, 3))
   (first, second) = (path_from(vec2(151, 67)), path_from(vec2(151, 80)))
   flick(tab, world, first)
@@ -503,7 +469,8 @@ test "however many steps a frame has, the wake is just where the paddle went" {
 
 test "keys choose tools, pause, zoom and open the guide" {
   set_time_limit(10m)
-  tab = open_lake(is_drawn: false)
+  tab = open_page("/?lake=1", :paused, :undrawn)
+  tab.set_frame_rate(60)
   tab.press("2")
   expect tab.texts(css("[aria-pressed=true]")) == ["Seed"]
   expect tab.has_text(css(".hint"), "sow prey in the deep")
@@ -525,7 +492,7 @@ const widths: List<Int> = [320, 375, 568, 640, 641, 667, 700, 701, 844, 1280]
 
 test "in any window, the guide opens at its top and still gives the keys" {
   set_time_limit(10m)
-  tab = open_plain_lake()
+  tab = open_page("/?lake=1", :paused, :undrawn)
   for width in widths {
     for height in [320, 560, 800] {
       tab.resize(width, height)
@@ -539,7 +506,7 @@ test "in any window, the guide opens at its top and still gives the keys" {
 
 test "the keys still zoom after a tool has been clicked" {
   set_time_limit(10m)
-  tab = open_plain_lake()
+  tab = open_page("/?lake=1", :paused, :undrawn)
   tab.click("Seed")
   tab.press("0")
   wait(300ms)
@@ -548,7 +515,7 @@ test "the keys still zoom after a tool has been clicked" {
 
 test "the keys work whichever button has the focus" {
   set_time_limit(10m)
-  tab = open_plain_lake()
+  tab = open_page("/?lake=1", :paused, :undrawn)
   for button in ["Stir", "Seed", "Watch", "Play", "Guide", "Zoom in", "Zoom out", "Show all"] {
     tab.press_in(button, "3")
     expect tab.texts(css("[aria-pressed=true]")) == ["Watch"]
@@ -570,7 +537,7 @@ test "the keys work whichever button has the focus" {
 
 test "a key that's held down does its job once" {
   set_time_limit(10m)
-  tab = open_plain_lake()
+  tab = open_page("/?lake=1", :paused, :undrawn)
   tab.key_down("p")
   for _ in 0..3 {
     tab.key_repeat("p")
@@ -580,7 +547,7 @@ test "a key that's held down does its job once" {
 
 test "the lake can be seeded from the keyboard" {
   set_time_limit(10m)
-  tab = open_plain_lake()
+  tab = open_page("/?lake=1", :paused, :undrawn)
   eaten = figures_in(tab)[2]
   tab.press("2")
   tab.press("t")
@@ -591,9 +558,9 @@ test "the lake can be seeded from the keyboard" {
 // The two tabs open together, so that their frames fall at the same moments.
 test "with each tool, a key does just what the mouse does in the middle of the window" {
   set_time_limit(10m)
-  (by_key, by_mouse) = (start_loading("keyboard", false), start_loading("mouse", false))
-  wait(60ms)
-  for tab in [by_key, by_mouse] { tab.set_frame_rate(10) }
+  by_key = start_loading("/?lake=1", :paused, :undrawn, browser: "keyboard")
+  by_mouse = start_loading("/?lake=1", :paused, :undrawn, browser: "mouse")
+  finish_loading([by_key, by_mouse])
   by_mouse.point_at(css("canvas"), window.x / 2, window.y / 2)
   for tool in Tool.all {
     for hold in [0ms, 400ms] {
@@ -618,7 +585,7 @@ test "with each tool, a key does just what the mouse does in the middle of the w
 
 test "the sowing stops when its key is let go in the guide, or in another window" {
   set_time_limit(10m)
-  tab = open_plain_lake()
+  tab = open_page("/?lake=1", :paused, :undrawn)
   tab.press("2")
   tab.key_down("t")
   if each(true, false) {
@@ -639,13 +606,8 @@ test "the sowing stops when its key is let go in the guide, or in another window
 
 test "on a phone the tools fit, and a second finger zooms instead of stirring" {
   set_time_limit(10m)
-  tab = open_blank_tab()
-  tab.add_gpu()
-  tab.add_touch_screen()
-  tab.set_gpu_drawing(false)
-  tab.resize(360, 700)
-  tab.visit("/?lake=1")
-  wait(100ms)
+  tab = open_page("/?lake=1", :playing, :undrawn, size: (360, 700), pointer: :touch_screen)
+  tab.set_frame_rate(60)
   tools = tab.bounding_box(css(".buttons"))
   expect tools.x >= 0.0 and tools.x + tools.width <= 360.0
   expect not tools.overlaps(tab.bounding_box(css("header")))
@@ -658,12 +620,10 @@ test "on a phone the tools fit, and a second finger zooms instead of stirring" {
   expect tab.is_disabled("Zoom in")
 }
 
-fn open_watching() -> BrowserTab {
-  tab = open_plain_lake()
+fn click_on_a_bird(tab: BrowserTab) {
   tab.click("Watch")
   tab.click(css("canvas"))
   wait(400ms)
-  tab
 }
 
 // This is where a watched bird is, unless it's by the shore or a panel is in its way.
@@ -673,14 +633,16 @@ fn middle_of_window(width: Int, height: Int) -> BoundingBox {
 
 test "on a phone that's held sideways, the card doesn't hide its bird" {
   set_time_limit(10m)
-  tab = open_watching()
+  tab = open_page("/?lake=1", :paused, :undrawn)
+  click_on_a_bird(tab)
   tab.resize(640, 360)
   expect not tab.bounding_box(css("aside")).overlaps(middle_of_window(640, 360))
 }
 
 test "in any window, no panel covers another or the bird that's being watched" {
   set_time_limit(10m)
-  tab = open_watching()
+  tab = open_page("/?lake=1", :paused, :undrawn)
+  click_on_a_bird(tab)
   tab.click(each("Watch", "Seed"))
   var crowded = List<Text>()
   for width in widths {
@@ -712,7 +674,7 @@ fn pinch(tab: BrowserTab, gap: Duration) {
 
 test "a pinch sows nothing" {
   set_time_limit(10m)
-  tab = open_plain_lake()
+  tab = open_page("/?lake=1", :paused, :undrawn)
   before = figures_in(tab)
   tab.click("Seed")
   pinch(tab, 0ms)
@@ -721,7 +683,7 @@ test "a pinch sows nothing" {
 
 test "with any tool and whenever its second finger lands, a pinch leaves a paused lake just as it was" {
   set_time_limit(10m)
-  tab = open_plain_lake()
+  tab = open_page("/?lake=1", :paused, :undrawn)
   before = figures_in(tab)
   for tool in ["Stir", "Seed", "Watch"] {
     tab.click(tool)
@@ -736,7 +698,7 @@ test "with any tool and whenever its second finger lands, a pinch leaves a pause
 
 test "one finger sows, whether it taps, holds or drags" {
   set_time_limit(10m)
-  tab = open_plain_lake()
+  tab = open_page("/?lake=1", :paused, :undrawn)
   tab.click("Seed")
 
   // Each has its own water, or the first two would leave a full patch for the third.
@@ -758,18 +720,6 @@ test "one finger sows, whether it taps, holds or drags" {
 const seed_hint = "Press to sow prey in the deep. The birds won't know until something lifts it."
 const patch_full = "This patch is full. Try other water."
 const none_to_spare = "There's no prey to spare. Wait for the birds to eat."
-
-fn open_seeding() -> BrowserTab {
-  tab = open_blank_tab()
-  tab.add_gpu()
-  tab.set_gpu_drawing(false)
-  tab.resize(960, 600)
-  tab.visit("/?lake=7")
-  wait(60ms)
-  tab.set_frame_rate(10)
-  tab.click("Seed")
-  tab
-}
 
 // Whether this is all that's in the hint's place, and all that a screen reader has been told.
 fn gives_reason(tab: BrowserTab, reason: Str) -> Bool {
@@ -804,7 +754,8 @@ fn let_go(tab: BrowserTab, means: Means) {
 
 test "the page says that a patch is full for as long as Seed is held there, and three seconds more" {
   set_time_limit(10m)
-  (tab, means) = (open_seeding(), each(Means.mouse, :finger, :keyboard))
+  (tab, means) = (open_page("/?lake=7", :playing, :undrawn), each(Means.mouse, :finger, :keyboard))
+  tab.click("Seed")
   hold_down(tab, means)
   always(() => gives_hint(tab), () => wait(500ms))
   expect becomes_true(14s, () => gives_reason(tab, patch_full))
@@ -832,7 +783,8 @@ test "the page says that a patch is full for as long as Seed is held there, and 
 
 test "choosing another tool clears the reason, even in the middle of a hold" {
   set_time_limit(10m)
-  tab = open_seeding()
+  tab = open_page("/?lake=7", :playing, :undrawn)
+  tab.click("Seed")
   hold_down(tab, :keyboard)
   expect becomes_true(15s, () => gives_reason(tab, patch_full))
   tab.press("1")
@@ -855,7 +807,8 @@ test "choosing another tool clears the reason, even in the middle of a hold" {
 
 test "the page says when there's no prey to spare, even on a full patch" {
   set_time_limit(10m)
-  tab = open_seeding()
+  tab = open_page("/?lake=7", :playing, :undrawn)
+  tab.click("Seed")
   hold_down(tab, :mouse)
   expect becomes_true(15s, () => gives_reason(tab, patch_full))
   let_go(tab, :mouse)
@@ -876,7 +829,7 @@ test "the page says when there's no prey to spare, even on a full patch" {
 
 test "the same lake is drawn again after the GPU is lost" {
   set_time_limit(10m)
-  (tab, world) = (open_lake(is_drawn: false), twin())
+  (tab, world) = (open_page("/?lake=1", :paused, :undrawn), twin(1))
   tab.set_frame_rate(1)
 
   // A hidden tab gets no frames, so the GPU goes and comes back between one frame and the next.
@@ -892,43 +845,30 @@ test "the same lake is drawn again after the GPU is lost" {
   expect figures_in(tab)[0] == world.lake.prey.tally().deep
 }
 
-// Like `open_plain_lake`, at any address.
-fn open_at(address: Str) -> BrowserTab {
-  tab = start_loading(address, false, address: address)
-  wait(60ms)
-  tab.set_frame_rate(10)
-  tab
-}
-
-fn twin_at(second: Second) -> World {
-  var world = World(7, opens_at: second)
-  world.camera.resize(window)
-  world
-}
-
 fn passage_in(tab: BrowserTab) -> Text { tab.texts(css(".passage")).join("|") }
 
 fn announced(tab: BrowserTab) -> Text { tab.texts(css("p[aria-live]")).join("|") }
 
 test "the address can set the clock, and the light goes with it" {
   set_time_limit(10m)
-  (tab, world) = (open_at("/?lake=7&at=95"), twin_at(95))
+  (tab, world) = (open_page("/?lake=7&at=95", :paused, :undrawn), twin(7, opens_at: 95))
   ready = world.lake.flock.birds.count(bird => bird.account().fat() >= 600)
   expect ready > 0 and passage_in(tab) == "Dusk in 0:05 · {ready} ready"
   draw_a_frame(tab)
   salt = mean_color(tab, world, ring_around(vec2(181, 56), 3.5))
   expect salt.r > salt.b + 40
 
-  expect passage_in(open_at("/?lake=7&at=160")) == "0 flew south · dawn in 1:00"
-  expect passage_in(open_at("/?at=95")).starts_with("Dusk in 0:05 · ")
+  expect passage_in(open_page("/?lake=7&at=160", :paused, :undrawn))
+    == "0 flew south · dawn in 1:00"
+  expect passage_in(open_page("/?at=95", :paused, :undrawn)).starts_with("Dusk in 0:05 · ")
 }
 
 test "a time that isn't on the clock is ignored" {
   set_time_limit(10m)
-  usual = open_at("/?lake=7")
+  usual = open_page("/?lake=7", :paused, :undrawn)
   expect passage_in(usual).starts_with("Dusk in 1:31 · ")
   for at in ["240", "-1", "x"] {
-    tab = open_at("/?lake=7&at={at}")
+    tab = open_page("/?lake=7&at={at}", :paused, :undrawn)
     expect tab.texts(css("header")) == usual.texts(css("header"))
   }
 }
@@ -936,11 +876,11 @@ test "a time that isn't on the clock is ignored" {
 test "the first and last lake numbers each open their own lake, and any other is ignored" {
   set_time_limit(10m)
   (first, last) = ([291_675, 18_370, 289_955], [298_908, 15_219, 285_873])
-  expect figures_in(open_at("/?lake=0"))[..3] == first
-  expect figures_in(open_at("/?lake=4294967295"))[..3] == last
+  expect figures_in(open_page("/?lake=0", :paused, :undrawn))[..3] == first
+  expect figures_in(open_page("/?lake=4294967295", :paused, :undrawn))[..3] == last
   for number in ["4294967296", "7/"] {
     expect seed_in("/?lake={number}") is none
-    figures = figures_in(open_at("/?lake={number}"))
+    figures = figures_in(open_page("/?lake={number}", :paused, :undrawn))
     expect figures[..3].sum() == 600_000 and figures[3] == 600_000
     expect [first, last, [292_456, 15_527, 292_017]].all(known => figures[..3] != known)
   }
@@ -948,7 +888,7 @@ test "the first and last lake numbers each open their own lake, and any other is
 
 test "the right button neither sows nor stirs, and leaves a paused lake paused" {
   set_time_limit(10m)
-  tab = open_at("/?lake=7")
+  tab = open_page("/?lake=7", :paused, :undrawn)
   for tool in ["Seed", "Stir"] {
     tab.click(tool)
     tab.right_click(css("canvas"))
@@ -959,7 +899,7 @@ test "the right button neither sows nor stirs, and leaves a paused lake paused" 
 
 test "a flying bird's card says that it can only guess what's below" {
   set_time_limit(10m)
-  tab = open_at("/?lake=7")
+  tab = open_page("/?lake=7", :paused, :undrawn)
   tab.click("Watch")
   tab.point_at(css("canvas"), 454.0, 360.0)
   tab.pointer_down()
@@ -973,8 +913,8 @@ test "a flying bird's card says that it can only guess what's below" {
 
 test "the ledger counts takeoffs through dusk, and a screen reader is then told the count once" {
   set_time_limit(10m)
-  tab = open_at("/?lake=7&at=125")
-  var lake = twin_at(125).lake
+  tab = open_page("/?lake=7&at=125", :paused, :undrawn)
+  var lake = twin(7, opens_at: 125).lake
   so_far = lake.flock.birds.count(bird => bird.mind.activity is :leaving | :gone)
   expect so_far > 0 and passage_in(tab) == "Flying south · {so_far} so far"
   for _ in 0..20 * 30 { lake.step() }
@@ -990,7 +930,7 @@ test "the ledger counts takeoffs through dusk, and a screen reader is then told 
 // The lake has to run from dusk until the newcomers have landed, so this is a slow test.
 test "a watched bird's card says that it's flying south, and then keeps saying that it flew" {
   set_time_limit(20m)
-  (tab, world) = (open_at("/?lake=7&at=99"), twin_at(99))
+  (tab, world) = (open_page("/?lake=7&at=99", :paused, :undrawn), twin(7, opens_at: 99))
   var ahead = copy world.lake
   for _ in 0..30 * 30 { ahead.step() }
   leaver = ahead.flock.birds.first_where(
@@ -1025,8 +965,8 @@ test "a watched bird's card says that it's flying south, and then keeps saying t
 
 test "a leaver shines over undimmed water, and is out of the picture once it has gone" {
   set_time_limit(10m)
-  tab = open_at("/?lake=7&at=110")
-  var world = twin_at(110)
+  tab = open_page("/?lake=7&at=110", :paused, :undrawn)
+  var world = twin(7, opens_at: 110)
   leaver = world.lake.flock.birds.first_where(bird => bird.height > 1.8) else panic("none has left")
   tab.click("Show all")
   wait(2s)
@@ -1077,8 +1017,8 @@ fn wing_contrast(tab: BrowserTab, world: World, leaver: Bird) -> Int {
 // It takes a whole day's fattening to make a thick flock, so this is a slow test.
 test "a flock of leavers stands out, and the empty water between them doesn't look rich" {
   set_time_limit(20m)
-  tab = open_at("/?lake=7")
-  var world = twin_at(9)
+  tab = open_page("/?lake=7", :paused, :undrawn)
+  var world = twin(7)
   tab.click("Show all")
   world.camera.zoom_by(0)
   world.camera.glide(10)
@@ -1121,9 +1061,8 @@ fn bird_contrast(tab: BrowserTab, world: World, bird: Bird) -> Int {
 test "all night, cream storms are cream, rich water is dark, and birds stand out" {
   set_time_limit(20m)
   second = each(130, 160, 196, 215)
-  tab = start_loading("tab", true, address: "/?lake=7&at={second}")
-  wait(60ms)
-  world = twin_at(second)
+  tab = open_page("/?lake=7&at={second}", :paused, :drawn)
+  world = twin(7, opens_at: second)
   storms = world.lake.swirls().filter(it => it.upwelling > 0.9 and is_in_view(world, it.at))
   cream = mean_color(tab, world, storms.filter(it => it.spin > 0).map(it => it.at + vec2(1.1, 0)))
   lilac = mean_color(tab, world, storms.filter(it => it.spin < 0).map(it => it.at + vec2(1.1, 0)))
@@ -1142,7 +1081,8 @@ test "all night, cream storms are cream, rich water is dark, and birds stand out
 test "the Watch hint is hidden while a bird is being watched, and the other hints aren't" {
   set_time_limit(10m)
   hint = "Tap a bird to follow it. Drag to look around, and scroll or pinch to zoom."
-  tab = open_watching()
+  tab = open_page("/?lake=1", :paused, :undrawn)
+  click_on_a_bird(tab)
   expect tab.is_visible("Stop watching") and not tab.is_visible(hint)
   tab.click("Seed")
   expect gives_hint(tab)
@@ -1153,7 +1093,8 @@ test "the Watch hint is hidden while a bird is being watched, and the other hint
 
 test "on a phone, the panels cover less than 40% of the screen while a bird is being watched" {
   set_time_limit(10m)
-  tab = open_window(360, 700, pointer: each(Pointer.mouse, :touch_screen))
+  pointer = each(Pointer.mouse, :touch_screen)
+  tab = open_page("/?lake=7", :paused, :undrawn, size: (360, 700), pointer: pointer)
   watch_at(tab, 180.0, 350.0)
   for tool in ["Stir", "Seed", "Watch"] {
     tab.click(tool)
@@ -1166,22 +1107,6 @@ test "on a phone, the panels cover less than 40% of the screen while a bird is b
   }
 }
 
-type Pointer = mouse | touch_screen
-
-// Lake 7, paused and not drawn.
-fn open_window(width: Int, height: Int, pointer: Pointer = :touch_screen) -> BrowserTab {
-  tab = open_blank_tab()
-  tab.add_gpu()
-  if pointer == :touch_screen { tab.add_touch_screen() }
-  tab.set_gpu_drawing(false)
-  tab.resize(width, height)
-  tab.set_reduced_motion(true)
-  tab.visit("/?lake=7")
-  wait(60ms)
-  tab.set_frame_rate(10)
-  tab
-}
-
 fn watch_at(tab: BrowserTab, x: F64, y: F64) {
   tab.tap("Watch")
   tab.finger_down(css("canvas"), x, y)
@@ -1191,11 +1116,10 @@ fn watch_at(tab: BrowserTab, x: F64, y: F64) {
 
 fn card_titles(tab: BrowserTab) -> List<Text> { tab.texts(css("aside h2")) }
 
-fn watching_216() -> BrowserTab {
-  tab = open_window(390, 800)
+// On lake 7, this is the bird in the middle of a window that's 390 by 800.
+fn watch_216(tab: BrowserTab) {
   watch_at(tab, 195.0, 400.0)
   expect card_titles(tab) == ["Phalarope 216"]
-  tab
 }
 
 fn pinch_out(tab: BrowserTab) {
@@ -1224,7 +1148,8 @@ fn ring_width(tab: BrowserTab) -> Int {
 
 test "a pinch whose last finger slips keeps the watched bird, and a new drag lets go" {
   set_time_limit(10m)
-  tab = watching_216()
+  tab = open_page("/?lake=7", :paused, :undrawn, size: (390, 800), pointer: :touch_screen)
+  watch_216(tab)
   expect 66 <= ring_width(tab) <= 72
   pinch_out(tab)
   tab.finger_up(finger: 2)
@@ -1239,7 +1164,8 @@ test "a pinch whose last finger slips keeps the watched bird, and a new drag let
 
 test "with Stir or Seed, the finger that's left after a pinch keeps the bird and touches nothing" {
   set_time_limit(10m)
-  tab = watching_216()
+  tab = open_page("/?lake=7", :paused, :undrawn, size: (390, 800), pointer: :touch_screen)
+  watch_216(tab)
   for tool in ["Stir", "Seed"] {
     tab.tap(tool)
     pinch_out(tab)
@@ -1285,7 +1211,8 @@ fn fumble(tab: BrowserTab, seed: Int) -> List<Text> {
 
 test "once a second finger has landed, nothing lets go of the bird until a new drag" {
   set_time_limit(10m)
-  tab = watching_216()
+  tab = open_page("/?lake=7", :paused, :undrawn, size: (390, 800), pointer: :touch_screen)
+  watch_216(tab)
   for round in 0..9 {
     titles = card_titles(tab)
     for k, tool in ["Watch", "Stir", "Seed"] {
@@ -1306,7 +1233,8 @@ test "once a second finger has landed, nothing lets go of the bird until a new d
 
 test "no way of zooming lets go of the bird, even at the end of its range" {
   set_time_limit(10m)
-  tab = open_watching()
+  tab = open_page("/?lake=1", :paused, :undrawn)
+  click_on_a_bird(tab)
   titles = card_titles(tab)
   for (x, y) in [(0.0, -9000.0), (0.0, -100.0), (80.0, 0.0), (80.0, 1.0), (0.0, 9000.0)] {
     tab.scroll_by(css("canvas"), x, y)
@@ -1324,7 +1252,8 @@ test "no way of zooming lets go of the bird, even at the end of its range" {
 
 test "a finger of a pinch that lands on the card's button doesn't press it" {
   set_time_limit(10m)
-  tab = watching_216()
+  tab = open_page("/?lake=7", :paused, :undrawn, size: (390, 800), pointer: :touch_screen)
+  watch_216(tab)
   for (on_button, on_lake) in [(1, 2), (2, 1)] {
     for finger in [1, 2] {
       target = if finger == on_button { "Stop watching" } else { css("canvas") }
@@ -1343,7 +1272,8 @@ test "a finger of a pinch that lands on the card's button doesn't press it" {
 
 test "a finger that drags before the second lands has still let go of the bird" {
   set_time_limit(10m)
-  tab = watching_216()
+  tab = open_page("/?lake=7", :paused, :undrawn, size: (390, 800), pointer: :touch_screen)
+  watch_216(tab)
   tab.finger_down(css("canvas"), 120.0, 400.0)
   tab.finger_move(css("canvas"), 180.0, 400.0)
   tab.finger_down(css("canvas"), 270.0, 400.0, finger: 2)
@@ -1395,7 +1325,7 @@ fn watch_from_afar(tab: BrowserTab, world: World, band: Int) {
 
 test "on a phone, a bird by the south or north shore settles clear of every panel" {
   set_time_limit(10m)
-  tab = open_window(360, 700)
+  tab = open_page("/?lake=7", :paused, :undrawn, size: (360, 700), pointer: :touch_screen)
   var world = World(7)
   world.camera.resize(vec2(360, 700))
   for band in [1293, 1834, 2203, 1509] {
@@ -1424,7 +1354,8 @@ fn places_to_watch() -> List<Vec2> {
 
 test "anywhere on the lake, in any window and with any tool, the view settles with the bird in sight" {
   set_time_limit(10m)
-  tab = open_window(360, 700, pointer: each(Pointer.mouse, :touch_screen))
+  pointer = each(Pointer.mouse, :touch_screen)
+  tab = open_page("/?lake=7", :paused, :undrawn, size: (360, 700), pointer: pointer)
   watch_at(tab, 180.0, 350.0)
   places = places_to_watch()
   var hidden = List<Text>()
@@ -1477,7 +1408,7 @@ fn toolbar_fits(tab: BrowserTab, width: Int, height: Int) -> Bool {
 
 test "on a small phone, the tools and each hint and reason are all on the screen" {
   set_time_limit(10m)
-  tab = open_window(320, 568)
+  tab = open_page("/?lake=7", :paused, :undrawn, size: (320, 568), pointer: :touch_screen)
   for tool in ["Stir", "Watch", "Seed"] {
     tab.tap(tool)
     expect toolbar_fits(tab, 320, 568) and tab.texts(css("[aria-pressed=true]")) == [tool]
@@ -1511,7 +1442,8 @@ fn panels_fit(tab: BrowserTab, width: Int, height: Int) -> Bool {
 
 test "from 320 by 568 up, with a mouse or a touch screen, the panels are apart and on the screen" {
   set_time_limit(10m)
-  tab = open_window(360, 700, pointer: each(Pointer.mouse, :touch_screen))
+  pointer = each(Pointer.mouse, :touch_screen)
+  tab = open_page("/?lake=7", :paused, :undrawn, size: (360, 700), pointer: pointer)
   var misfits = List<Text>()
   for card in ["no card", "a card"] {
     if card == "a card" { watch_at(tab, 180.0, 350.0) }
@@ -1535,7 +1467,7 @@ test "from 320 by 568 up, with a mouse or a touch screen, the panels are apart a
 
 test "on a touch screen, a phone's panels are apart and cover less than 40% of it" {
   set_time_limit(10m)
-  tab = open_window(360, 700)
+  tab = open_page("/?lake=7", :paused, :undrawn, size: (360, 700), pointer: :touch_screen)
   watch_at(tab, 180.0, 350.0)
   for tool in ["Stir", "Seed", "Watch"] {
     tab.resize(360, 700)
