@@ -3,43 +3,26 @@
 import random
 import shading { Vec2, direction }
 import test_tabs { BoundingBox, BrowserTab, TestColor, becomes_true, css, open_tab, role, wait }
-
 import ./bird { Bird }
 import ./camera { Camera }
 import ./hand { Tool }
-import ./page_tests/tabs { Pointer, finish_loading, open_page, start_loading, twin, window }
+import ./lake { Lake }
 import ./picture/daylight { Daylight }
 import ./picture/plumage { Figure }
 import ./picture/ripples
 import ./picture/shot { Shot }
 import ./shore
-import ./lake { Lake }
+import ./page_tests/colors {
+  calm_water, color_of, is_dark, is_gold, is_green, is_in_view, is_salt, is_uncovered, mean_color,
+  ring_around,
+}
+import ./page_tests/steps {
+  announced, card_titles, click_on_a_bird, draw_a_frame, figures_in, gives_hint, gives_reason,
+  is_on_screen, none_to_spare, panels_in, passage_in, patch_full, press_at, watch_at,
+}
+import ./page_tests/tabs { Pointer, finish_loading, open_page, start_loading, twin, window }
 
 with test_tabs
-
-fn color_of(tab: BrowserTab, world: World, at: Vec2) -> TestColor {
-  pixel = world.camera.pixel_of(at)
-  tab.color_at(css("canvas"), pixel.x, pixel.y)
-}
-
-fn is_in_view(world: World, at: Vec2) -> Bool {
-  ((world.camera.pixel_of(at) - window / 2) / window).max_abs_component() < 0.3
-}
-
-// For things that are scarce, this takes in all of the window that's clear of the ledger and tools.
-fn is_uncovered(world: World, at: Vec2) -> Bool {
-  Vec2 { x, y } = world.camera.pixel_of(at)
-  10 < x < 950 and 10 < y < 495 and (x > 310 or y > 220)
-}
-
-fn is_gold(color: TestColor) -> Bool { color.r > 200 and color.g > color.b + 50 }
-
-// Salt is pale and nearly gray, in the sun or under a cloud.
-fn is_salt(color: TestColor) -> Bool { color.g > 190 and color.r - color.g < 50 }
-
-fn is_green(color: TestColor) -> Bool { color.g > color.r + 30 }
-
-fn is_dark(color: TestColor) -> Bool { color.r < 170 and color.g < 150 }
 
 test "the lake is pink, its island is white, and its birds are where they should be" {
   set_time_limit(10m)
@@ -81,28 +64,6 @@ expect opening_in("/?at=0") == 0 and opening_in("/?at=239#lake") == 239
 expect opening_in("/?lake=7") is none and opening_in("/?cat=95") is none
 expect opening_in("/?lake=7&at={each("240", "-1", "x", "", "9.5", "-0", "95s")}") is none
 
-// The average color at some places.
-fn mean_color(tab: BrowserTab, world: World, places: [Vec2]) -> TestColor {
-  expect places.size >= 8
-  colors = places.first_items(24).map(at => color_of(tab, world, at))
-  TestColor {
-    r: colors.sum(color => color.r) / colors.size,
-    g: colors.sum(color => color.g) / colors.size,
-    b: colors.sum(color => color.b) / colors.size,
-  }
-}
-
-// The places in view where the deep has this much prey, and nothing is whirling.
-fn calm_water(world: World, low: Int, high: Int) -> List<Vec2> {
-  swirls = world.lake.swirls()
-  List.filled_by(shore.cell_count, shore.center_of).filter(at => {
-    low <= world.lake.prey.deep[shore.cell_at(at)] <= high
-      and is_in_view(world, at)
-      and shore.offshore(at) > 8
-      and swirls.all(swirl => (swirl.at - at).length() > 2.2)
-  })
-}
-
 test "storms are colored by their turn, deep prey is dark, and lifted prey is gold" {
   set_time_limit(10m)
   (tab, world) = (open_page("/?lake=1", :paused, :drawn), twin(1))
@@ -132,16 +93,6 @@ test "storms are colored by their turn, deep prey is dark, and lifted prey is go
   expect gold.g > gold.b + 25 and poor.g < poor.b
 }
 
-fn ring_around(center: Vec2, radius: F32) -> List<Vec2> {
-  List.filled_by(24, k => center + direction(F32(k) * 0.26) * radius)
-}
-
-fn press_at(tab: BrowserTab, world: World, at: Vec2) {
-  pixel = world.camera.pixel_of(at)
-  tab.point_at(css("canvas"), pixel.x, pixel.y)
-  tab.pointer_down()
-}
-
 // Lets time pass without drawing, which is slow in a test, and then draws a little.
 fn skip(tab: BrowserTab, time: Duration) {
   tab.set_gpu_drawing(false)
@@ -168,12 +119,6 @@ test "seeding darkens the water under the pointer, and stirring turns that to go
   skip(tab, 3s)
   around = ring_around(spot, 3) + ring_around(spot, 4) + ring_around(spot, 5)
   expect around.count(at => is_gold(color_of(tab, world, at))) >= 8
-}
-
-fn draw_a_frame(tab: BrowserTab) {
-  tab.set_gpu_drawing(true)
-  wait(100ms)
-  tab.set_gpu_drawing(false)
 }
 
 // How much paler the picture is on the crests of these birds' ripples than between them.
@@ -358,10 +303,6 @@ test "the view zooms out to the whole lake, and can be dragged" {
   expect tab.is_disabled("Zoom out") and not tab.is_disabled("Zoom in")
   expect [vec2(4, 4), vec2(250, 8), vec2(70, 108)].all(at => is_salt(color_of(tab, world, at)))
   expect not is_salt(mean_color(tab, world, ring_around(shore.middle, 40)))
-}
-
-fn figures_in(tab: BrowserTab) -> List<Int> {
-  tab.texts(css("header dd")).map(text => text.replace(",", "").to_int() else panic("not a number"))
 }
 
 test "the ledger has the lake's own figures, and follows them until it's paused" {
@@ -620,12 +561,6 @@ test "on a phone the tools fit, and a second finger zooms instead of stirring" {
   expect tab.is_disabled("Zoom in")
 }
 
-fn click_on_a_bird(tab: BrowserTab) {
-  tab.click("Watch")
-  tab.click(css("canvas"))
-  wait(400ms)
-}
-
 // This is where a watched bird is, unless it's by the shore or a panel is in its way.
 fn middle_of_window(width: Int, height: Int) -> BoundingBox {
   BoundingBox { x: F64(width) / 2.0 - 20.0, y: F64(height) / 2.0 - 20.0, width: 40.0, height: 40.0 }
@@ -715,19 +650,6 @@ test "one finger sows, whether it taps, holds or drags" {
     wait(300ms)
     expect figures_in(tab)[2] < eaten - least
   }
-}
-
-const seed_hint = "Press to sow prey in the deep. The birds won't know until something lifts it."
-const patch_full = "This patch is full. Try other water."
-const none_to_spare = "There's no prey to spare. Wait for the birds to eat."
-
-// Whether this is all that's in the hint's place, and all that a screen reader has been told.
-fn gives_reason(tab: BrowserTab, reason: Str) -> Bool {
-  tab.texts(css(".hint")) == [reason] and tab.texts(role(:status)) == [reason]
-}
-
-fn gives_hint(tab: BrowserTab) -> Bool {
-  tab.texts(css(".hint")) == [seed_hint] and tab.texts(role(:status)) == [""]
 }
 
 type Means = mouse | finger | keyboard
@@ -844,10 +766,6 @@ test "the same lake is drawn again after the GPU is lost" {
   expect mean_color(tab, world, calm_water(world, 110, 9999)).r < 190
   expect figures_in(tab)[0] == world.lake.prey.tally().deep
 }
-
-fn passage_in(tab: BrowserTab) -> Text { tab.texts(css(".passage")).join("|") }
-
-fn announced(tab: BrowserTab) -> Text { tab.texts(css("p[aria-live]")).join("|") }
 
 test "the address can set the clock, and the light goes with it" {
   set_time_limit(10m)
@@ -1107,15 +1025,6 @@ test "on a phone, the panels cover less than 40% of the screen while a bird is b
   }
 }
 
-fn watch_at(tab: BrowserTab, x: F64, y: F64) {
-  tab.tap("Watch")
-  tab.finger_down(css("canvas"), x, y)
-  tab.finger_up()
-  wait(400ms)
-}
-
-fn card_titles(tab: BrowserTab) -> List<Text> { tab.texts(css("aside h2")) }
-
 // On lake 7, this is the bird in the middle of a window that's 390 by 800.
 fn watch_216(tab: BrowserTab) {
   watch_at(tab, 195.0, 400.0)
@@ -1279,17 +1188,6 @@ test "a finger that drags before the second lands has still let go of the bird" 
   tab.finger_down(css("canvas"), 270.0, 400.0, finger: 2)
   wait(400ms)
   expect card_titles(tab) == []
-}
-
-fn panels_in(tab: BrowserTab) -> List<BoundingBox> {
-  tab.bounding_boxes(css(".ledger, aside, .hint, .buttons, .zoomable-buttons"))
-}
-
-fn is_on_screen(box: BoundingBox, width: Int, height: Int) -> Bool {
-  box.x >= 0.0
-    and box.y >= 0.0
-    and box.x + box.width <= F64(width)
-    and box.y + box.height <= F64(height)
 }
 
 // Whether something of this size is all on the screen, and touches no panel.
