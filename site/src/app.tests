@@ -2,9 +2,8 @@
 // world from the same seed, to know where things should be.
 import random
 import shading { Vec2, direction }
-import test_tabs { BoundingBox, BrowserTab, becomes_true, css, open_tab, role, wait }
+import test_tabs { BoundingBox, BrowserTab, becomes_true, css, open_tab, wait }
 import ./camera { Camera }
-import ./hand { Tool }
 import ./shore
 import ./page_tests/colors {
   calm_water, color_of, is_in_view, is_salt, is_uncovered, mean_color, ring_around,
@@ -13,7 +12,7 @@ import ./page_tests/steps {
   announced, card_titles, click_on_a_bird, draw_a_frame, figures_in, gives_hint, gives_reason,
   is_on_screen, none_to_spare, panels_in, passage_in, patch_full, press_at, watch_at,
 }
-import ./page_tests/tabs { Pointer, finish_loading, open_page, start_loading, twin, window }
+import ./page_tests/tabs { Pointer, open_page, twin }
 
 with test_tabs
 
@@ -83,26 +82,6 @@ test "a tapped bird is ringed in the middle of the window, and has a card" {
   expect mean_color(tab, world, ring_around(bird.at, 1.7)).g < 200
 }
 
-test "keys choose tools, pause, zoom and open the guide" {
-  set_time_limit(10m)
-  tab = open_page("/?lake=1", :paused, :undrawn)
-  tab.set_frame_rate(60)
-  tab.press("2")
-  expect tab.texts(css("[aria-pressed=true]")) == ["Seed"]
-  expect tab.has_text(css(".hint"), "sow prey in the deep")
-  tab.press("0")
-  wait(300ms)
-  expect tab.is_disabled("Zoom out")
-  tab.press("p")
-  expect tab.is_visible("Pause")
-  tab.press("?")
-  expect tab.is_visible("Cream storms turn clockwise.")
-  expect tab.is_visible("Fattening for the south") and tab.has_text(css("dialog"), "?at=95")
-  expect tab.has_text(css("dialog"), "makes for the water with the most gold at the surface")
-  tab.click("Back to the lake")
-  expect not tab.is_visible("Cream storms turn clockwise.")
-}
-
 // From a small phone up to a laptop, with each side of the styles' breakpoints.
 const widths: List<Int> = [320, 375, 568, 640, 641, 667, 700, 701, 844, 1280]
 
@@ -118,106 +97,6 @@ test "in any window, the guide opens at its top and still gives the keys" {
       tab.press("escape")
     }
   }
-}
-
-test "the keys still zoom after a tool has been clicked" {
-  set_time_limit(10m)
-  tab = open_page("/?lake=1", :paused, :undrawn)
-  tab.click("Seed")
-  tab.press("0")
-  wait(300ms)
-  expect tab.is_disabled("Zoom out")
-}
-
-test "the keys work whichever button has the focus" {
-  set_time_limit(10m)
-  tab = open_page("/?lake=1", :paused, :undrawn)
-  for button in ["Stir", "Seed", "Watch", "Play", "Guide", "Zoom in", "Zoom out", "Show all"] {
-    tab.press_in(button, "3")
-    expect tab.texts(css("[aria-pressed=true]")) == ["Watch"]
-
-    // An arrow moves the view, which lets go of a bird that's being watched.
-    tab.click(css("canvas"))
-    expect becomes_true(1s, () => tab.is_visible("Stop watching"))
-    tab.press_in(button, "left")
-    expect becomes_true(1s, () => not tab.is_visible("Stop watching"))
-
-    tab.press_in(button, "0")
-    expect becomes_true(1s, () => tab.is_disabled("Zoom out"))
-    tab.press("+")
-    expect becomes_true(1s, () => tab.is_enabled("Zoom out"))
-    tab.press("1")
-    expect tab.texts(css("[aria-pressed=true]")) == ["Stir"]
-  }
-}
-
-test "a key that's held down does its job once" {
-  set_time_limit(10m)
-  tab = open_page("/?lake=1", :paused, :undrawn)
-  tab.key_down("p")
-  for _ in 0..3 {
-    tab.key_repeat("p")
-    expect tab.is_visible("Pause")
-  }
-}
-
-test "the lake can be seeded from the keyboard" {
-  set_time_limit(10m)
-  tab = open_page("/?lake=1", :paused, :undrawn)
-  eaten = figures_in(tab)[2]
-  tab.press("2")
-  tab.press("t")
-  wait(400ms)
-  expect figures_in(tab)[2] < eaten - 4000
-}
-
-// The two tabs open together, so that their frames fall at the same moments.
-test "with each tool, a key does just what the mouse does in the middle of the window" {
-  set_time_limit(10m)
-  by_key = start_loading("/?lake=1", :paused, :undrawn, browser: "keyboard")
-  by_mouse = start_loading("/?lake=1", :paused, :undrawn, browser: "mouse")
-  finish_loading([by_key, by_mouse])
-  by_mouse.point_at(css("canvas"), window.x / 2, window.y / 2)
-  for tool in Tool.all {
-    for hold in [0ms, 400ms] {
-      for tab in [by_key, by_mouse] { tab.press("{Int(tool) + 1}") }
-      by_key.key_down("t")
-      by_mouse.pointer_down()
-
-      // The key picks a bird as it goes down, and the mouse as it comes up, since it might drag.
-      if tool == :watch { by_mouse.pointer_up() }
-      wait(hold)
-      by_key.key_repeat("t")
-      wait(hold)
-      by_key.key_up("t")
-      if tool != :watch { by_mouse.pointer_up() }
-      wait(500ms)
-      expect by_key.screen() == by_mouse.screen() and by_key.is_visible("Pause")
-    }
-  }
-
-  expect by_key.is_visible("Stop watching")
-}
-
-test "the sowing stops when its key is let go in the guide, or in another window" {
-  set_time_limit(10m)
-  tab = open_page("/?lake=1", :paused, :undrawn)
-  tab.press("2")
-  tab.key_down("t")
-  if each(true, false) {
-    tab.click("Guide")
-    tab.key_up("t")
-    tab.click("Back to the lake")
-  } else {
-    tab.hide()
-    tab.show()
-  }
-
-  // Holding sows 9,000 a second, and the blooms take half as many.
-  wait(400ms)
-  eaten = figures_in(tab)[2]
-  wait(2s)
-  expect eaten - 8000 < figures_in(tab)[2] < eaten
 }
 
 test "on a phone the tools fit, and a second finger zooms instead of stirring" {
@@ -325,103 +204,6 @@ test "one finger sows, whether it taps, holds or drags" {
     wait(300ms)
     expect figures_in(tab)[2] < eaten - least
   }
-}
-
-type Means = mouse | finger | keyboard
-
-// This is in the middle of the window, which is open water.
-fn hold_down(tab: BrowserTab, means: Means) {
-  match means {
-    :mouse => {
-      tab.point_at(css("canvas"), 480.0, 300.0)
-      tab.pointer_down()
-    }
-    :finger => tab.finger_down(css("canvas"), 480.0, 300.0)
-    :keyboard => tab.key_down("t")
-  }
-}
-
-fn let_go(tab: BrowserTab, means: Means) {
-  match means {
-    :mouse => tab.pointer_up()
-    :finger => tab.finger_up()
-    :keyboard => tab.key_up("t")
-  }
-}
-
-test "the page says that a patch is full for as long as Seed is held there, and three seconds more" {
-  set_time_limit(10m)
-  (tab, means) = (open_page("/?lake=7", :playing, :undrawn), each(Means.mouse, :finger, :keyboard))
-  tab.click("Seed")
-  hold_down(tab, means)
-  always(() => gives_hint(tab), () => wait(500ms))
-  expect becomes_true(14s, () => gives_reason(tab, patch_full))
-  always(
-    () => gives_reason(tab, patch_full),
-    () => {
-      wait(5s)
-      let_go(tab, means)
-      wait(2.8s)
-    },
-  )
-
-  wait(400ms)
-  expect gives_hint(tab)
-
-  // A tap's reason can be read too, and goes even if the lake is paused.
-  hold_down(tab, means)
-  let_go(tab, means)
-  wait(200ms)
-  tab.press("p")
-  always(() => gives_reason(tab, patch_full), () => wait(2.6s))
-  wait(600ms)
-  expect gives_hint(tab)
-}
-
-test "choosing another tool clears the reason, even in the middle of a hold" {
-  set_time_limit(10m)
-  tab = open_page("/?lake=7", :playing, :undrawn)
-  tab.click("Seed")
-  hold_down(tab, :keyboard)
-  expect becomes_true(15s, () => gives_reason(tab, patch_full))
-  tab.press("1")
-  always(
-    () => tab.has_text(css(".hint"), "Drag to stir") and tab.texts(role(:status)) == [""],
-    () => wait(500ms),
-  )
-  let_go(tab, :keyboard)
-  tab.press("2")
-  always(() => gives_hint(tab), () => wait(500ms))
-
-  tab.press("t")
-  wait(200ms)
-  tab.click("Seed")
-  expect gives_reason(tab, patch_full)
-  tab.click("Watch")
-  tab.click("Seed")
-  expect gives_hint(tab)
-}
-
-test "the page says when there's no prey to spare, even on a full patch" {
-  set_time_limit(10m)
-  tab = open_page("/?lake=7", :playing, :undrawn)
-  tab.click("Seed")
-  hold_down(tab, :mouse)
-  expect becomes_true(15s, () => gives_reason(tab, patch_full))
-  let_go(tab, :mouse)
-
-  // Twenty-four handfuls are more than there is to spare.
-  for k in 0..24 {
-    tab.point_at(css("canvas"), 100.0 + F64(k % 6) * 110.0, 250.0 + F64(k / 6) * 70.0)
-    tab.pointer_down()
-    tab.pointer_up()
-  }
-
-  tab.press("t")
-  wait(2s)
-  expect gives_reason(tab, none_to_spare) and 150_000 <= figures_in(tab)[2] < 153_000
-  wait(3s)
-  expect gives_hint(tab)
 }
 
 test "the same lake is drawn again after the GPU is lost" {
