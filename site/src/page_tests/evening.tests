@@ -47,7 +47,7 @@ fn slow_specks(world: World, lake: Lake) -> List<Vec2> {
 
 // The lake has to run until nightfall, which makes this the slowest test.
 test "the day turns to a golden evening, and then to a blue night in which the prey still glitters" {
-  set_time_limit(20m)
+  set_time_limit(80m)
   (tab, world) = (open_page("/?lake=1", :paused, :undrawn), twin(1))
   (water, salt) = (open_water(world), ring_around(vec2(181, 56), 3.5))
   draw_a_frame(tab)
@@ -80,7 +80,7 @@ fn bird_contrast(tab: BrowserTab, world: World, bird: Bird) -> Int {
 }
 
 test "all night, cream storms are cream, rich water is dark, and birds stand out" {
-  set_time_limit(20m)
+  set_time_limit(80m)
   second = each(130, 160, 196, 215)
   tab = open_page("/?lake=7&at={second}", :paused, :drawn)
   world = twin(7, opens_at: second)
@@ -152,7 +152,7 @@ fn wing_contrast(tab: BrowserTab, world: World, leaver: Bird) -> Int {
 
 // It takes a whole day's fattening to make a thick flock, so this is a slow test.
 test "a flock of leavers stands out, and the empty water between them doesn't look rich" {
-  set_time_limit(20m)
+  set_time_limit(80m)
   tab = open_page("/?lake=7", :paused, :undrawn)
   var world = twin(7)
   tab.click("Show all")

@@ -9,34 +9,37 @@ with test_tabs
 
 // From a small phone up to a laptop, with each side of the styles' breakpoints.
 const widths: List<Int> = [320, 375, 568, 640, 641, 667, 700, 701, 844, 1280]
+const heights: List<Int> = [320, 375, 480, 481, 540, 541, 568, 800]
 
-fn are_apart(panels: [BoundingBox]) -> Bool {
-  panels.all(panel => panels.count(other => other.overlaps(panel)) == 1)
+// Each width with each height, and three phones.
+fn windows() -> List<(Int, Int)> {
+  widths.flat_map(width => heights.map(height => (width, height)))
+    + [(360, 700), (390, 800), (640, 360)]
 }
 
+// In a window that's smaller than any phone, the panels only have to be apart.
 fn panels_fit(tab: BrowserTab, width: Int, height: Int) -> Bool {
   panels = panels_in(tab)
-  are_apart(panels)
-    and panels.all(box => is_on_screen(box, width, height))
+  if panels.any(panel => panels.count(other => other.overlaps(panel)) != 1) { return false }
+  if max(width, height) < 568 { return true }
+  panels.all(box => is_on_screen(box, width, height))
     and not tab.overflows_horizontally(css(".ledger, aside, .hint, .buttons, .buttons button"))
 }
 
-test "from 320 by 568 up, with a mouse or a touch screen, the panels are apart and on the screen" {
-  set_time_limit(10m)
-  pointer = each(Pointer.mouse, :touch_screen)
-  tab = open_page("/?lake=7", :paused, :undrawn, size: (360, 700), pointer: pointer)
+// The two lakes have different words on their cards.
+test "with a mouse or a touch screen, the panels are apart, and on the screen from 320 by 568 up" {
+  set_time_limit(20m)
+  (lake, pointer) = each((1, Pointer.mouse), (7, :mouse), (7, :touch_screen))
+  tab = open_page("/?lake={lake}", :paused, :undrawn, pointer: pointer)
   var misfits = List<Text>()
   for card in ["no card", "a card"] {
-    if card == "a card" { watch_at(tab, 180.0, 350.0) }
+    if card == "a card" { click_on_a_bird(tab) }
     for key, tool in ["Stir", "Seed", "Watch"] {
       tab.press("{key + 1}")
-      for width in widths {
-        for height in [320, 480, 481, 540, 541, 568, 800] {
-          if max(width, height) < 568 { continue }
-          tab.resize(width, height)
-          if not panels_fit(tab, width, height) {
-            misfits.push("{width} by {height}, with {tool} and {card}")
-          }
+      for (width, height) in windows() {
+        tab.resize(width, height)
+        if not panels_fit(tab, width, height) {
+          misfits.push("{width} by {height}, with {tool} and {card}")
         }
       }
     }
@@ -51,33 +54,21 @@ fn middle_of_window(width: Int, height: Int) -> BoundingBox {
   BoundingBox { x: F64(width) / 2.0 - 20.0, y: F64(height) / 2.0 - 20.0, width: 40.0, height: 40.0 }
 }
 
-test "in any window, no panel covers another or the bird that's being watched" {
+test "in any window, no panel covers a bird that's being watched in the middle" {
   set_time_limit(10m)
   tab = open_page("/?lake=1", :paused, :undrawn)
   click_on_a_bird(tab)
   tab.click(each("Watch", "Seed"))
   var crowded = List<Text>()
-  for width in widths {
-    for height in [320, 375, 480, 481, 540, 541, 800] {
-      tab.resize(width, height)
-      expect tab.is_visible("Stop watching")
-      boxes = tab.bounding_boxes(css(".ledger, aside, .hint, .buttons, .zoomable-buttons"))
-        + [middle_of_window(width, height)]
-      if boxes.any(box => boxes.count(other => other.overlaps(box)) > 1) {
-        crowded.push("{width} by {height}")
-      }
+  for (width, height) in windows() {
+    tab.resize(width, height)
+    expect tab.is_visible("Stop watching")
+    if panels_in(tab).any(panel => panel.overlaps(middle_of_window(width, height))) {
+      crowded.push("{width} by {height}")
     }
   }
 
   expect crowded == []
-}
-
-test "on a phone that's held sideways, the card doesn't hide its bird" {
-  set_time_limit(10m)
-  tab = open_page("/?lake=1", :paused, :undrawn)
-  click_on_a_bird(tab)
-  tab.resize(640, 360)
-  expect not tab.bounding_box(css("aside")).overlaps(middle_of_window(640, 360))
 }
 
 test "on a phone, the panels cover less than 40% of the screen while a bird is being watched" {
@@ -93,22 +84,6 @@ test "on a phone, the panels cover less than 40% of the screen while a bird is b
     // An old bird's account may take a second line, so this leaves room for one.
     covered = panels.sum(box => box.width * box.height) + 344.0 * 15.0
     expect covered < 360.0 * 700.0 * 0.4
-  }
-}
-
-test "on a touch screen, a phone's panels are apart and cover less than 40% of it" {
-  set_time_limit(10m)
-  tab = open_page("/?lake=7", :paused, :undrawn, size: (360, 700), pointer: :touch_screen)
-  watch_at(tab, 180.0, 350.0)
-  for tool in ["Stir", "Seed", "Watch"] {
-    tab.resize(360, 700)
-    tab.tap(tool)
-    expect tab.is_visible("Stop watching")
-    expect panels_in(tab).sum(box => box.width * box.height) < 360.0 * 700.0 * 0.4
-    for (width, height) in [(360, 700), (320, 568), (390, 800)] {
-      tab.resize(width, height)
-      expect are_apart(panels_in(tab))
-    }
   }
 }
 

@@ -67,14 +67,10 @@ test "one finger sows, whether it taps, holds or drags" {
 
 // ## Pinching
 
-test "on a phone the tools fit, and a second finger zooms instead of stirring" {
+test "on a phone, a second finger zooms instead of stirring" {
   set_time_limit(10m)
   tab = open_page("/?lake=1", :playing, :undrawn, size: (360, 700), pointer: :touch_screen)
   tab.set_frame_rate(60)
-  tools = tab.bounding_box(css(".buttons"))
-  expect tools.x >= 0.0 and tools.x + tools.width <= 360.0
-  expect not tools.overlaps(tab.bounding_box(css("header")))
-
   tab.finger_down(css("canvas"), 170.0, 350.0)
   tab.finger_down(css("canvas"), 190.0, 350.0, finger: 2)
   tab.finger_move(css("canvas"), 350.0, 350.0, finger: 2)
@@ -95,19 +91,16 @@ fn pinch(tab: BrowserTab, gap: Duration) {
   wait(300ms)
 }
 
-test "a pinch sows nothing" {
-  set_time_limit(10m)
-  tab = open_page("/?lake=1", :paused, :undrawn)
-  before = figures_in(tab)
-  tab.click("Seed")
-  pinch(tab, 0ms)
-  expect tab.is_disabled("Zoom in") and figures_in(tab) == before
-}
-
 test "with any tool and whenever its second finger lands, a pinch leaves a paused lake just as it was" {
   set_time_limit(10m)
   tab = open_page("/?lake=1", :paused, :undrawn)
   before = figures_in(tab)
+
+  // From the first view, one pinch goes all the way in.
+  tab.click("Seed")
+  pinch(tab, 0ms)
+  expect tab.is_disabled("Zoom in")
+
   for tool in ["Stir", "Seed", "Watch"] {
     tab.click(tool)
     for gap in [0ms, 40ms, 100ms] {

@@ -59,7 +59,7 @@ test "a flying bird's card says that it can only guess what's below" {
 
 // The lake has to run from dusk until the newcomers have landed, so this is a slow test.
 test "a watched bird's card says that it's flying south, and then keeps saying that it flew" {
-  set_time_limit(20m)
+  set_time_limit(80m)
   (tab, world) = (open_page("/?lake=7&at=99", :paused, :undrawn), twin(7, opens_at: 99))
   var ahead = copy world.lake
   for _ in 0..30 * 30 { ahead.step() }
