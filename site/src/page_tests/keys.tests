@@ -107,18 +107,24 @@ test "with each tool, a key does just what the mouse does in the middle of the w
   expect by_key.is_visible("Stop watching")
 }
 
-test "the sowing stops when its key is let go in the guide, or in another window" {
+type Interruption = guide | other_window | click
+
+test "the sowing stops when its key is let go in the guide or another window, or a click takes over" {
   set_time_limit(10m)
   tab = open_page("/?lake=1", :paused, :undrawn)
   tab.press("2")
   tab.key_down("t")
-  if each(true, false) {
-    tab.click("Guide")
-    tab.key_up("t")
-    tab.click("Back to the lake")
-  } else {
-    tab.hide()
-    tab.show()
+  match each(Interruption.guide, :other_window, :click) {
+    :guide => {
+      tab.click("Guide")
+      tab.key_up("t")
+      tab.click("Back to the lake")
+    }
+    :other_window => {
+      tab.hide()
+      tab.show()
+    }
+    :click => tab.right_click(css("canvas"))
   }
 
   // Holding sows 9,000 a second, and the blooms take half as many.

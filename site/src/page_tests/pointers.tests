@@ -259,3 +259,24 @@ test "a finger that drags before the second lands has still let go of the bird" 
   wait(400ms)
   expect card_titles(tab) == []
 }
+
+test "a finger on a panel doesn't stop one on the lake from stirring, but they're still a pinch" {
+  set_time_limit(10m)
+  (on_lake, on_panel) = each<(Int, Int?)>((1, none), (1, 2), (2, 1))
+  tab = open_page("/?lake=7", :paused, :undrawn, size: (390, 800), pointer: :touch_screen)
+  watch_216(tab)
+  tab.tap("Stir")
+  for finger in [1, 2] {
+    if finger == on_lake { tab.finger_down(css("canvas"), 120.0, 300.0, finger: finger) }
+    if finger == on_panel { tab.finger_down(css("aside"), 100.0, 50.0, finger: finger) }
+  }
+
+  wait(200ms)
+  expect tab.is_visible("Pause")
+
+  // Once a key has taken the tool, the finger moves the view. Only a drag lets go of the bird.
+  tab.press("t")
+  tab.finger_move(css("canvas"), 180.0, 300.0, finger: on_lake)
+  wait(400ms)
+  expect card_titles(tab) == (if on_panel is none { [] } else { ["Phalarope 216"] })
+}
