@@ -10,6 +10,7 @@ import extra/zoomable/buttons
 import ./bird_card { BirdCard }
 import ./clearing { Panel }
 import ./controls
+import ./controls/toolbar { Toolbar }
 import ./day { Second }
 import ./ledger { Ledger }
 import ./picture/scene { Scene }
@@ -125,7 +126,7 @@ view Page() {
       if report.watched is some(watched) {
         <BirdCard bird={watched} on.close={controls.stop_watching()}/>
       }
-      <controls.Toolbar is_watching={report.watched is not none}/>
+      <Toolbar is_watching={report.watched is not none}/>
       <buttons.Buttons
         can_zoom_in={report.can_zoom_in}
         can_zoom_out={report.can_zoom_out}

@@ -1,24 +1,21 @@
 // What the viewer has chosen, and the touches that the world hasn't had yet.
 import browser
-import icons { Icon }
 import shading { Vec2, vec2 }
 import extra/gestures
 import widgets/shortcuts { Command }
-import widgets/tooltips
-import ./guide { Guide }
+import ./controls/hint
 import ./hand { Tool }
 import ./prey { Refusal }
-import ./world { Input, reason_seconds }
+import ./world { Input }
 
 pub var tool = Tool.stir
 pub var is_paused = Window.matches_media("(prefers-reduced-motion: reduce)")
+pub var shows_guide = false
 
 var inputs: List<Input> = []
 var pointers = gestures.Pointers()
 var contact = Contact.clear
 var has_second_finger = false
-var refusal: Refusal? = none
-var shows_guide = false
 var keys = shortcuts.Listener()
 
 // What is touching the lake. A finger is `landing` while it may still be the first of a pinch.
@@ -27,9 +24,9 @@ type Contact = clear | landing(Vec2) | pointer | key(code: Text)
 // The two fingers of a pinch land within this time of each other.
 const pinch_gap = 150ms
 
-type Order = pick_up(Tool) | use_tool | pause | explain
+pub type Order = pick_up(Tool) | use_tool | pause | explain
 
-const commands: List<Command<Order>> = [
+pub const commands: List<Command<Order>> = [
   Command { id: :pick_up(:stir), label: "Stir", keys: "1" },
   Command { id: :pick_up(:seed), label: "Seed", keys: "2" },
   Command { id: :pick_up(:watch), label: "Watch", keys: "3" },
@@ -40,17 +37,20 @@ const commands: List<Command<Order>> = [
 
 pub fn take_inputs() -> List<Input> { replace(edit @inputs, []) }
 
-fn pick_up(choice: Tool) {
-  if choice != @tool { (@tool, @refusal) = (choice, none) }
+pub fn pick_up(choice: Tool) {
+  if choice != @tool { hint.clear_refusal() }
+  @tool = choice
 }
 
-// A press keeps the tool that it began with, so it may still be sowing after another is picked up.
-pub action show_refusal(reason: Refusal) {
-  restart if running
+pub fn pause_or_play() { @is_paused = not @is_paused }
 
-  if @tool == :seed { @refusal = reason }
-  await sleep(1s * reason_seconds)
-  @refusal = none
+pub fn open_guide() { @shows_guide = true }
+
+pub fn close_guide() { @shows_guide = false }
+
+// A press keeps the tool that it began with, so it may still be sowing after another is picked up.
+pub fn show_refusal(reason: Refusal) {
+  if @tool == :seed { hint.show_refusal(reason) }
 }
 
 fn pixel_of(event: PointerEvent) -> Vec2 { vec2(F32(event.x), F32(event.y)) }
@@ -149,8 +149,8 @@ pub fn press_key(event: KeyEvent) {
   match order {
     :pick_up(choice) => pick_up(choice)
     :use_tool => use_tool_by_key(event.code)
-    :pause => @is_paused = not @is_paused
-    :explain => @shows_guide = true
+    :pause => pause_or_play()
+    :explain => open_guide()
   }
 }
 
@@ -172,61 +172,4 @@ task lift_key_on_blur {
 
   await Window.wait_for(["blur"])
   stop_touching()
-}
-
-table label_of(choice: Tool) -> Str {
-  :stir  => "Stir"
-  :seed  => "Seed"
-  :watch => "Watch"
-}
-
-table icon_of(choice: Tool) -> icons.Drawing {
-  :stir  => icons.tornado
-  :seed  => icons.shrimp
-  :watch => icons.binoculars
-}
-
-table hint_for(choice: Tool) -> Str {
-  :stir  => "Drag to stir up what's below, or hold still to wind a whirlpool."
-  :seed  => "Press to sow prey in the deep. The birds won't know until something lifts it."
-  :watch => "Tap a bird to follow it. Drag to look around, and scroll or pinch to zoom."
-}
-
-table words_for(reason: Refusal) -> Str {
-  :patch_full    => "This patch is full. Try other water."
-  :none_to_spare => "There's no prey to spare. Wait for the birds to eat."
-}
-
-pub view Toolbar(is_watching: Bool) {
-  <footer class="toolbar">
-    <p class="hint" hidden={is_watching and @tool == :watch}>
-      if @refusal is none { {hint_for(@tool)} }
-      // This is there even while it's empty, or a screen reader might miss its first words.
-      <span role="status">
-        if @refusal is some(reason) { {words_for(reason)} }
-      </span>
-    </p>
-    <div class="glass buttons">
-      for choice in Tool.all {
-        <button class="ghost" aria-pressed={@tool == choice} on.click={pick_up(choice)}>
-          <Icon name={icon_of(choice)}/>{label_of(choice)}
-        </button>
-      }
-      <button
-        class="ghost icon"
-        aria-label={if @is_paused { "Play" } else { "Pause" }}
-        data-tip={if @is_paused { "Play" } else { "Pause" }}
-        on.click={@is_paused = not @is_paused}
-      >
-        <Icon name={if @is_paused { icons.play } else { icons.pause }}/>
-      </button>
-      <button class="ghost icon" aria-label="Guide" data-tip="Guide" on.click={@shows_guide = true}>
-        <Icon name={icons.info}/>
-      </button>
-    </div>
-  </footer>
-  <tooltips.Tooltips/>
-  if @shows_guide {
-    <Guide commands={commands} on.close={@shows_guide = false}/>
-  }
 }
