@@ -10,6 +10,8 @@ import extra/zoomable/buttons
 import ./bird_card { BirdCard }
 import ./clearing { Panel }
 import ./controls
+import ./controls/keyboard
+import ./controls/pointers
 import ./controls/toolbar { Toolbar }
 import ./day { Second }
 import ./ledger { Ledger }
@@ -104,18 +106,18 @@ fn panels() -> List<Panel> {
 view Page() {
   <main
     class="light"
-    on.pointerdown={controls.note_finger(event)}
-    on.keydown={controls.press_key(event)}
-    on.keyup={controls.lift_key(event)}
+    on.pointerdown={pointers.press_anywhere(event)}
+    on.keydown={keyboard.press(event)}
+    on.keyup={keyboard.lift(event)}
   >
     <canvas
       role="img"
       aria-label="Thousands of phalaropes on a pink salt lake, spinning to draw up their food."
       on.mount={@screen = element}
-      on.pointerdown={controls.press(event)}
-      on.pointermove={controls.move(event)}
-      on.pointerup={controls.lift(event)}
-      on.pointercancel={controls.cancel(event)}
+      on.pointerdown={pointers.press(event)}
+      on.pointermove={pointers.move(event)}
+      on.pointerup={pointers.lift(event)}
+      on.pointercancel={pointers.cancel(event)}
       on.wheel.prevent={controls.pinch_view(gestures.wheel(event, always_zooms: true))}
       on.contextmenu.prevent={}
     ></canvas>

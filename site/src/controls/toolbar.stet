@@ -5,6 +5,7 @@ import ../controls
 import ../guide { Guide }
 import ../hand { Tool }
 import ./hint { Hint }
+import ./keyboard
 
 table label_of(choice: Tool) -> Str {
   :stir  => "Stir"
@@ -51,6 +52,6 @@ pub view Toolbar(is_watching: Bool) {
   </footer>
   <tooltips.Tooltips/>
   if controls.shows_guide {
-    <Guide commands={controls.commands} on.close={controls.close_guide()}/>
+    <Guide commands={keyboard.commands} on.close={controls.close_guide()}/>
   }
 }
