@@ -11,8 +11,3 @@ button { margin-top: 0.8rem; }
 .clockwise { background: #ffe2cf; }
 .counter { background: #d9c0f5; }
 .wake { background: #62d2c6; }
-
-/* A phone has no keys. */
-@media (pointer: coarse) and (max-width: 640px) {
-  .keys { display: none; }
-}

@@ -1,8 +1,4 @@
 .ledger {
-  position: fixed;
-  top: 1rem;
-  left: 1rem;
-  width: 16.5rem;
   padding: 0.8rem 1rem;
   font-size: 0.8rem;
   font-variant-numeric: tabular-nums;
@@ -27,18 +23,3 @@ dl div:nth-child(4) { margin-top: 2px; padding-top: 2px; border-top: 1px solid #
 
 .census { margin: 0.4rem 0 0; font-size: 0.72rem; color: #86486c; }
 .passage { margin: 0; font-weight: 600; }
-
-@media (max-width: 640px), (max-width: 40em), (max-height: 480px) {
-  .ledger { top: 0.5rem; left: 0.5rem; width: min(100% - 1rem, 23.5rem); padding: 0.35rem 0.8rem; font-size: 0.72rem; line-height: 1.2; }
-  h1 { margin-bottom: 0.2rem; font-size: 1.05rem; }
-  dl { grid-template-columns: repeat(4, auto); justify-content: space-between; margin-top: 0.3rem; }
-  dl div { display: block; }
-  dl div:nth-child(4) { margin: 0; padding: 0; border: 0; }
-  dl div:nth-child(4) dt::before { content: none; }
-  .census { margin-top: 0.1rem; }
-}
-
-/* style.css has the rows. */
-@media (max-width: 640px), (max-width: 40em) {
-  .ledger { position: relative; inset: auto; grid-area: ledger; width: min(100%, 23.5rem); }
-}

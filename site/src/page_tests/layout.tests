@@ -7,7 +7,7 @@ import ./tabs { Pointer, open_page }
 
 with test_tabs
 
-// From a small phone up to a laptop, with each side of the styles' breakpoints.
+// From a small phone up to a laptop, with each side of the breakpoints in layout.css.
 const widths: List<Int> = [320, 375, 568, 640, 641, 667, 700, 701, 844, 1280]
 const heights: List<Int> = [320, 375, 480, 481, 540, 541, 568, 800]
 
